@@ -1,0 +1,119 @@
+// What sets the length of a stride: cadence, effort, tiredness and momentum.
+import ./course { Stride }
+import ./hurdling { Loss, Speed, Takeoff }
+
+// The milliseconds from one tap to the next, averaged over the last few.
+pub type Beat = Int where shortest_beat <= it <= longest_beat
+const shortest_beat = 120
+const longest_beat = 700
+
+// About 3.6 taps a second. Strides and their costs are given for this beat.
+pub const natural_beat = 280
+
+// A longer wait between taps is a break in the running, which loses momentum.
+const longest_flight = 450
+
+pub const full_energy = 10_000
+pub type Energy = Int where 0 <= it <= full_energy
+
+// In thousandths of full flight.
+type Momentum = Int where standing_momentum <= it <= 1000
+const standing_momentum = 550
+
+// `reach` is a fresh stride in millimeters, and `cost` is the energy that it takes.
+pub table Effort | reach: Int | cost: Int {
+  easy           | 2400       | 42
+  steady         | 2530       | 51
+  hard           | 2650       | 63
+}
+
+pub fn Effort.harder(self) -> Effort {
+  if self is :easy { :steady } else { :hard }
+}
+
+pub fn Effort.easier(self) -> Effort {
+  if self is :hard { :steady } else { :easy }
+}
+
+pub data Legs {
+  beat: Beat = natural_beat,
+  effort: Effort = :steady,
+  energy: Energy = full_energy,
+  momentum: Momentum = standing_momentum,
+}
+
+type Thousandths = Int where 0 <= it <= 1040
+
+// Slowing down stretches a stride by 4% at most. Past four taps a second it shrinks as fast as the
+// taps quicken, so mashing adds no speed.
+fn share_at_cadence(beat: Beat) -> Thousandths {
+  if beat < 250 { 940 * beat / 250 } else { min(1000 + 2 * (beat - natural_beat), 1040) }
+}
+
+// A stride shortens steadily, and then sharply as the last of the energy goes.
+fn share_with_energy(energy: Energy) -> Thousandths {
+  spent = (full_energy - energy) / 10
+  1000 - 150 * spent / 1000 - 90 * spent * spent * spent / 1_000_000_000
+}
+
+// This isn't stored, so it can never lag behind a change of effort.
+pub fn Legs.stride(self) -> Stride {
+  // Empty legs have nothing extra to give.
+  effort = if @energy == 0 { Effort.easy } else { @effort }
+  effort.reach * share_with_energy(@energy) * share_at_cadence(@beat) * @momentum / 1_000_000_000
+}
+
+pub fn Legs.speed(self) -> Speed { @stride() * 1000 / @beat }
+
+// Follows a tap that came `gap` milliseconds after the one before it.
+pub fn Legs.keep_time(edit self, gap: Size) {
+  @beat = (2 * @beat + gap.clamp(shortest_beat, longest_beat)) / 3
+  if gap > longest_flight {
+    @momentum = max(@momentum - (gap - longest_flight) / 2, standing_momentum)
+  }
+}
+
+// Pays for one step. `loss` is what a hurdle cost, if the step crossed one.
+pub fn Legs.step(edit self, loss: Loss) {
+  claim @energy < old @energy or @energy == 0
+
+  // A quick step costs more than a slow one, though it's shorter.
+  cost = @effort.cost * natural_beat * natural_beat / (@beat * @beat)
+  @energy = max(@energy - cost - loss / 2, 0)
+
+  regained = @momentum + (1000 - @momentum).ceil_div(5)
+  @momentum = max(regained * (1000 - loss) / 1000, standing_momentum)
+}
+
+pub proof fn tiring_never_lengthens_the_stride(legs: Legs, energy: Energy) {
+  require energy <= legs.energy
+
+  claim Legs { ..legs, energy }.stride() <= legs.stride()
+
+  prove share_with_energy(energy) <= share_with_energy(legs.energy)
+}
+
+pub proof fn quicker_taps_never_lengthen_the_stride(legs: Legs, beat: Beat) {
+  require beat <= legs.beat
+
+  claim Legs { ..legs, beat }.stride() <= legs.stride()
+}
+
+pub proof fn more_effort_never_shortens_the_stride(legs: Legs) {
+  claim Legs { ..legs, effort: legs.effort.harder() }.stride() >= legs.stride()
+}
+
+// Whatever state the legs are in, they leave a hurdle slower for any fault that `Takeoff.loss`
+// finds.
+pub fn a_fault_costs_speed(legs: Legs, takeoff: Takeoff) -> Bool {
+  claim result
+
+  var faultless = legs, actual = legs
+  faultless.step(0)
+  actual.step(takeoff.loss())
+  prove takeoff.loss() == 0 or actual.momentum <= faultless.momentum - 30
+  proof tiring_never_lengthens_the_stride(faultless, actual.energy)
+  spec tired = Legs { ..faultless, energy: actual.energy }
+  prove takeoff.loss() == 0 or actual.stride() < tired.stride()
+  takeoff.loss() == 0 or actual.speed() < faultless.speed()
+}

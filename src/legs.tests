@@ -1,0 +1,38 @@
+const flying = Legs { momentum: 1000 }
+
+// The stride that fits this many between a landing and a takeoff at 2.1 m.
+fn stride_for(count: Int) -> Int { 31_500 / count }
+
+test "fresh legs can take thirteen strides, and tired ones can't at any cadence or effort" {
+  expect flying.stride() == 2530 and flying.speed() == 9035
+  expect Legs { ..flying, beat: 260 }.stride() >= stride_for(13)
+  expect Legs { ..flying, energy: 1500, beat: longest_beat, effort: :hard }.stride()
+    < stride_for(13)
+}
+
+test "mashing is no faster than four taps a second, and tires the legs sooner" {
+  var brisk = Legs { ..flying, beat: 250 }, mashing = Legs { ..flying, beat: 125 }
+  expect mashing.speed() <= brisk.speed()
+
+  brisk.step(0)
+  mashing.step(0)
+  expect mashing.energy < brisk.energy
+}
+
+test "effort makes no difference to empty legs" {
+  expect Legs { ..flying, energy: 0, effort: each(Effort.all) }.stride() == 1824
+}
+
+test "one uneven tap moves the beat a third of the way" {
+  var legs = flying
+  legs.keep_time(250)
+  expect legs == Legs { ..flying, beat: 270 }
+}
+
+test "a runner who stops has to get going again" {
+  var legs = flying
+  legs.keep_time(1h.ms())
+  expect legs.momentum == standing_momentum
+  for _ in 0..25 { legs.step(0) }
+  expect legs.momentum == 1000
+}
