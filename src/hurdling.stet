@@ -23,7 +23,7 @@ pub table Clearance | loss: Loss {
 }
 
 // `distance` is in millimeters before the hurdle, and `lead` is the leg that goes over first.
-pub data Takeoff { distance: Int, speed: Speed, lead: Foot }
+pub data Takeoff { distance: Size, speed: Speed, lead: Foot }
 
 // A faster runner has to leave the ground further out: 2.1 m at 9 m/s.
 pub fn ideal_distance(speed: Speed) -> Int { 1200 + speed / 10 }
@@ -51,7 +51,7 @@ pub fn Takeoff.loss(self) -> Loss {
   @clearance().loss + if @lead == stronger_leg { 0 } else { weaker_leg_loss }
 }
 
-pub proof fn the_weaker_leg_always_costs_more(distance: Int, speed: Speed) {
+pub proof fn the_weaker_leg_always_costs_more(distance: Size, speed: Speed) {
   claim Takeoff { distance, speed, lead: :right }.loss()
     > Takeoff { distance, speed, lead: :left }.loss()
 }

@@ -1,4 +1,4 @@
-fn at_full_speed(lead: Foot, distances: [Int]) -> List<Clearance> {
+fn at_full_speed(lead: Foot, distances: [Size]) -> List<Clearance> {
   distances.map(distance => Takeoff { distance, speed: 9000, lead }.clearance())
 }
 

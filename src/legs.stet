@@ -4,7 +4,7 @@ import ./hurdling { Loss, Speed, Takeoff }
 
 // The milliseconds from one tap to the next, averaged over the last few.
 pub type Beat = Int where shortest_beat <= it <= longest_beat
-const shortest_beat = 120
+pub const shortest_beat = 120
 const longest_beat = 700
 
 // About 3.6 taps a second. Strides and their costs are given for this beat.
@@ -65,7 +65,7 @@ pub fn Legs.stride(self) -> Stride {
 
 pub fn Legs.speed(self) -> Speed { @stride() * 1000 / @beat }
 
-// Follows a tap that came `gap` milliseconds after the one before it.
+// Follows a footfall that came `gap` milliseconds after the one before it.
 pub fn Legs.keep_time(edit self, gap: Size) {
   @beat = (2 * @beat + gap.clamp(shortest_beat, longest_beat)) / 3
   if gap > longest_flight {

@@ -1,0 +1,16 @@
+// The record of a finished lap.
+import ./course { Foot, hurdle_count }
+import ./hurdling { Clearance }
+
+// Official times are in hundredths of a second since the gun.
+pub type Hundredths = Size
+
+// As in athletics, a time is rounded up.
+pub fn official_time(ms: Size) -> Hundredths { ms.ceil_div(10) }
+
+// `time` is when the leading foot came down. `strides` leaves out the one over the hurdle.
+pub data Split { time: Hundredths, strides: Size, lead: Foot, clearance: Clearance }
+
+// `run_in` counts the strides from the last hurdle, including the one that crossed the line.
+pub data Lap { splits: List<Split>, run_in: Size, time: Hundredths }
+  where splits.size == hurdle_count

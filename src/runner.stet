@@ -1,0 +1,143 @@
+// One athlete's lap, a tap at a time. Times are in milliseconds since the gun.
+import ./course { Foot, Footfall, Stride, blocks, lap_length }
+import ./hurdling { Takeoff }
+import ./lap { Lap, Split, official_time }
+import ./legs { Effort, Legs, shortest_beat }
+
+// In millimeters a millisecond, or meters a second.
+const top_speed = 11
+
+// Without the second limit, a masher's tiny strides would all be taken at top speed.
+fn least_time_for(stride: Stride) -> Size { max(stride.ceil_div(top_speed), shortest_beat) }
+
+pub type Runner {
+  pub readonly footfall: Footfall = blocks,
+  // When that foot came down, which is a little after its tap if the tap was early.
+  pub readonly footfall_time: Size = 0,
+  pub readonly legs: Legs = Legs {},
+  // Since the last hurdle, or the blocks.
+  pub readonly strides: Size = 0,
+  pub readonly splits: List<Split> = [],
+  pub readonly lap: Lap? = none,
+}
+  claim @splits.size == @footfall.hurdles
+  claim (@lap is not none) == @footfall.is_past_finish()
+  // An odd count keeps the leading leg, and an even count swaps it.
+  claim every i, split in @splits {
+    (split.lead == lead_before(@splits, i)) == (split.strides % 2 == 1)
+  }
+  claim (@footfall.foot == lead_before(@splits, @splits.size)) == (@strides % 2 == 0)
+
+// The foot that the strides up to this hurdle began from.
+spec fn lead_before(splits: [Split], hurdle: Int) -> Foot {
+  if 0 < hurdle <= splits.size { splits[hurdle - 1].lead } else { :right }
+}
+
+pub type TapResult = stepped | wrong_foot | too_soon | lap_is_over
+
+// How the next hurdle will be reached. `strides` includes those that have been taken.
+pub data Forecast { strides: Size, takeoff: Takeoff }
+
+pub fn Runner.new() -> Runner { Runner {} }
+
+pub fn Runner.set_effort(edit self, effort: Effort) { @legs.effort = effort }
+
+// The coming footfalls, at the present stride.
+pub fn Runner.marks(self) -> List<Footfall> {
+  claim every i in 1..result.size { result[i] == result[i - 1].next(@legs.stride()) }
+  claim if @lap is none {
+    result.size > 0 and result[0] == @footfall.next(@legs.stride())
+  }
+
+  @footfall.marks(@legs.stride())
+}
+
+// Assumes the present stride and speed. Returns none after the last hurdle.
+pub fn Runner.forecast(self) -> Forecast? {
+  stride = @legs.stride()
+  var spot = @footfall, strides = @strides
+  loop {
+    distance = try spot.distance_to_hurdle()
+    if spot.is_takeoff(stride) {
+      return Forecast {
+        strides,
+        takeoff: Takeoff { distance, speed: @legs.speed(), lead: spot.foot.other() },
+      }
+    }
+
+    spot = spot.next(stride)
+    strides += 1
+  }
+}
+
+// Returns none unless the next step crosses a hurdle.
+pub fn Runner.takeoff(self) -> Takeoff? {
+  if not @footfall.is_takeoff(@legs.stride()) { return none }
+  distance = try @footfall.distance_to_hurdle()
+  Takeoff { distance, speed: @legs.speed(), lead: @footfall.foot.other() }
+}
+
+// Brings `foot` down on the first mark. The tap's timing sets the length of the stride after it.
+pub fn Runner.tap(edit self, foot: Foot, now: Size) -> TapResult {
+  claim (result == :stepped)
+    == (old @lap is none and foot != old @footfall.foot and now >= old @footfall_time)
+  claim if result != :stepped { self == old self }
+  claim if result == :stepped {
+    @footfall.foot == foot and @footfall == (old self).marks()[0]
+  }
+
+  claim @legs.energy <= old @legs.energy
+
+  // However the keys are hit, no stride between hurdles is faster than 11 m/s.
+  claim if @footfall.hurdles == old @footfall.hurdles {
+    @footfall.at - old @footfall.at <= 11 * (@footfall_time - old @footfall_time)
+  }
+
+  // A stride is counted once, and a hurdle is recorded with that count and the takeoff's verdict.
+  claim if result == :stepped {
+    if (old self).takeoff() is some(jump) {
+      @strides == 0
+        and @splits
+          == old @splits + [
+            Split {
+              time: official_time(@footfall_time),
+              strides: old @strides,
+              lead: foot,
+              clearance: jump.clearance(),
+            },
+          ]
+    } else {
+      @strides == old @strides + 1 and @splits == old @splits
+    }
+  }
+
+  if @lap is not none { return :lap_is_over }
+  if foot == @footfall.foot { return :wrong_foot }
+  if now < @footfall_time { return :too_soon }
+
+  stride = @legs.stride()
+  takeoff = @takeoff()
+  landing = @footfall.next(stride)
+  landing_time = max(now, @footfall_time + least_time_for(stride))
+
+  if takeoff is some(jump) {
+    time = official_time(landing_time)
+    @splits.push(Split { time, strides: @strides, lead: jump.lead, clearance: jump.clearance() })
+    @strides = 0
+  } else {
+    @strides += 1
+  }
+
+  if landing.is_past_finish() {
+    // The clock stops at the line, which is partway through this stride.
+    to_line = (landing_time - @footfall_time) * (lap_length - @footfall.at) / stride
+    @lap = Lap { splits: @splits, run_in: @strides, time: official_time(@footfall_time + to_line) }
+  }
+
+  @legs.step(takeoff.map(jump => jump.loss()) else 0)
+
+  // The wait for the first step is a reaction to the gun, and not a beat.
+  if @footfall != blocks { @legs.keep_time(landing_time - @footfall_time) }
+  (@footfall, @footfall_time) = (landing, landing_time)
+  :stepped
+}

@@ -1,0 +1,92 @@
+type Gap = Int where 1 <= it <= 1500
+
+fn Runner.step_at(edit self, now: Size) -> TapResult { @tap(@footfall.foot.other(), now) }
+
+// Runs a whole lap, repeating these gaps between taps.
+fn lap_with(gaps: [Gap], effort: Effort = :steady) -> Lap {
+  var runner = Runner.new(), now = 0
+  runner.set_effort(effort)
+  loop {
+    for gap in gaps {
+      now += gap
+      _ = runner.step_at(now)
+      if runner.lap is some(finished) { return finished }
+    }
+  }
+}
+
+test "the same foot twice goes nowhere" {
+  var runner = Runner.new()
+  expect runner.tap(:right, 100) == :wrong_foot
+  expect runner.tap(:left, 200) == :stepped
+  expect runner.tap(:left, 500) == :wrong_foot
+  expect runner.footfall == Footfall { at: 1391, foot: :left, hurdles: 0 }
+}
+
+test "of taps that arrive together, one waits for the foot to land and the rest are dropped" {
+  var runner = Runner.new()
+  expect [runner.step_at(500), runner.step_at(500), runner.step_at(500)]
+    == [:stepped, :stepped, :too_soon]
+  expect runner.footfall_time > 600
+}
+
+test "a steady beat needs more strides as the legs tire" {
+  finished = lap_with([270])
+  expect finished.splits[1..4].sum(split => split.strides) + 3
+    <= finished.splits[7..].sum(split => split.strides)
+  expect 4900 < finished.time < 5200
+}
+
+test "mashing the keys is slower than running to a beat" {
+  mashed = lap_with([each(1, 20, 60, 100, 150, 200)], each(Effort.all))
+  expect mashed.time > lap_with([270]).time
+}
+
+test "the clock stops at the line, and not where the foot lands" {
+  var runner = Runner.new(), before = runner, now = 0
+  while runner.lap is none {
+    before = runner
+    now += 300
+    _ = runner.step_at(now)
+  }
+
+  share = F64(400_000 - before.footfall.at) / F64(runner.footfall.at - before.footfall.at)
+  time = runner.lap?.time else panic("it has finished")
+  expect -1.0 <= F64(time * 10 - (now - 300)) - 300.0 * share <= 10.0
+  expect runner.step_at(now + 300) == :lap_is_over
+}
+
+test "any rhythm finishes, with splits in order and no freak time" (
+  first: Gap,
+  rest: List<Gap>,
+  effort: Effort,
+) {
+  finished = lap_with([first] + rest, effort)
+  times = finished.splits.map(split => split.time) + [finished.time]
+  for i in 1..times.size { expect times[i] > times[i - 1] }
+  expect finished.time > 4400
+}
+
+test "the forecast is what the marks show" (gaps: List<Gap>, effort: Effort, head_start: u8) {
+  var runner = Runner.new(), now = 0
+  runner.set_effort(effort)
+  for gap in List<Gap>.filled(head_start, 270) + gaps {
+    now += gap
+    _ = runner.step_at(now)
+  }
+
+  spots = [runner.footfall] + runner.marks()
+  landing = spots.find_where(spot => spot.hurdles > runner.footfall.hurdles) else {
+    expect runner.forecast() is none
+    return
+  }
+
+  expect runner.forecast() == Forecast {
+    strides: runner.strides + landing - 1,
+    takeoff: Takeoff {
+      distance: 45_000 + 35_000 * runner.splits.size - spots[landing - 1].at,
+      speed: runner.legs.speed(),
+      lead: spots[landing].foot,
+    },
+  }
+}
