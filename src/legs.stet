@@ -1,6 +1,6 @@
 // What sets the length of a stride: cadence, effort, tiredness and momentum.
-import ./course { Stride }
-import ./hurdling { Loss, Speed, Takeoff }
+import ./course { Stride, landing_to_hurdle }
+import ./hurdling { Loss, Speed, Takeoff, ideal_distance }
 
 // The milliseconds from one tap to the next, averaged over the last few.
 pub type Beat = Int where shortest_beat <= it <= longest_beat
@@ -9,6 +9,9 @@ const longest_beat = 700
 
 // About 3.6 taps a second. Strides and their costs are given for this beat.
 pub const natural_beat = 280
+
+// Tapping any slower than this doesn't lengthen the stride.
+const full_stretch_beat = 300
 
 // A longer wait between taps is a break in the running, which loses momentum.
 const longest_flight = 450
@@ -47,7 +50,11 @@ type Thousandths = Int where 0 <= it <= 1040
 // Slowing down stretches a stride by 4% at most. Past four taps a second it shrinks as fast as the
 // taps quicken, so mashing adds no speed.
 fn share_at_cadence(beat: Beat) -> Thousandths {
-  if beat < 250 { 940 * beat / 250 } else { min(1000 + 2 * (beat - natural_beat), 1040) }
+  if beat < 250 {
+    940 * beat / 250
+  } else {
+    1000 + 2 * (min(beat, full_stretch_beat) - natural_beat)
+  }
 }
 
 // A stride shortens steadily, and then sharply as the last of the energy goes.
@@ -64,6 +71,14 @@ pub fn Legs.stride(self) -> Stride {
 }
 
 pub fn Legs.speed(self) -> Speed { @stride() * 1000 / @beat }
+
+pub fn Legs.is_at_full_stretch(self) -> Bool { @beat >= full_stretch_beat }
+
+// The count between two hurdles at full stretch, with this effort and the energy that's left now.
+pub fn Legs.fewest_strides(self) -> Int {
+  longest = Legs { ..self, beat: full_stretch_beat, momentum: 1000 }
+  (landing_to_hurdle - ideal_distance(longest.speed())).ceil_div(longest.stride())
+}
 
 // Follows a footfall that came `gap` milliseconds after the one before it.
 pub fn Legs.keep_time(edit self, gap: Size) {

@@ -1,0 +1,172 @@
+// The readouts above and below the track. `now` is in milliseconds since the gun.
+import extra/tui { Frame, Run }
+import ./app { Heat }
+import ./course { Foot, blocks, hurdle_count, stronger_leg }
+import ./hurdling { Takeoff, ideal_distance, slowest_clearance }
+import ./lap { Split }
+import ./legs { Effort, Legs, full_energy }
+import ./paint {
+  amber, badge, bold, centered, clearance_color, foot_color, gray, green, meters, ordinal, red,
+  seconds, span, white, write,
+}
+import ./runner { Runner }
+
+// The first row below the track.
+const top = 18
+
+// In milliseconds.
+const set_call = 1000
+const stumble_notice = 700
+
+// The takeoff gauge shows the ground just before the hurdle, at this many millimeters a column.
+const gauge_scale = 60
+const gauge_columns = 66
+
+const energy_columns = 30
+
+pub fn draw(edit frame: Frame, heat: Heat, now: Int) {
+  player = heat.race.player
+  time = player.lap?.time else max(now, 0) / 10
+  write(edit frame, 1, 0, [bold("THIRTEEN STRIDES BETWEEN")])
+  write(edit frame, 66, 0, [
+    bold(ordinal(heat.race.place(now)), amber),
+    bold(seconds(time).pad_start(10)),
+  ])
+
+  centered(edit frame, top, announcement(heat, now))
+  write(edit frame, 1, top + 1, outlook(player))
+  if player.forecast() is some(forecast) { draw_gauge(edit frame, top + 2, forecast.takeoff) }
+  write(edit frame, 1, top + 3, stride_line(player.legs))
+  write(edit frame, 1, top + 4, energy_line(player.legs))
+  centered(edit frame, top + 5, [
+    span("F", foot_color(:left)),
+    span(" left foot   ", gray),
+    span("J", foot_color(:right)),
+    span(" right foot   D ease off   K push   Esc give up   Q quit", gray),
+  ])
+}
+
+fn key_for(foot: Foot) -> Run {
+  badge(if foot is :left { " F " } else { " J " }, foot_color(foot))
+}
+
+fn announcement(heat: Heat, now: Int) -> List<Run> {
+  player = heat.race.player
+  next_key = key_for(player.footfall.foot.other())
+  if now < -set_call {
+    return [bold("On your marks...  "), next_key, span(" goes first")]
+  }
+
+  if now < 0 {
+    return [bold("Set...  ", amber), next_key, span(" goes first")]
+  }
+
+  if player.lap is some(finished) { return [bold("Finished in {seconds(finished.time)}", green)] }
+  if heat.last_stumble is some(time) and now - time < stumble_notice {
+    return [bold("Other foot!  ", red), next_key]
+  }
+
+  if player.footfall == blocks { return [badge("  GO!  ", green), span("  "), next_key] }
+  split = player.splits.last() else return []
+  last_hurdle(player.splits.size, split)
+}
+
+fn last_hurdle(number: Int, split: Split) -> List<Run> {
+  verdict = match split.clearance {
+    :clean => "clean"
+    :close => "too close"
+    :stretched => "stretched"
+    :hit => "HIT"
+  }
+
+  [
+    span("Hurdle {number}: ", gray),
+    bold(verdict, clearance_color(split.clearance)),
+    span(if split.lead == stronger_leg { "" } else { ", weaker leg" }, foot_color(split.lead)),
+    span(" after {split.strides} strides, at {seconds(split.time)}", gray),
+  ]
+}
+
+// What will happen at the next hurdle if nothing changes.
+fn outlook(player: Runner) -> List<Run> {
+  if player.lap is not none { return [] }
+  forecast = player.forecast() else return [bold("No more hurdles. Spend what's left!", amber)]
+  takeoff = forecast.takeoff
+  [
+    span("Next {player.splits.size + 1}/{hurdle_count}".pad_end(11), gray),
+    bold("{forecast.strides} strides  "),
+    badge(
+      if takeoff.lead == stronger_leg { " LEFT leads " } else { " RIGHT leads (weaker) " },
+      foot_color(takeoff.lead),
+    ),
+    bold("  {advice(takeoff, player.legs)}", clearance_color(takeoff.clearance())),
+  ]
+}
+
+fn advice(takeoff: Takeoff, body: Legs) -> Str {
+  if takeoff.clearance() is :clean { return "on the mark" }
+  if takeoff.speed < slowest_clearance { return "too slow to clear it" }
+  if takeoff.distance < ideal_distance(takeoff.speed) { return "too close: tap faster" }
+  if body.is_at_full_stretch() {
+    "can't reach: quicken, add a stride"
+  } else {
+    "too far: tap slower"
+  }
+}
+
+// The zones come from the rule itself, so they move with the speed and narrow for the weaker leg.
+fn draw_gauge(edit frame: Frame, row: Int, takeoff: Takeoff) {
+  hurdle_column = 11 + gauge_columns
+  write(edit frame, 1, row, [span("Takeoff", gray)])
+  for offset in 1..gauge_columns {
+    clearance = Takeoff { ..takeoff, distance: offset * gauge_scale }.clearance()
+    glyph = match clearance {
+      :clean => "█"
+      :close | :stretched => "▒"
+      :hit => "·"
+    }
+
+    write(edit frame, hurdle_column - offset, row, [span(glyph, clearance_color(clearance))])
+  }
+
+  write(edit frame, hurdle_column, row, [bold("┫")])
+  column = hurdle_column - (takeoff.distance + gauge_scale / 2) / gauge_scale
+  write(edit frame, column - 1, row, [badge(" ▼ ", white)])
+}
+
+fn stride_line(body: Legs) -> List<Run> {
+  [
+    span("Stride     ", gray),
+    bold(meters(body.stride())),
+    span("   {(1000.0 / F64(body.beat)).to_fixed(1)} taps/s"),
+    span("{(F64(body.speed()) / 1000.0).to_fixed(1)} m/s".pad_start(11)),
+    span("     Effort ", gray),
+  ]
+    + Effort.all.map(effort => {
+      if effort == body.effort {
+        badge(" {effort.name.upper_ascii()} ", amber)
+      } else {
+        span(" {effort.name} ", gray)
+      }
+    })
+}
+
+fn energy_line(body: Legs) -> List<Run> {
+  filled = (body.energy * energy_columns).ceil_div(full_energy)
+  color = if filled * 2 > energy_columns {
+    green
+  } else if filled * 5 > energy_columns {
+    amber
+  } else {
+    red
+  }
+
+  [
+    span("Legs       ", gray),
+    span("■".repeat(filled), color),
+    span("·".repeat(energy_columns - filled), gray),
+    span("     Good for ", gray),
+    bold("{body.fewest_strides()}"),
+    span(" strides between", gray),
+  ]
+}
