@@ -3,6 +3,7 @@ import extra/tui { Color, Frame, Run, Style }
 import ./course { Foot }
 import ./hurdling { Clearance }
 import ./lap { Hundredths }
+import ./rivals { Rival }
 
 pub const stage_columns = 80
 pub const stage_rows = 24
@@ -28,6 +29,14 @@ pub table clearance_color(clearance: Clearance) -> Color {
   :clean               => green
   :close or :stretched => amber
   :hit                 => red
+}
+
+// `rival` is none for the player.
+pub table vest_color(rival: Rival?) -> Color {
+  none             => :numbered(226)
+  some(:okafor)    => :numbered(120)
+  some(:lindqvist) => :numbered(111)
+  some(:baptiste)  => :numbered(252)
 }
 
 pub fn span(text: Str, color: Color = white) -> Run {

@@ -6,8 +6,8 @@ import ./hurdling { Takeoff, ideal_distance, slowest_clearance }
 import ./lap { Split }
 import ./legs { Effort, Legs, full_energy }
 import ./paint {
-  amber, badge, bold, centered, clearance_color, foot_color, gray, green, meters, ordinal, red,
-  seconds, span, white, write,
+  amber, badge, bold, centered, clearance_color, foot_color, foot_letter, gray, green, meters,
+  ordinal, red, seconds, span, white, write,
 }
 import ./runner { Runner }
 
@@ -33,6 +33,7 @@ pub fn draw(edit frame: Frame, heat: Heat, now: Int) {
     bold(seconds(time).pad_start(10)),
   ])
 
+  draw_counts(edit frame, player.splits)
   centered(edit frame, top, announcement(heat, now))
   write(edit frame, 1, top + 1, outlook(player))
   if player.forecast() is some(forecast) { draw_gauge(edit frame, top + 2, forecast.takeoff) }
@@ -44,6 +45,22 @@ pub fn draw(edit frame: Frame, heat: Heat, now: Int) {
     span("J", foot_color(:right)),
     span(" right foot   D ease off   K push   Esc give up   Q quit", gray),
   ])
+}
+
+// The stride count and leading leg of each hurdle so far.
+fn draw_counts(edit frame: Frame, splits: [Split]) {
+  for index in 0..hurdle_count {
+    runs: List<Run> = if splits.get(index) is some(split) {
+      [
+        bold("{split.strides}", clearance_color(split.clearance)),
+        bold(foot_letter(split.lead), foot_color(split.lead)),
+      ]
+    } else {
+      [span("···", gray)]
+    }
+
+    write(edit frame, 1 + 8 * index, 1, runs)
+  }
 }
 
 fn key_for(foot: Foot) -> Run {

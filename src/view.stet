@@ -5,6 +5,7 @@ import ./app { App }
 import ./paint { fill_row, night, stage_columns, stage_rows }
 import ./panel
 import ./title
+import ./track
 
 const frame_time = 25ms
 
@@ -48,7 +49,10 @@ fn draw(edit frame: Frame, game: App, now: Int) {
   for row in 0..stage_rows { fill_row(edit stage, row, night) }
   match game.screen {
     :title => title.draw(edit stage)
-    :racing(heat) => panel.draw(edit stage, heat, now - heat.gun)
+    :racing(heat) => {
+      track.draw(edit stage, heat.race, now - heat.gun)
+      panel.draw(edit stage, heat, now - heat.gun)
+    }
   }
 
   for row in 0..frame.rows { fill_row(edit frame, row, night) }

@@ -88,3 +88,37 @@ test "a small terminal is asked to grow" {
   var game = Game.new(each((79, 24), (80, 23), (20, 2)))
   expect game.screen().contains("Enlarge to 80 x 24")
 }
+
+// Returns the column and letter of each mark on the track.
+fn marks_on(screen: Str) -> List<(Int, Char)> {
+  var marks = List<(Int, Char)>()
+  for column, char in screen.lines()[16].char_list() {
+    if char is 'L' | 'R' { marks.push((column, char)) }
+  }
+
+  marks
+}
+
+test "the marks on the track alternate, a present stride apart, up to the counted takeoff" {
+  var game = Game.at_the_gun()
+  _ = game.run(21, 262ms)
+  _ = game.press("j", after: 262ms)
+  screen = game.press(each("d", "", "k"))
+  :racing(heat) = game.state.screen else panic("the race is on")
+  stride = heat.race.player.legs.stride()
+  forecast = heat.race.player.forecast() else panic("there are hurdles left")
+
+  // One stride has been taken since the hurdle. The runner is at column 11, and a column is 50 cm.
+  for i, (column, letter) in marks_on(screen)[..forecast.strides - 1] {
+    expect letter == if i % 2 == 0 { 'L' } else { 'R' }
+    expect ((column - 11) * 500 - (i + 1) * stride).abs() < 500
+  }
+
+  expect screen.lines()[17].trim().ends_with(" {forecast.strides}")
+  expect screen.lines()[1].starts_with(" 20L")
+}
+
+test "a rival who's out of sight is shown at the edge" {
+  var game = Game.at_the_gun()
+  expect game.press("", after: 10s).lines()[4].ends_with(" m >")
+}
