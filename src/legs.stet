@@ -72,6 +72,9 @@ pub fn Legs.stride(self) -> Stride {
 
 pub fn Legs.speed(self) -> Speed { @stride() * 1000 / @beat }
 
+// The stride is still growing quickly, out of the blocks or after a fault.
+pub fn Legs.is_gathering_speed(self) -> Bool { @momentum < 940 }
+
 pub fn Legs.is_at_full_stretch(self) -> Bool { @beat >= full_stretch_beat }
 
 // The count between two hurdles at full stretch, with this effort and the energy that's left now.

@@ -121,6 +121,8 @@ fn outlook(player: Runner) -> List<Run> {
 }
 
 fn advice(takeoff: Takeoff, body: Legs) -> Str {
+  // The marks assume the present stride, so steering by them now would overcorrect.
+  if body.is_gathering_speed() { return "gathering speed..." }
   if takeoff.clearance() is :clean { return "on the mark" }
   if takeoff.speed < slowest_clearance { return "too slow to clear it" }
   if takeoff.distance < ideal_distance(takeoff.speed) { return "too close: tap faster" }
