@@ -2,15 +2,18 @@
 // caller gives the time, as `now`, in milliseconds on any steady clock.
 import random
 import ./course { Foot }
-import ./race { Race }
+import ./race { Placing, Race }
 
 const wait_for_gun = 2400
+
+// How long the runners are watched after the player finishes.
+const run_out = 1500
 
 // `gun` is on the caller's clock, and `last_stumble` is the time since the gun of the latest tap
 // with the wrong foot.
 pub data Heat { race: Race, gun: Int, last_stumble: Int? = none }
 
-pub type Screen = title | racing(Heat)
+pub type Screen = title | racing(Heat) | results(List<Placing>)
 
 pub type App { pub readonly screen: Screen = :title, rng: random.Rng }
 
@@ -21,6 +24,13 @@ pub fn App.start_race(edit self, now: Int) {
 }
 
 pub fn App.show_title(edit self) { @screen = :title }
+
+// Moves on to the results, if it's time to.
+pub fn App.tick(edit self, now: Int) {
+  :racing(heat) = @screen else return
+  field = heat.race.results() else return
+  if now - heat.gun >= heat.race.player.footfall_time + run_out { @screen = :results(field) }
+}
 
 // A tap before the gun is ignored.
 pub fn App.tap(edit self, foot: Foot, now: Int) {

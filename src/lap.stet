@@ -14,3 +14,18 @@ pub data Split { time: Hundredths, strides: Size, lead: Foot, clearance: Clearan
 // `run_in` counts the strides from the last hurdle, including the one that crossed the line.
 pub data Lap { splits: List<Split>, run_in: Size, time: Hundredths }
   where splits.size == hurdle_count
+
+// The time for each stretch of the lap: up to each hurdle, and then the run-in.
+pub fn Lap.intervals(self) -> List<Int> {
+  claim result.size == hurdle_count + 1
+  claim result.sum() == @time
+
+  var intervals = List<Int>(), last = 0
+  for split in @splits {
+    intervals.push(split.time - last)
+    last = split.time
+  }
+
+  intervals.push(@time - last)
+  intervals
+}

@@ -4,6 +4,7 @@ import extra/tui { Frame, Key }
 import ./app { App }
 import ./paint { fill_row, night, stage_columns, stage_rows }
 import ./panel
+import ./results
 import ./title
 import ./track
 
@@ -17,9 +18,7 @@ pub fn show(edit game: App) {
     if is_pressed('j', :right) { game.tap(:right, now) }
     if is_pressed('k', :up) { game.push_harder() }
     if is_pressed('d', :down) { game.ease_off() }
-
-    // The timer's only job is to make the view run again.
-    _ = ui.every("frame", frame_time)
+    if ui.every("frame", frame_time) { game.tick(now) }
   } else if is_pressed(' ', :enter) {
     game.start_race(now)
   }
@@ -49,6 +48,7 @@ fn draw(edit frame: Frame, game: App, now: Int) {
   for row in 0..stage_rows { fill_row(edit stage, row, night) }
   match game.screen {
     :title => title.draw(edit stage)
+    :results(field) => results.draw(edit stage, field)
     :racing(heat) => {
       track.draw(edit stage, heat.race, now - heat.gun)
       panel.draw(edit stage, heat, now - heat.gun)

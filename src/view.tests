@@ -1,4 +1,5 @@
 // A Session runs the view with no terminal.
+import ./lap { Lap }
 
 type Game { state: App, session: ui.Session }
 
@@ -121,4 +122,31 @@ test "the marks on the track alternate, a present stride apart, up to the counte
 test "a rival who's out of sight is shown at the edge" {
   var game = Game.at_the_gun()
   expect game.press("", after: 10s).lines()[4].ends_with(" m >")
+}
+
+// Taps at a steady beat until the finish, and returns the lap.
+fn Game.finish(edit self, gap: Duration) -> Lap {
+  loop {
+    _ = @run(2, gap)
+    if @state.screen is :racing(heat) and heat.race.player.lap is some(finished) { return finished }
+  }
+}
+
+test "the results follow the finish, with each split and stride count beside the rivals'" {
+  var game = Game.at_the_gun()
+  finished = game.finish(270ms)
+  expect game.press(" fj").contains("Finished in 51.00")
+
+  screen = game.press("", after: 1500ms)
+  expect screen.contains("You finish 3rd in 51.00")
+  rows = screen.lines().map(line => line.words().list().join(" "))
+  expect rows[4] == "1 Okafor 2 Lindqvist 3 YOU 4 Baptiste"
+  expect rows[6].words().list()[5..7] == ["5.67", "20LX"]
+  expect rows[15].words().list()[5..7] == ["4.86", "17Lc"]
+  expect rows[16].words().list()[5..7] == ["5.91", "{finished.run_in}"]
+  expect rows[17].words().get(3) == "51.00"
+
+  // The player's fingers may still be running.
+  expect game.press("fjfjdk") == screen
+  expect game.press(" ").contains("On your marks") and game.strides() == 0
 }

@@ -1,0 +1,76 @@
+// The screen after a race: a column for each lap, with a row for each hurdle.
+import extra/tui { Color, Frame }
+import ./course { hurdle_count }
+import ./hurdling { Clearance }
+import ./lap { Lap }
+import ./paint {
+  amber, badge, bold, centered, clearance_color, foot_color, foot_letter, gray, green, ordinal,
+  seconds, span, vest_color, write,
+}
+import ./race { Placing }
+
+const label_columns = 9
+const lap_columns = 14
+const heading_row = 4
+const first_split_row = heading_row + 2
+const run_in_row = first_split_row + hurdle_count
+
+table fault_sign(clearance: Clearance) -> Str {
+  :clean     => ""
+  :close     => "c"
+  :stretched => "s"
+  :hit       => "X"
+}
+
+pub fn draw(edit frame: Frame, field: [Placing]) {
+  own = field.first_where(placing => placing.rival is none) else panic("the player ran")
+  headline = if own.place == 1 { "You win" } else { "You finish {ordinal(own.place)}" }
+  centered(edit frame, 1, [bold("{headline} in {seconds(own.lap.time)}", amber)])
+
+  write(edit frame, 1, first_split_row - 1, [span("Hurdle", gray)])
+  for index in 0..hurdle_count {
+    write(edit frame, 1, first_split_row + index, [span("{index + 1}".pad_start(6), gray)])
+  }
+
+  write(edit frame, 1, run_in_row, [span("Run-in", gray)])
+  write(edit frame, 1, run_in_row + 1, [span("Finish", gray)])
+  for position, placing in field {
+    name = placing.rival?.title else "YOU"
+    draw_lap(edit frame, position, "{placing.place} {name}", vest_color(placing.rival), placing.lap)
+  }
+
+  centered(edit frame, 20, [
+    span("Seconds, strides and leading leg. ", gray),
+    span("c", clearance_color(:close)),
+    span(" too close  ", gray),
+    span("s", clearance_color(:stretched)),
+    span(" stretched  ", gray),
+    span("X", clearance_color(:hit)),
+    span(" hit", gray),
+  ])
+  centered(edit frame, 22, [
+    badge(" Space ", green),
+    span(" to race again     Esc for help     Q to quit", gray),
+  ])
+}
+
+fn draw_lap(edit frame: Frame, position: Int, heading: Str, color: Color, finished: Lap) {
+  column = label_columns + position * lap_columns
+  write(edit frame, column, heading_row, [badge(" {heading}".pad_end(lap_columns - 1), color)])
+
+  times = finished.intervals().map(time => seconds(time).pad_start(6))
+  for index, split in finished.splits {
+    write(edit frame, column, first_split_row + index, [
+      span(times[index]),
+      bold("{split.strides}".pad_start(4), clearance_color(split.clearance)),
+      span(foot_letter(split.lead), foot_color(split.lead)),
+      span(fault_sign(split.clearance), clearance_color(split.clearance)),
+    ])
+  }
+
+  write(edit frame, column, run_in_row, [
+    span(times[hurdle_count]),
+    span("{finished.run_in}".pad_start(4)),
+  ])
+  write(edit frame, column, run_in_row + 1, [bold(seconds(finished.time).pad_start(6), color)])
+}
