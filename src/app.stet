@@ -2,6 +2,7 @@
 // caller gives the time, as `now`, in milliseconds on any steady clock.
 import random
 import ./course { Foot }
+import ./lap { Lap, personal_best }
 import ./race { Placing, Race }
 
 const wait_for_gun = 2400
@@ -10,17 +11,23 @@ const wait_for_gun = 2400
 const run_out = 1500
 
 // `gun` is on the caller's clock, and `last_stumble` is the time since the gun of the latest tap
-// with the wrong foot.
-pub data Heat { race: Race, gun: Int, last_stumble: Int? = none }
+// with the wrong foot. `to_beat` is the personal best as it stood at the start.
+pub data Heat { race: Race, gun: Int, to_beat: Lap?, last_stumble: Int? = none }
 
-pub type Screen = title | racing(Heat) | results(List<Placing>)
+pub type Screen = title | racing(Heat) | results(field: List<Placing>, to_beat: Lap?)
 
-pub type App { pub readonly screen: Screen = :title, rng: random.Rng }
+pub type App { pub readonly screen: Screen = :title, pub readonly best: Lap?, rng: random.Rng }
+  // A best is never lost, and only a faster lap replaces it.
+  claim every method {
+    if old @best is some(earlier) {
+      @best is some(best) and (best == earlier or best.time < earlier.time)
+    }
+  }
 
-pub fn App.new(seed: Int) -> App { App { rng: random.new(seed) } }
+pub fn App.new(seed: Int, best: Lap?) -> App { App { best, rng: random.new(seed) } }
 
 pub fn App.start_race(edit self, now: Int) {
-  @screen = :racing(Heat { race: Race.new(edit @rng), gun: now + wait_for_gun })
+  @screen = :racing(Heat { race: Race.new(edit @rng), gun: now + wait_for_gun, to_beat: @best })
 }
 
 pub fn App.show_title(edit self) { @screen = :title }
@@ -29,7 +36,9 @@ pub fn App.show_title(edit self) { @screen = :title }
 pub fn App.tick(edit self, now: Int) {
   :racing(heat) = @screen else return
   field = heat.race.results() else return
-  if now - heat.gun >= heat.race.player.footfall_time + run_out { @screen = :results(field) }
+  if now - heat.gun >= heat.race.player.footfall_time + run_out {
+    @screen = :results(field, heat.to_beat)
+  }
 }
 
 // A tap before the gun is ignored.
@@ -37,6 +46,7 @@ pub fn App.tap(edit self, foot: Foot, now: Int) {
   if edit @screen is :racing(heat) and now >= heat.gun {
     time = now - heat.gun
     if heat.race.player.tap(foot, time) is :wrong_foot { heat.last_stumble = time }
+    if heat.race.player.lap is some(finished) { @best = personal_best(@best, finished) }
   }
 }
 

@@ -15,6 +15,15 @@ pub data Split { time: Hundredths, strides: Size, lead: Foot, clearance: Clearan
 pub data Lap { splits: List<Split>, run_in: Size, time: Hundredths }
   where splits.size == hurdle_count
 
+// A tie leaves the earlier lap standing.
+pub fn personal_best(earlier: Lap?, latest: Lap) -> Lap {
+  claim result == latest or result == earlier
+  claim result.time <= latest.time
+  claim if earlier is some(best) { result == best or result.time < best.time }
+
+  if earlier is some(best) and best.time <= latest.time { best } else { latest }
+}
+
 // The time for each stretch of the lap: up to each hurdle, and then the run-in.
 pub fn Lap.intervals(self) -> List<Int> {
   claim result.size == hurdle_count + 1

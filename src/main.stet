@@ -33,7 +33,7 @@ fn run_on_screen(edit app: App) -> ui.Ending {
 
 fn main() -> u8 {
   _ = cli.read<Options>("thirteen-strides") catch e { return cli.report(e) }
-  var app = App.new(Random.below(1 << 62))
+  var app = App.new(Random.below(1 << 62), none)
   ending = run_on_screen(edit app) catch e {
     return io.report(1, "thirteen-strides: can't use the terminal: {e}")
   }

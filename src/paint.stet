@@ -72,6 +72,15 @@ pub fn centered(edit frame: Frame, row: Int, runs: [Run]) {
 // As in "47.30".
 pub fn seconds(time: Hundredths) -> Text { "{time / 100}.{(time % 100).zero_pad(2)}" }
 
+// How a time compares with the personal best's, as in "-0.12".
+pub fn margin(time: Hundredths, best: Hundredths) -> Run {
+  if time < best {
+    span("-{seconds(best - time)}", green)
+  } else {
+    span("+{seconds(time - best)}", red)
+  }
+}
+
 pub fn meters(millimeters: Int) -> Text { "{(F64(millimeters) / 1000.0).to_fixed(2)} m" }
 
 pub table ordinal(place: Int) -> Text {

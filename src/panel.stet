@@ -6,8 +6,8 @@ import ./hurdling { Takeoff, ideal_distance, slowest_clearance }
 import ./lap { Split }
 import ./legs { Effort, Legs, full_energy }
 import ./paint {
-  amber, badge, bold, centered, clearance_color, foot_color, foot_letter, gray, green, meters,
-  ordinal, red, seconds, span, white, write,
+  amber, badge, bold, centered, clearance_color, foot_color, foot_letter, gray, green, margin,
+  meters, ordinal, red, seconds, span, white, write,
 }
 import ./runner { Runner }
 
@@ -32,6 +32,10 @@ pub fn draw(edit frame: Frame, heat: Heat, now: Int) {
     bold(ordinal(heat.race.place(now)), amber),
     bold(seconds(time).pad_start(10)),
   ])
+
+  if heat.to_beat is some(best) {
+    write(edit frame, 48, 0, [span("Best {seconds(best.time)}", gray)])
+  }
 
   draw_counts(edit frame, player.splits)
   centered(edit frame, top, announcement(heat, now))
@@ -85,7 +89,9 @@ fn announcement(heat: Heat, now: Int) -> List<Run> {
 
   if player.footfall == blocks { return [badge("  GO!  ", green), span("  "), next_key] }
   split = player.splits.last() else return []
-  last_hurdle(player.splits.size, split)
+  report = last_hurdle(player.splits.size, split)
+  best = heat.to_beat else return report
+  report + [span("  "), margin(split.time, best.splits[player.splits.size - 1].time)]
 }
 
 fn last_hurdle(number: Int, split: Split) -> List<Run> {

@@ -1,11 +1,11 @@
 // The screen after a race: a column for each lap, with a row for each hurdle.
-import extra/tui { Color, Frame }
+import extra/tui { Color, Frame, Run }
 import ./course { hurdle_count }
 import ./hurdling { Clearance }
-import ./lap { Lap }
+import ./lap { Lap, personal_best }
 import ./paint {
-  amber, badge, bold, centered, clearance_color, foot_color, foot_letter, gray, green, ordinal,
-  seconds, span, vest_color, write,
+  amber, badge, bold, centered, clearance_color, foot_color, foot_letter, gray, green, margin,
+  ordinal, seconds, span, vest_color, write,
 }
 import ./race { Placing }
 
@@ -22,10 +22,20 @@ table fault_sign(clearance: Clearance) -> Str {
   :hit       => "X"
 }
 
-pub fn draw(edit frame: Frame, field: [Placing]) {
+pub fn draw(edit frame: Frame, field: [Placing], to_beat: Lap?) {
   own = field.first_where(placing => placing.rival is none) else panic("the player ran")
   headline = if own.place == 1 { "You win" } else { "You finish {ordinal(own.place)}" }
   centered(edit frame, 1, [bold("{headline} in {seconds(own.lap.time)}", amber)])
+  is_record = personal_best(to_beat, own.lap) != to_beat
+  var verdict: List<Run> = [
+    if is_record { bold("A new personal best!", green) } else { span("Against your best:", gray) },
+  ]
+  if to_beat is some(best) {
+    verdict += [span(" "), margin(own.lap.time, best.time)]
+    draw_lap(edit frame, field.size, if is_record { "Old best" } else { "Your best" }, gray, best)
+  }
+
+  centered(edit frame, 2, verdict)
 
   write(edit frame, 1, first_split_row - 1, [span("Hurdle", gray)])
   for index in 0..hurdle_count {

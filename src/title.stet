@@ -1,6 +1,7 @@
 // The first screen, which explains the game.
 import extra/tui { Frame }
-import ./paint { amber, badge, bold, centered, foot_color, gray, green, span, write }
+import ./lap { Lap }
+import ./paint { amber, badge, bold, centered, foot_color, gray, green, seconds, span, write }
 
 const banner = [
   "▀█▀ █ █ █ █▀▄ ▀█▀ █▀▀ █▀▀ █▄ █   █▀▀ ▀█▀ █▀▄ █ █▀▄ █▀▀ █▀▀",
@@ -8,7 +9,7 @@ const banner = [
   " ▀  ▀ ▀ ▀ ▀ ▀  ▀  ▀▀▀ ▀▀▀ ▀  ▀   ▀▀▀  ▀  ▀ ▀ ▀ ▀▀  ▀▀▀ ▀▀▀",
 ]
 
-pub fn draw(edit frame: Frame) {
+pub fn draw(edit frame: Frame, best: Lap?) {
   for row, line in banner { centered(edit frame, 1 + row, [span(line, amber)]) }
   centered(edit frame, 4, [bold("B  E  T  W  E  E  N")])
 
@@ -53,6 +54,15 @@ pub fn draw(edit frame: Frame) {
     span("Start with 20 to the first hurdle and 13 between. It won't", gray),
   ])
   write(edit frame, 15, 17, [span("last: you choose when to go to 14 or 15.", gray)])
+
+  if best is some(record) {
+    counts = record.splits.map(split => "{split.strides}").join(" ")
+    centered(edit frame, 20, [
+      span("Personal best "),
+      bold(seconds(record.time), amber),
+      span("   {counts}", gray),
+    ])
+  }
 
   centered(edit frame, 22, [badge(" Space ", green), span(" to race     Q to quit", gray)])
 }

@@ -47,8 +47,8 @@ fn draw(edit frame: Frame, game: App, now: Int) {
   var stage = Frame.new((stage_columns, stage_rows))
   for row in 0..stage_rows { fill_row(edit stage, row, night) }
   match game.screen {
-    :title => title.draw(edit stage)
-    :results(field) => results.draw(edit stage, field)
+    :title => title.draw(edit stage, game.best)
+    :results(field, to_beat) => results.draw(edit stage, field, to_beat)
     :racing(heat) => {
       track.draw(edit stage, heat.race, now - heat.gun)
       panel.draw(edit stage, heat, now - heat.gun)

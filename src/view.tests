@@ -4,7 +4,7 @@ import ./lap { Lap }
 type Game { state: App, session: ui.Session }
 
 fn Game.new(size: (Int, Int) = (80, 24)) -> Game {
-  var game = Game { state: App.new(1), session: ui.Session.new(size) }
+  var game = Game { state: App.new(1, none), session: ui.Session.new(size) }
   _ = game.screen()
   game
 }
@@ -149,4 +149,39 @@ test "the results follow the finish, with each split and stride count beside the
   // The player's fingers may still be running.
   expect game.press("fjfjdk") == screen
   expect game.press(" ").contains("On your marks") and game.strides() == 0
+}
+
+// Starts another race, runs it, and returns the results.
+fn Game.race_again(edit self, gap: Duration) -> Text {
+  _ = @press("\x1b")
+  _ = @press(" ")
+  _ = @press("", after: 2400ms)
+  _ = @finish(gap)
+  @press("", after: 1500ms)
+}
+
+test "only a faster lap becomes the personal best" {
+  var game = Game.new()
+  expect game.race_again(270ms).contains("A new personal best!\n")
+  expect game.race_again(270ms).contains("Against your best: +0.00")
+
+  slower = game.race_again(400ms)
+  expect slower.contains("Against your best: +") and slower.lines()[4].contains("Your best")
+  expect slower.lines()[17].ends_with("51.00") and game.state.best?.time == 5100
+
+  faster = game.race_again(262ms)
+  expect faster.contains("A new personal best! -") and faster.lines()[4].contains("Old best")
+  expect faster.lines()[17].ends_with("51.00")
+    and game.state.best is some(best)
+    and best.time < 5100
+}
+
+test "each hurdle is compared with the best, and giving up leaves the best alone" {
+  var game = Game.new()
+  _ = game.race_again(270ms)
+  _ = game.press(" ")
+  _ = game.press("", after: 2400ms)
+  screen = game.run(21, 262ms)
+  expect screen.contains("Best 51.00") and screen.contains("at 5.51  -0.16")
+  expect game.press("\x1b").contains("Personal best 51.00   20 15 15 14 16 15 15 15 15 17")
 }
