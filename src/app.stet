@@ -16,7 +16,13 @@ pub data Heat { race: Race, gun: Int, to_beat: Lap?, last_stumble: Int? = none }
 
 pub type Screen = title | racing(Heat) | results(field: List<Placing>, to_beat: Lap?)
 
-pub type App { pub readonly screen: Screen = :title, pub readonly best: Lap?, rng: random.Rng }
+pub type App {
+  pub readonly screen: Screen = :title,
+  pub readonly best: Lap?,
+  // Trouble with the saved best, which is shown between races.
+  pub warning: Text = "",
+  rng: random.Rng,
+}
   // A best is never lost, and only a faster lap replaces it.
   claim every method {
     if old @best is some(earlier) {

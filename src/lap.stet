@@ -1,4 +1,5 @@
 // The record of a finished lap.
+import json { Json }
 import ./course { Foot, hurdle_count }
 import ./hurdling { Clearance }
 
@@ -13,7 +14,11 @@ pub data Split { time: Hundredths, strides: Size, lead: Foot, clearance: Clearan
 
 // `run_in` counts the strides from the last hurdle, including the one that crossed the line.
 pub data Lap { splits: List<Split>, run_in: Size, time: Hundredths }
-  where splits.size == hurdle_count
+  where splits.size == hurdle_count,
+    every i in 1..splits.size { splits[i - 1].time <= splits[i].time },
+    every split in splits { split.time <= time }
+
+pub Lap is Json { is_saved = true }
 
 // A tie leaves the earlier lap standing.
 pub fn personal_best(earlier: Lap?, latest: Lap) -> Lap {
@@ -25,11 +30,11 @@ pub fn personal_best(earlier: Lap?, latest: Lap) -> Lap {
 }
 
 // The time for each stretch of the lap: up to each hurdle, and then the run-in.
-pub fn Lap.intervals(self) -> List<Int> {
+pub fn Lap.intervals(self) -> List<Hundredths> {
   claim result.size == hurdle_count + 1
   claim result.sum() == @time
 
-  var intervals = List<Int>(), last = 0
+  var intervals = List<Hundredths>(), last = 0
   for split in @splits {
     intervals.push(split.time - last)
     last = split.time

@@ -7,6 +7,8 @@ import screen_io { ScreenIo }
 import terminal
 import extra/term_ui as ui
 import ./app { App }
+import ./best_file
+import ./lap { Lap }
 import ./view
 
 // Run a lap of hurdles by tapping out strides.
@@ -18,11 +20,45 @@ const time_to_stop = 5s
 // Without Alt, an Esc in the middle of a run of taps is still an Esc.
 const screen_options = ui.Options { uses_mouse: false, uses_alt: false }
 
+const save_delay = 100ms
+
+// `tried` is the last best that was loaded, or that a save was tried for.
+type State { app: App, tried: Lap?, is_unsaved: Bool = false }
+
+// The game can still be played if the saved best can't be read.
+fn load() -> State {
+  var warning = ""
+  best: Lap? = best_file.load() catch e {
+    warning = "Can't read your best: {e}"
+    none
+  }
+
+  var app = App.new(Random.below(1 << 62), best)
+  app.warning = warning
+  State { app, tried: best }
+}
+
+fn save(edit state: State) {
+  best = state.app.best else return
+  (state.tried, state.is_unsaved) = (best, true)
+  best_file.save(best)
+  state.is_unsaved = false
+  state.app.warning.clear()
+}
+
+// A save that fails is tried again when the program ends.
+fn autosave(edit state: State) {
+  if state.app.best != state.tried and ui.every("save", save_delay) {
+    save(edit state) catch e { state.app.warning = "Your best isn't saved: {e}" }
+  }
+}
+
 // Takes over the terminal, runs the view until it ends, and then puts the terminal back.
-fn run_on_screen(edit app: App) -> ui.Ending {
+fn run_on_screen(edit state: State) -> ui.Ending {
   (ending, received) = terminal.full_screen(time_to_stop, screen => with ScreenIo = screen.io() {
-    ui.run(edit app, screen_options, (edit draft, edit provider) => with ui.View = edit provider {
-      view.show(edit draft)
+    ui.run(edit state, screen_options, (edit draft, edit provider) => with ui.View = edit provider {
+      view.show(edit draft.app)
+      autosave(edit draft)
     })
   })
 
@@ -33,9 +69,15 @@ fn run_on_screen(edit app: App) -> ui.Ending {
 
 fn main() -> u8 {
   _ = cli.read<Options>("thirteen-strides") catch e { return cli.report(e) }
-  var app = App.new(Random.below(1 << 62), none)
-  ending = run_on_screen(edit app) catch e {
+  var state = load()
+  ending = run_on_screen(edit state) catch e {
     return io.report(1, "thirteen-strides: can't use the terminal: {e}")
+  }
+
+  if state.is_unsaved or state.app.best != state.tried {
+    save(edit state) catch e {
+      return io.report(1, "thirteen-strides: your best isn't saved: {e}")
+    }
   }
 
   match ending {

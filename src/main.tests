@@ -1,9 +1,13 @@
 // These tests run the real main on a fake terminal. Time is simulated, so waiting takes no time.
 import sockets { FakeSignals }
-import system { FakeEnv, FakeLog, FakeStdin, FakeStdout }
+import system { FakeDisk, FakeEnv, FakeLog, FakeStdin, FakeStdout }
+import tasks
 import unix { FakeTerminal }
 
-with Env = FakeEnv.new(),
+const best_path = "/home/ann/.local/state/thirteen-strides/best.json"
+
+with Env = FakeEnv { vars: Map.of_pairs([("HOME", "/home/ann")]), arguments: [] },
+  Fs, Disk, FileInfo, FileControl = FakeDisk.new(),
   Log = FakeLog.new(),
   Signals = FakeSignals.new(),
   Stdin = FakeStdin { input: [], stays_open: true },
@@ -35,4 +39,55 @@ test "the terminal is put back after SIGTERM" {
 test "it says so if there's no terminal" {
   Terminal.attached = false
   expect main() == 1 and Log.lines.any(line => line.contains("can't use the terminal"))
+}
+
+// Starts a race and taps for 53 s, which is long enough to finish but not to reach the results.
+fn type_a_lap() {
+  Stdin.after(1s, " ")
+  for step in 1..=190 {
+    Stdin.after(3400ms + 270ms * step, if step % 2 == 1 { "f" } else { "j" })
+  }
+}
+
+test "a best is saved as soon as it's run, and is there the next time" {
+  run_as_written()
+  type_a_lap()
+  Stdin.after(55s, "q")
+  (code, was_saved) = tasks.all(
+    () => main(),
+    () => {
+      _ = tasks.sleep(54900ms)
+      Fs.files.has(best_path)
+    },
+  )
+  expect code == 0 and was_saved
+
+  Stdin.after(1s, "q")
+  expect main() == 0 and Stdout.out.contains("51.00\x1b")
+  expect load().app.best?.time == 5100
+}
+
+test "a best is saved even if the player quits on the line" {
+  run_as_written()
+  type_a_lap()
+  Stdin.after(3400ms + 270ms * 189 + 1ms, each("q", "\x03"))
+  _ = main()
+  expect best_file.load()?.time == 5100
+}
+
+test "the player is told if a best can't be saved" {
+  run_as_written()
+  Fs.free_bytes = 0
+  type_a_lap()
+  Stdin.after(60s, "q")
+  expect main() == 1 and Stdout.out.contains("Your best isn't saved")
+  expect Log.lines.any(line => line.contains("your best isn't saved"))
+}
+
+test "the game starts with a warning if the saved best is damaged" {
+  run_as_written()
+  Fs.files[best_path] = copy "shopping list".bytes
+  Stdin.after(1s, "q")
+  expect main() == 0 and Stdout.out.contains("Can't read your best")
+  expect Fs.files[best_path] == "shopping list"
 }

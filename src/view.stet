@@ -2,7 +2,7 @@
 import extra/term_ui as ui
 import extra/tui { Frame, Key }
 import ./app { App }
-import ./paint { fill_row, night, stage_columns, stage_rows }
+import ./paint { fill_row, night, red, span, stage_columns, stage_rows, write }
 import ./panel
 import ./results
 import ./title
@@ -53,6 +53,10 @@ fn draw(edit frame: Frame, game: App, now: Int) {
       track.draw(edit stage, heat.race, now - heat.gun)
       panel.draw(edit stage, heat, now - heat.gun)
     }
+  }
+
+  if game.screen is not :racing(_) {
+    write(edit stage, 1, stage_rows - 1, [span(game.warning, red)])
   }
 
   for row in 0..frame.rows { fill_row(edit frame, row, night) }
