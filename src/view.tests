@@ -185,3 +185,39 @@ test "each hurdle is compared with the best, and giving up leaves the best alone
   expect screen.contains("Best 51.00") and screen.contains("at 5.51  -0.16")
   expect game.press("\x1b").contains("Personal best 51.00   20 15 15 14 16 15 15 15 15 17")
 }
+
+type Move = run(steps: Steps, gap_ms: u8) | key(Pressed) | wait(u16) | resize(u8, u8)
+type Steps = Int where 0 <= it <= 60
+
+table Pressed | bytes: Str {
+  left        | "f"
+  right       | "j"
+  push        | "k"
+  ease        | "d"
+  start       | " "
+  give_up     | "\x1b"
+}
+
+test "no mix of taps, waits and window sizes breaks the screen" (moves: List<Move>) {
+  set_time_limit(120s)
+  var game = Game.at_the_gun()
+  for move in moves.first_items(12) {
+    match move {
+      :run(steps, gap_ms) => _ = game.run(steps, 2ms * Int(gap_ms))
+      :key(key) => _ = game.press(key.bytes)
+      :wait(ms) => _ = game.press("", after: 1ms * Int(ms))
+      :resize(columns, rows) => game.session.resize((columns, rows))
+    }
+  }
+
+  game.session.resize((80, 24))
+  expect game.screen().contains("Q to quit") or game.screen().contains("Q quit")
+}
+
+test "a runner who wanders off for a day can still finish" {
+  var game = Game.at_the_gun()
+  _ = game.run(40, 270ms)
+  expect game.press("", after: 24h).contains("86410.80")
+  _ = game.finish(1s)
+  expect game.press("", after: 1500ms).contains("You finish 4th")
+}
