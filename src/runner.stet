@@ -22,6 +22,7 @@ pub type Runner {
 }
   claim @splits.size == @footfall.hurdles
   claim (@lap is not none) == @footfall.is_past_finish()
+  claim if @lap is some(finished) { finished.splits == @splits and finished.run_in == @strides }
   // An odd count keeps the leading leg, and an even count swaps it.
   claim every i, split in @splits {
     (split.lead == lead_before(@splits, i)) == (split.strides % 2 == 1)
@@ -91,6 +92,11 @@ pub fn Runner.tap(edit self, foot: Foot, now: Size) -> TapResult {
   // However the keys are hit, no stride between hurdles is faster than 11 m/s.
   claim if @footfall.hurdles == old @footfall.hurdles {
     @footfall.at - old @footfall.at <= 11 * (@footfall_time - old @footfall_time)
+  }
+
+  // Nobody lands from a faulty takeoff at full flight.
+  claim if result == :stepped and (old self).takeoff() is some(jump) {
+    @legs.momentum <= 1000 - jump.loss()
   }
 
   // A stride is counted once, and a hurdle is recorded with that count and the takeoff's verdict.
