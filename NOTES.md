@@ -13,3 +13,19 @@
 5. Mashing or holding keys can't carry me faster than a sprinter, and my rivals run by the same rules.
 6. My results are what I ran: all ten hurdles in order, with their exact stride counts, and splits that add up to my time.
 7. My personal best is only ever replaced by a faster lap that I finished.
+
+## Other rules
+- The lap is 400 m, with ten hurdles: the first at 45 m, and the rest 35 m apart.
+- The left foot takes the first stride, so an even count to the first hurdle leads with the left.
+- A count leaves out the step over the hurdle. A split is taken when the leading foot lands, always 1.4 m past it.
+- A runner takes off when another stride would land within 0.8 m of the hurdle.
+- The ideal takeoff is 2.1 m out at 9 m/s, and nearer when slower. It's clean within 45 cm of that with the left leg leading, and 30 cm with the right. Up to 50 cm further off is too close or stretched. Beyond that, or below 4 m/s, the hurdle is hit.
+- Too close or stretched costs 12% of the speed, a hit 32%, and the weaker leg 6% more. Each also costs energy. The speed comes back over the next few strides.
+- A tap's timing changes the strides after it, and not its own. A change of effort moves the marks at once.
+- Tapping slower than 3.3 a second doesn't lengthen the stride, and faster than 4 a second doesn't add speed. Once the legs are empty, effort makes no difference.
+- A tap with the wrong foot, or before the gun, does nothing. There are no false starts.
+- A tap that's too early for the legs lands as soon as they allow. Further taps are dropped until it has.
+- There's no pause. The clock runs while the game is suspended or the window is too small, and a runner who stops has to gather speed again.
+- Times are rounded up to a hundredth. Equal times share a place, and equalling the personal best doesn't replace it.
+- The rivals keep their plans from race to race, but their taps are uneven, so their times vary.
+- A saved best that can't be read is never overwritten. The game warns and plays on. If a new best still can't be saved at the end, it says why and exits with 1.

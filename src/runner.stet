@@ -137,6 +137,8 @@ pub fn Runner.tap(edit self, foot: Foot, now: Size) -> TapResult {
   if landing.is_past_finish() {
     // The clock stops at the line, which is partway through this stride.
     to_line = (landing_time - @footfall_time) * (lap_length - @footfall.at) / stride
+
+    // allow(slow-guard): it looks at ten splits, once in a lap.
     @lap = Lap { splits: @splits, run_in: @strides, time: official_time(@footfall_time + to_line) }
   }
 
