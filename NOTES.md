@@ -20,7 +20,7 @@
 - A count leaves out the step over the hurdle. A split is taken when the leading foot lands, always 1.4 m past it.
 - A runner takes off when another stride would land within 0.8 m of the hurdle.
 - The ideal takeoff is 2.1 m out at 9 m/s, and nearer when slower. It's clean within 45 cm of that with the left leg leading, and 30 cm with the right. Up to 50 cm further off is too close or stretched. Beyond that, or below 4 m/s, the hurdle is hit.
-- Too close or stretched costs 12% of the speed, a hit 32%, and the weaker leg 6% more. Each also costs energy. The speed comes back over the next few strides.
+- Too close or stretched costs 12% of the speed, a hit 32%, and the weaker leg 6% more. Each also costs energy. The speed comes back over the next few strides. That loss comes on top of any from stopping.
 - A tap's timing changes the strides after it, and not its own. A change of effort moves the marks at once.
 - Tapping slower than 3.3 a second doesn't lengthen the stride, and faster than 4 a second doesn't add speed. Once the legs are empty, effort makes no difference.
 - A tap with the wrong foot, or before the gun, does nothing. There are no false starts.

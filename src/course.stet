@@ -14,7 +14,7 @@ const landing_distance = 1400
 pub const landing_to_hurdle = hurdle_spacing - landing_distance
 
 // No legs take a stride outside this range (see `Legs.stride`).
-pub type Stride = Int where 300 <= it <= 3000
+pub type Stride = Int where 250 <= it <= 3000
 
 pub type HurdlesPassed = Int where 0 <= it <= hurdle_count
 

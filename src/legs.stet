@@ -1,6 +1,6 @@
 // What sets the length of a stride: cadence, effort, tiredness and momentum.
 import ./course { Stride, landing_to_hurdle }
-import ./hurdling { Loss, Speed, Takeoff, ideal_distance }
+import ./hurdling { Speed, Takeoff, ideal_distance }
 
 // The milliseconds from one tap to the next, averaged over the last few.
 pub type Beat = Int where shortest_beat <= it <= longest_beat
@@ -19,8 +19,8 @@ const longest_flight = 450
 pub const full_energy = 10_000
 pub type Energy = Int where 0 <= it <= full_energy
 
-// In thousandths of full flight.
-type Momentum = Int where standing_momentum <= it <= 1000
+// In thousandths of full flight. It's below `standing_momentum` only for the stride after a fault.
+type Momentum = Int where 330 <= it <= 1000
 const standing_momentum = 550
 
 // `reach` is a fresh stride in millimeters, and `cost` is the energy that it takes.
@@ -84,23 +84,41 @@ pub fn Legs.fewest_strides(self) -> Int {
 }
 
 // Follows a footfall that came `gap` milliseconds after the one before it.
-pub fn Legs.keep_time(edit self, gap: Size) {
+fn Legs.keep_time(edit self, gap: Size) {
   @beat = (2 * @beat + gap.clamp(shortest_beat, longest_beat)) / 3
   if gap > longest_flight {
     @momentum = max(@momentum - (gap - longest_flight) / 2, standing_momentum)
   }
 }
 
-// Pays for one step. `loss` is what a hurdle cost, if the step crossed one.
-pub fn Legs.step(edit self, loss: Loss) {
-  claim @energy < old @energy or @energy == 0
+// The legs after any step, before a hurdle has had its say. `gap` is the milliseconds since the
+// last footfall, or none out of the blocks.
+pub fn Legs.after_step(self, gap: Size?) -> Legs {
+  claim result.energy < @energy or result.energy == 0
 
   // A quick step costs more than a slow one, though it's shorter.
   cost = @effort.cost * natural_beat * natural_beat / (@beat * @beat)
-  @energy = max(@energy - cost - loss / 2, 0)
+  regained = max(@momentum + (1000 - @momentum).ceil_div(5), standing_momentum)
+  var after = Legs { ..self, energy: max(@energy - cost, 0), momentum: regained }
+  if gap is some(ms) { after.keep_time(ms) }
+  after
+}
 
-  regained = @momentum + (1000 - @momentum).ceil_div(5)
-  @momentum = max(regained * (1000 - loss) / 1000, standing_momentum)
+// Pays for a hurdle. This comes after the step's timing, and has no floor, so that the loss can't
+// be hidden in the one from a long wait.
+pub fn Legs.land_from(edit self, takeoff: Takeoff) {
+  proved require @momentum >= standing_momentum
+
+  claim @energy <= old @energy
+  claim if takeoff.loss() == 0 { self == old self } else { @speed() < (old self).speed() }
+
+  loss = takeoff.loss()
+  @energy = max(@energy - loss / 2, 0)
+  proof tiring_never_lengthens_the_stride(old self, @energy)
+  spec tired = self
+  @momentum = @momentum * (1000 - loss) / 1000
+  prove loss == 0 or @momentum <= tired.momentum - 30
+  prove loss == 0 or @stride() < tired.stride()
 }
 
 pub proof fn tiring_never_lengthens_the_stride(legs: Legs, energy: Energy) {
@@ -119,19 +137,4 @@ pub proof fn quicker_taps_never_lengthen_the_stride(legs: Legs, beat: Beat) {
 
 pub proof fn more_effort_never_shortens_the_stride(legs: Legs) {
   claim Legs { ..legs, effort: legs.effort.harder() }.stride() >= legs.stride()
-}
-
-// Whatever state the legs are in, they leave a hurdle slower for any fault that `Takeoff.loss`
-// finds.
-pub fn a_fault_costs_speed(legs: Legs, takeoff: Takeoff) -> Bool {
-  claim result
-
-  var faultless = legs, actual = legs
-  faultless.step(0)
-  actual.step(takeoff.loss())
-  prove takeoff.loss() == 0 or actual.momentum <= faultless.momentum - 30
-  proof tiring_never_lengthens_the_stride(faultless, actual.energy)
-  spec tired = Legs { ..faultless, energy: actual.energy }
-  prove takeoff.loss() == 0 or actual.stride() < tired.stride()
-  takeoff.loss() == 0 or actual.speed() < faultless.speed()
 }

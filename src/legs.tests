@@ -1,3 +1,5 @@
+import ./course { Foot }
+
 const flying = Legs { momentum: 1000 }
 
 // The stride that fits this many between a landing and a takeoff at 2.1 m.
@@ -13,12 +15,10 @@ test "fresh legs can take thirteen strides, and tired ones can't at any cadence 
 expect flying.fewest_strides() == 12 and Legs { energy: 5000 }.fewest_strides() == 14
 
 test "mashing is no faster than four taps a second, and tires the legs sooner" {
-  var brisk = Legs { ..flying, beat: 250 }, mashing = Legs { ..flying, beat: 125 }
+  brisk = Legs { ..flying, beat: 250 }
+  mashing = Legs { ..flying, beat: 125 }
   expect mashing.speed() <= brisk.speed()
-
-  brisk.step(0)
-  mashing.step(0)
-  expect mashing.energy < brisk.energy
+  expect mashing.after_step(125).energy < brisk.after_step(250).energy
 }
 
 test "effort makes no difference to empty legs" {
@@ -35,6 +35,24 @@ test "a runner who stops has to get going again" {
   var legs = flying
   legs.keep_time(1h.ms())
   expect legs.momentum == standing_momentum
-  for _ in 0..25 { legs.step(0) }
+  for _ in 0..25 { legs = legs.after_step(natural_beat) }
   expect legs.momentum == 1000
+}
+
+test "a fault costs its share of the speed and some energy, and the speed comes back" {
+  (distance, lead, momentum, energy) = each(
+    (2100, Foot.left, 1000, 10_000),
+    (2100, Foot.right, 940, 9970),
+    (1400, Foot.left, 880, 9940),
+    (2800, Foot.left, 880, 9940),
+    (1400, Foot.right, 820, 9910),
+    (900, Foot.left, 680, 9840),
+    (900, Foot.right, 620, 9810),
+  )
+  var legs = flying
+  legs.land_from(Takeoff { distance, speed: 9000, lead })
+  expect legs == Legs { momentum, energy }
+
+  for _ in 0..9 { legs = legs.after_step(natural_beat) }
+  expect not legs.is_gathering_speed()
 }

@@ -30,8 +30,7 @@ fn miss_after(athlete: Runner, distance: Int, strides: Int, gap: Size) -> Int {
   var body = athlete.legs, remaining = distance
   for _ in 0..strides {
     remaining -= body.stride()
-    body.step(0)
-    body.keep_time(gap)
+    body = body.after_step(gap)
   }
 
   (remaining - ideal_distance(body.speed())).abs()

@@ -78,6 +78,13 @@ pub fn Runner.takeoff(self) -> Takeoff? {
   Takeoff { distance, speed: @legs.speed(), lead: @footfall.foot.other() }
 }
 
+// The wait for the first step is a reaction to the gun, and not a beat, so that has no gap.
+fn Runner.gap_until(self, landing_time: Size) -> Size? {
+  require landing_time >= @footfall_time
+
+  if @footfall == blocks { none } else { landing_time - @footfall_time }
+}
+
 // Brings `foot` down on the first mark. The tap's timing sets the length of the stride after it.
 pub fn Runner.tap(edit self, foot: Foot, now: Size) -> TapResult {
   claim (result == :stepped)
@@ -92,6 +99,17 @@ pub fn Runner.tap(edit self, foot: Foot, now: Size) -> TapResult {
   // However the keys are hit, no stride between hurdles is faster than 11 m/s.
   claim if @footfall.hurdles == old @footfall.hurdles {
     @footfall.at - old @footfall.at <= 11 * (@footfall_time - old @footfall_time)
+  }
+
+  // However long the runner waited, and however tired, a faulty takeoff or the weaker leg leaves
+  // them slower than a faultless step at the same moment would have. Nothing else does.
+  claim if result == :stepped {
+    faultless = (old @legs).after_step((old self).gap_until(@footfall_time))
+    if (old self).takeoff() is some(jump) and (jump.clearance() != :clean or foot == :right) {
+      @legs.speed() < faultless.speed()
+    } else {
+      @legs == faultless
+    }
   }
 
   // Nobody lands from a faulty takeoff at full flight.
@@ -125,6 +143,7 @@ pub fn Runner.tap(edit self, foot: Foot, now: Size) -> TapResult {
   takeoff = @takeoff()
   landing = @footfall.next(stride)
   landing_time = max(now, @footfall_time + least_time_for(stride))
+  gap = @gap_until(landing_time)
 
   if takeoff is some(jump) {
     time = official_time(landing_time)
@@ -142,10 +161,8 @@ pub fn Runner.tap(edit self, foot: Foot, now: Size) -> TapResult {
     @lap = Lap { splits: @splits, run_in: @strides, time: official_time(@footfall_time + to_line) }
   }
 
-  @legs.step(takeoff.map(jump => jump.loss()) else 0)
-
-  // The wait for the first step is a reaction to the gun, and not a beat.
-  if @footfall != blocks { @legs.keep_time(landing_time - @footfall_time) }
+  @legs = @legs.after_step(gap)
+  if takeoff is some(jump) { @legs.land_from(jump) }
   (@footfall, @footfall_time) = (landing, landing_time)
   :stepped
 }

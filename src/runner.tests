@@ -90,3 +90,14 @@ test "the forecast is what the marks show" (gaps: List<Gap>, effort: Effort, hea
     },
   }
 }
+
+test "a hit costs speed even if empty legs wait before the jump" {
+  // The same legs, 2.1 m and 0.8 m before the first hurdle.
+  body = Legs { energy: 0, momentum: 1000 }
+  var clean = Runner { legs: body, footfall: Footfall { ..blocks, at: 42_900 } }
+  var hit = Runner { legs: body, footfall: Footfall { ..blocks, at: 44_200 } }
+  wait = each(450, 1400, 1h.ms())
+  expect clean.step_at(wait) == :stepped and hit.step_at(wait) == :stepped
+  expect clean.splits[0].clearance == :clean and hit.splits[0].clearance == :hit
+  expect hit.legs.speed() * 100 < clean.legs.speed() * 70
+}
