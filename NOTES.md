@@ -24,7 +24,7 @@
 - A tap's timing changes the strides after it, and not its own. A change of effort moves the marks at once.
 - Tapping slower than 3.3 a second doesn't lengthen the stride, and faster than 4 a second doesn't add speed. Once the legs are empty, effort makes no difference.
 - A tap with the wrong foot, or before the gun, does nothing. There are no false starts.
-- A tap that's too early for the legs lands as soon as they allow. Further taps are dropped until it has.
+- A tap that's too early for the legs lands as soon as they allow, which is later for the long step over a hurdle. Further taps are dropped until it has.
 - There's no pause. The clock runs while the game is suspended or the window is too small, and a runner who stops has to gather speed again.
 - Times are rounded up to a hundredth. Equal times share a place, and equalling the personal best doesn't replace it.
 - The rivals keep their plans from race to race, but their taps are uneven, so their times vary.

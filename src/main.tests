@@ -41,10 +41,10 @@ test "it says so if there's no terminal" {
   expect main() == 1 and Log.lines.any(line => line.contains("can't use the terminal"))
 }
 
-// Starts a race and taps for 53 s, which is long enough to finish but not to reach the results.
+// Starts a race and taps for 52 s, which is long enough to finish but not to reach the results.
 fn type_a_lap() {
   Stdin.after(1s, " ")
-  for step in 1..=190 {
+  for step in 1..=193 {
     Stdin.after(3400ms + 270ms * step, if step % 2 == 1 { "f" } else { "j" })
   }
 }
@@ -52,27 +52,27 @@ fn type_a_lap() {
 test "a best is saved as soon as it's run, and is there the next time" {
   run_as_written()
   type_a_lap()
-  Stdin.after(55s, "q")
+  Stdin.after(55500ms, "q")
   (code, was_saved) = tasks.all(
     () => main(),
     () => {
-      _ = tasks.sleep(54900ms)
+      _ = tasks.sleep(55400ms)
       Fs.files.has(best_path)
     },
   )
   expect code == 0 and was_saved
 
   Stdin.after(1s, "q")
-  expect main() == 0 and Stdout.out.contains("51.00\x1b")
-  expect load().app.best?.time == 5100
+  expect main() == 0 and Stdout.out.contains("51.65\x1b")
+  expect load().app.best?.time == 5165
 }
 
 test "a best is saved even if the player quits on the line" {
   run_as_written()
   type_a_lap()
-  Stdin.after(3400ms + 270ms * 189 + 1ms, each("q", "\x03"))
+  Stdin.after(3400ms + 270ms * 192 + 1ms, each("q", "\x03"))
   _ = main()
-  expect best_file.load()?.time == 5100
+  expect best_file.load()?.time == 5165
 }
 
 test "the player is told if a best can't be saved" {

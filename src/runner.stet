@@ -8,7 +8,18 @@ import ./legs { Effort, Legs, shortest_beat }
 const top_speed = 11
 
 // Without the second limit, a masher's tiny strides would all be taken at top speed.
-fn least_time_for(stride: Stride) -> Size { max(stride.ceil_div(top_speed), shortest_beat) }
+fn least_time_for(distance: Int) -> Size { max(distance.ceil_div(top_speed), shortest_beat) }
+
+// The clock stops at the line, which is partway through the last stride.
+fn time_to_line(from: Int, stride: Stride, duration: Size) -> Size {
+  proved require from < lap_length <= from + stride
+
+  claim result * stride <= duration * (lap_length - from) < (result + 1) * stride
+  claim result <= duration
+  claim if stride <= 11 * duration { lap_length - from < 11 * (result + 1) }
+
+  duration * (lap_length - from) / stride
+}
 
 pub type Runner {
   pub readonly footfall: Footfall = blocks,
@@ -28,6 +39,9 @@ pub type Runner {
     (split.lead == lead_before(@splits, i)) == (split.strides % 2 == 1)
   }
   claim (@footfall.foot == lead_before(@splits, @splits.size)) == (@strides % 2 == 0)
+  // Nobody gets ahead of a sprinter at 11 m/s, whose lap takes 36.37 s.
+  claim @footfall.at <= 11 * @footfall_time
+  claim if @lap is some(finished) { finished.time >= 3637 }
 
 // The foot that the strides up to this hurdle began from.
 spec fn lead_before(splits: [Split], hurdle: Int) -> Foot {
@@ -96,10 +110,8 @@ pub fn Runner.tap(edit self, foot: Foot, now: Size) -> TapResult {
 
   claim @legs.energy <= old @legs.energy
 
-  // However the keys are hit, no stride between hurdles is faster than 11 m/s.
-  claim if @footfall.hurdles == old @footfall.hurdles {
-    @footfall.at - old @footfall.at <= 11 * (@footfall_time - old @footfall_time)
-  }
+  // However the keys are hit, no step is faster than 11 m/s, even over a hurdle.
+  claim @footfall.at - old @footfall.at <= 11 * (@footfall_time - old @footfall_time)
 
   // However long the runner waited, and however tired, a faulty takeoff or the weaker leg leaves
   // them slower than a faultless step at the same moment would have. Nothing else does.
@@ -142,7 +154,7 @@ pub fn Runner.tap(edit self, foot: Foot, now: Size) -> TapResult {
   stride = @legs.stride()
   takeoff = @takeoff()
   landing = @footfall.next(stride)
-  landing_time = max(now, @footfall_time + least_time_for(stride))
+  landing_time = max(now, @footfall_time + least_time_for(landing.at - @footfall.at))
   gap = @gap_until(landing_time)
 
   if takeoff is some(jump) {
@@ -154,8 +166,7 @@ pub fn Runner.tap(edit self, foot: Foot, now: Size) -> TapResult {
   }
 
   if landing.is_past_finish() {
-    // The clock stops at the line, which is partway through this stride.
-    to_line = (landing_time - @footfall_time) * (lap_length - @footfall.at) / stride
+    to_line = time_to_line(@footfall.at, stride, landing_time - @footfall_time)
 
     // allow(slow-guard): it looks at ten splits, once in a lap.
     @lap = Lap { splits: @splits, run_in: @strides, time: official_time(@footfall_time + to_line) }

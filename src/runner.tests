@@ -91,13 +91,33 @@ test "the forecast is what the marks show" (gaps: List<Gap>, effort: Effort, hea
   }
 }
 
+// A runner who's this far toward the first hurdle after 5 s.
+fn runner_at(at: Int, body: Legs) -> Runner {
+  Runner { footfall: Footfall { ..blocks, at }, footfall_time: 5000, legs: body, strides: 20 }
+}
+
 test "a hit costs speed even if empty legs wait before the jump" {
   // The same legs, 2.1 m and 0.8 m before the first hurdle.
   body = Legs { energy: 0, momentum: 1000 }
-  var clean = Runner { legs: body, footfall: Footfall { ..blocks, at: 42_900 } }
-  var hit = Runner { legs: body, footfall: Footfall { ..blocks, at: 44_200 } }
-  wait = each(450, 1400, 1h.ms())
-  expect clean.step_at(wait) == :stepped and hit.step_at(wait) == :stepped
+  var clean = runner_at(42_900, body), hit = runner_at(44_200, body)
+  now = 5000 + each(450, 1400, 1h.ms())
+  expect clean.step_at(now) == :stepped and hit.step_at(now) == :stepped
   expect clean.splits[0].clearance == :clean and hit.splits[0].clearance == :hit
   expect hit.legs.speed() * 100 < clean.legs.speed() * 70
+}
+
+test "a masher's short stride doesn't shorten the time over a hurdle" {
+  var runner = runner_at(43_100, Legs { beat: 120, momentum: 1000 })
+  expect runner.legs.stride() == 1141 and runner.step_at(5001) == :stepped
+  expect runner.footfall.at == 46_400 and runner.footfall_time == 5300
+}
+
+test "the time over a hurdle never makes a runner with a steady beat lose a tap" {
+  var runner = Runner.new(), now = 0
+  runner.set_effort(each(Effort.all))
+  gap = each(240..=320)
+  while runner.lap is none {
+    now += gap
+    expect runner.step_at(now) == :stepped
+  }
 }

@@ -71,7 +71,7 @@ test "effort changes the stride at once" {
 test "the forecast names the count and the leg that the hurdle is then taken with" {
   var game = Game.at_the_gun()
   expect game.run(18, 262ms).contains("20 strides   LEFT leads   on the mark")
-  expect game.run(3, 262ms).contains("Hurdle 1: clean after 20 strides, at 5.51")
+  expect game.run(3, 262ms).contains("Hurdle 1: clean after 20 strides, at 5.53")
 }
 
 test "the advice says which way to steer" {
@@ -135,16 +135,16 @@ fn Game.finish(edit self, gap: Duration) -> Lap {
 test "the results follow the finish, with each split and stride count beside the rivals'" {
   var game = Game.at_the_gun()
   finished = game.finish(270ms)
-  expect game.press(" fj").contains("Finished in 51.00")
+  expect game.press(" fj").contains("Finished in 51.65")
 
   screen = game.press("", after: 1500ms)
-  expect screen.contains("You finish 3rd in 51.00")
+  expect screen.contains("You finish 3rd in 51.65")
   rows = screen.lines().map(line => line.words().list().join(" "))
   expect rows[4] == "1 Okafor 2 Lindqvist 3 YOU 4 Baptiste"
   expect rows[6].words().list()[5..7] == ["5.67", "20LX"]
-  expect rows[15].words().list()[5..7] == ["4.86", "17Lc"]
-  expect rows[16].words().list()[5..7] == ["5.91", "{finished.run_in}"]
-  expect rows[17].words().get(3) == "51.00"
+  expect rows[15].words().list()[5..7] == ["5.22", "18Ls"]
+  expect rows[16].words().list()[5..7] == ["5.93", "{finished.run_in}"]
+  expect rows[17].words().get(3) == "51.65"
 
   // The player's fingers may still be running.
   expect game.press("fjfjdk") == screen
@@ -167,13 +167,13 @@ test "only a faster lap becomes the personal best" {
 
   slower = game.race_again(400ms)
   expect slower.contains("Against your best: +") and slower.lines()[4].contains("Your best")
-  expect slower.lines()[17].ends_with("51.00") and game.state.best?.time == 5100
+  expect slower.lines()[17].ends_with("51.65") and game.state.best?.time == 5165
 
   faster = game.race_again(262ms)
   expect faster.contains("A new personal best! -") and faster.lines()[4].contains("Old best")
-  expect faster.lines()[17].ends_with("51.00")
+  expect faster.lines()[17].ends_with("51.65")
     and game.state.best is some(best)
-    and best.time < 5100
+    and best.time < 5165
 }
 
 test "each hurdle is compared with the best, and giving up leaves the best alone" {
@@ -182,8 +182,8 @@ test "each hurdle is compared with the best, and giving up leaves the best alone
   _ = game.press(" ")
   _ = game.press("", after: 2400ms)
   screen = game.run(21, 262ms)
-  expect screen.contains("Best 51.00") and screen.contains("at 5.51  -0.16")
-  expect game.press("\x1b").contains("Personal best 51.00   20 15 15 14 16 15 15 15 15 17")
+  expect screen.contains("Best 51.65") and screen.contains("at 5.53  -0.14")
+  expect game.press("\x1b").contains("Personal best 51.65   20 15 15 14 16 15 15 15 16 18")
 }
 
 type Move = run(steps: Steps, gap_ms: u8) | key(Pressed) | wait(u16) | resize(u8, u8)
