@@ -80,6 +80,16 @@ pub fn Footfall.marks(self, stride: Stride) -> List<Footfall> {
   claim result.is_empty() == @is_past_finish()
   claim if result.size > 0 { result[0] == @next(stride) }
   claim every i in 1..result.size { result[i] == result[i - 1].next(stride) }
+  claim if result.last() is some(mark) { mark.is_past_finish() }
+
+  // For as long as there's room before the next hurdle, they're evenly spaced, on alternate feet.
+  claim every i, mark in result {
+    if @distance_to_hurdle() is some(distance) and distance - (i + 1) * stride >= nearest_takeoff {
+      mark.at == @at + (i + 1) * stride
+        and mark.hurdles == @hurdles
+        and (mark.foot == @foot) == (i % 2 == 1)
+    }
+  }
 
   var marks = List<Footfall>(), last = self
   while not last.is_past_finish() {

@@ -1,5 +1,5 @@
 // One athlete's lap, a tap at a time. Times are in milliseconds since the gun.
-import ./course { Foot, Footfall, Stride, blocks, lap_length }
+import ./course { Foot, Footfall, Stride, blocks, hurdle_at, lap_length }
 import ./hurdling { Takeoff }
 import ./lap { Lap, Split, official_time }
 import ./legs { Effort, Legs, shortest_beat }
@@ -39,6 +39,8 @@ pub type Runner {
     (split.lead == lead_before(@splits, i)) == (split.strides % 2 == 1)
   }
   claim (@footfall.foot == lead_before(@splits, @splits.size)) == (@strides % 2 == 0)
+  // No foot is planted within 80 cm of the next hurdle, or beyond it.
+  claim if @footfall.hurdles < 10 { @footfall.at <= hurdle_at(@footfall.hurdles) - 800 }
   // Nobody gets ahead of a sprinter at 11 m/s, whose lap takes 36.37 s.
   claim @footfall.at <= 11 * @footfall_time
   claim if @lap is some(finished) { finished.time >= 3637 }
@@ -59,6 +61,7 @@ pub fn Runner.set_effort(edit self, effort: Effort) { @legs.effort = effort }
 
 // The coming footfalls, at the present stride.
 pub fn Runner.marks(self) -> List<Footfall> {
+  claim if @lap is none { result.last()?.is_past_finish() == true }
   claim every i in 1..result.size { result[i] == result[i - 1].next(@legs.stride()) }
   claim if @lap is none {
     result.size > 0 and result[0] == @footfall.next(@legs.stride())
@@ -69,9 +72,34 @@ pub fn Runner.marks(self) -> List<Footfall> {
 
 // Assumes the present stride and speed. Returns none after the last hurdle.
 pub fn Runner.forecast(self) -> Forecast? {
+  claim (result is none) == (@splits.size == 10)
+
+  // The takeoff is from the last footfall that leaves 80 cm, at the present stride and speed.
+  claim if result is some(next) {
+    to_come = next.strides - @strides
+    to_come >= 0
+      and next.takeoff.distance == hurdle_at(@splits.size) - @footfall.at - to_come * @legs.stride()
+      and 800 <= next.takeoff.distance < 800 + @legs.stride()
+      and next.takeoff.speed == @legs.speed()
+  }
+
+  // An odd count keeps the leading leg, and an even count swaps it.
+  claim if result is some(next) {
+    (next.takeoff.lead == lead_before(@splits, @splits.size)) == (next.strides % 2 == 1)
+  }
+
+  // On the last footfall it's no longer a guess: it's the count and the takeoff that `tap` records.
+  claim if @takeoff() is some(jump) { result == Forecast { strides: @strides, takeoff: jump } }
+
   stride = @legs.stride()
   var spot = @footfall, strides = @strides
   loop {
+    invariant strides >= @strides and spot.hurdles == @footfall.hurdles
+    invariant spot.at == @footfall.at + (strides - @strides) * stride
+    invariant (spot.foot == @footfall.foot) == ((strides - @strides) % 2 == 0)
+    invariant if spot.hurdles < 10 { spot.at <= hurdle_at(spot.hurdles) - 800 }
+    invariant if @footfall.is_takeoff(stride) { strides == @strides }
+
     distance = try spot.distance_to_hurdle()
     if spot.is_takeoff(stride) {
       return Forecast {
@@ -82,6 +110,22 @@ pub fn Runner.forecast(self) -> Forecast? {
 
     spot = spot.next(stride)
     strides += 1
+  }
+}
+
+// The marks show the forecast: they cross the hurdle after its count, from its takeoff, and land on
+// its leading leg.
+pub proof fn the_marks_show_the_forecast(runner: Runner) {
+  claim if runner.forecast() is some(next) {
+    marks = runner.marks()
+    to_come = next.strides - runner.strides
+    to_come < marks.size
+      and marks[to_come].hurdles == runner.splits.size + 1
+      and marks[to_come].foot == next.takeoff.lead
+      and if to_come > 0 {
+        marks[to_come - 1].hurdles == runner.splits.size
+          and marks[to_come - 1].at == hurdle_at(runner.splits.size) - next.takeoff.distance
+      }
   }
 }
 
