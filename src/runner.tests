@@ -121,3 +121,36 @@ test "the time over a hurdle never makes a runner with a steady beat lose a tap"
     expect runner.step_at(now) == :stepped
   }
 }
+
+// Tries each effort and a range of gaps at every step. Of the runners who reach the same 50 cm of
+// the track with much the same legs, it follows just the one who's doing best.
+fn fastest_lap_found(energy_step: Int, beat_step: Int) -> Lap {
+  var reached = List.filled(810, Map<(Int, Int), Runner>())
+  reached[0][(0, 0)] = Runner.new()
+  for spot in 0..800 {
+    for _, leader in replace(edit reached[spot], Map()) {
+      for effort in Effort.all {
+        for gap in [1, 250, 275, 300, 450] {
+          var runner = leader
+          runner.set_effort(effort)
+          _ = runner.step_at(runner.footfall_time + gap)
+          kind = (runner.legs.energy / energy_step, runner.legs.beat / beat_step)
+          edit best = reached[runner.footfall.at / 500].get_or_insert(kind, runner)
+          if runner.handicap() < best.handicap() { best = runner }
+        }
+      }
+    }
+  }
+
+  finishers = reached[800..].flat_map(runners => runners.filter_map((_, runner) => runner.lap))
+  finishers.min_by(finished => finished.time) else panic("nobody finished")
+}
+
+// Roughly how many milliseconds the runner is behind, allowing for what's left in the legs.
+fn Runner.handicap(self) -> Int {
+  @footfall_time - @footfall.at / 8 - @legs.energy - 2 * @legs.beat - @legs.momentum
+}
+
+test "a search for the best tapping beats the rivals, but not the flat 400 m record of 43.03 s" {
+  expect 4400 < fastest_lap_found(1000, 40).time < 4700
+}
