@@ -28,4 +28,4 @@
 - There's no pause. The clock runs while the game is suspended or the window is too small, and a runner who stops has to gather speed again.
 - Times are rounded up to a hundredth. Equal times share a place, and equalling the personal best doesn't replace it.
 - The rivals keep their plans from race to race, but their taps are uneven, so their times vary.
-- A saved best that can't be read is never overwritten. The game warns and plays on. If a new best still can't be saved at the end, it says why and exits with 1.
+- A saved best that can't be read, or that nobody could have run, is never overwritten. The game warns and plays on. If a new best still can't be saved at the end, it says why and exits with 1.

@@ -11,8 +11,8 @@ with Env = FakeEnv { vars: Map.of_pairs([("XDG_STATE_HOME", "/state")]), argumen
 
 fn lap_in(time: Size) -> Lap {
   splits = List.filled_by(10, i => Split {
-    time: 400 * (i + 1),
-    strides: 13,
+    time: 400 * (i + 1) + 100,
+    strides: if i == 0 { 20 } else { 13 },
     lead: :left,
     clearance: :clean,
   })
@@ -60,11 +60,52 @@ test "a damaged file is refused, and isn't overwritten" {
     "shopping list",
     `{"splits":[],"run_in":18,"time":5000}`,
     valid.replace("5000", "-1"),
-    valid.replace("5000", "3999"),
-    valid.replace(":800,", ":399,"),
+    valid.replace("5000", "4099"),
+    valid.replace(":900,", ":499,"),
   )
   Fs.files[path] = copy damaged.bytes
   expect load() fails json.Error { .. }
   expect save(lap_in(4800)) fails json.Error { .. }
   expect Fs.files[path] == damaged
+}
+
+// A lap with the same stride count and leg at every hurdle, and even splits.
+fn uniform_lap(strides: Size, time: Size) -> Lap {
+  splits = List.filled_by(10, i => Split {
+    time: time * (i + 1) / 11,
+    strides,
+    lead: :left,
+    clearance: :clean,
+  })
+
+  Lap { splits, run_in: strides, time }
+}
+
+test "a lap that nobody could have run is refused, and isn't overwritten" {
+  impossible = json.encode(each(uniform_lap(0, 0), uniform_lap(14, 5000)))
+  Fs.files[path] = copy impossible.bytes
+  expect load() fails ImpossibleLap {}
+  expect save(lap_in(4800)) fails ImpossibleLap {}
+  expect Fs.files[path] == impossible
+}
+
+// The fastest lap that a search found before the step over a hurdle had its own least time.
+const first_version_best = """
+  \{"splits":[
+    \{"time":542,"strides":18,"lead":"left","clearance":"clean"},
+    \{"time":908,"strides":13,"lead":"left","clearance":"clean"},
+    \{"time":1282,"strides":13,"lead":"left","clearance":"clean"},
+    \{"time":1658,"strides":13,"lead":"left","clearance":"clean"},
+    \{"time":2043,"strides":13,"lead":"left","clearance":"clean"},
+    \{"time":2434,"strides":13,"lead":"left","clearance":"clean"},
+    \{"time":2832,"strides":13,"lead":"left","clearance":"clean"},
+    \{"time":3239,"strides":13,"lead":"left","clearance":"clean"},
+    \{"time":3643,"strides":13,"lead":"left","clearance":"stretched"},
+    \{"time":4098,"strides":15,"lead":"left","clearance":"clean"}
+  ],"run_in":22,"time":4565}
+  """
+
+test "a best that the first version saved still loads" {
+  Fs.files[path] = copy first_version_best.bytes
+  expect load()?.time == 4565
 }

@@ -14,7 +14,12 @@ const landing_distance = 1400
 pub const landing_to_hurdle = hurdle_spacing - landing_distance
 
 // No legs take a stride outside this range (see `Legs.stride`).
-pub type Stride = Int where 250 <= it <= 3000
+pub type Stride = Int where shortest_stride <= it <= longest_stride
+pub const shortest_stride = 250
+pub const longest_stride = 3000
+
+// Nobody runs faster than this, in millimeters a millisecond, or meters a second.
+pub const top_speed = 11
 
 pub type HurdlesPassed = Int where 0 <= it <= hurdle_count
 
@@ -33,6 +38,11 @@ pub fn hurdle_at(index: HurdlesPassed) -> Int {
   require index < hurdle_count
 
   first_hurdle + hurdle_spacing * index
+}
+
+// Where the strides after this many hurdles begin.
+pub fn stretch_start(hurdles: HurdlesPassed) -> Int {
+  if hurdles == 0 { 0 } else { hurdle_at(hurdles - 1) + landing_distance }
 }
 
 pub data Footfall { at: Int, foot: Foot, hurdles: HurdlesPassed }

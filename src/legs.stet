@@ -109,7 +109,7 @@ pub fn Legs.after_step(self, gap: Size?) -> Legs {
 pub fn Legs.land_from(edit self, takeoff: Takeoff) {
   proved require @momentum >= standing_momentum
 
-  claim @energy <= old @energy
+  claim @energy <= old @energy and @momentum <= 1000 - takeoff.loss()
   claim if takeoff.loss() == 0 { self == old self } else { @speed() < (old self).speed() }
 
   loss = takeoff.loss()

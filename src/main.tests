@@ -84,6 +84,16 @@ test "the player is told if a best can't be saved" {
   expect Log.lines.any(line => line.contains("your best isn't saved"))
 }
 
+test "a saved best of 0.00 s gets a warning, and isn't shown as the time to beat" {
+  run_as_written()
+  split = `{"time":0,"strides":0,"lead":"left","clearance":"clean"}`
+  Fs.files[best_path] =
+    concat([`{"splits":[`, "{split},".repeat(9), split, `],"run_in":0,"time":0}`])
+  Stdin.after(1s, "q")
+  expect main() == 0 and not Stdout.out.contains("Personal best")
+  expect Stdout.out.contains("Can't read your best: best.json has a lap that nobody could run")
+}
+
 test "the game starts with a warning if the saved best is damaged" {
   run_as_written()
   Fs.files[best_path] = copy "shopping list".bytes

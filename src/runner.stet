@@ -1,11 +1,11 @@
 // One athlete's lap, a tap at a time. Times are in milliseconds since the gun.
-import ./course { Foot, Footfall, Stride, blocks, hurdle_at, lap_length }
+import ./course {
+  Foot, Footfall, Stride, blocks, hurdle_at, lap_length, longest_stride, shortest_stride,
+  stretch_start, top_speed,
+}
 import ./hurdling { Takeoff }
-import ./lap { Lap, Split, official_time }
+import ./lap { Lap, Split, is_possible_split, is_possible_stretch, official_time, split_before }
 import ./legs { Effort, Legs, shortest_beat }
-
-// In millimeters a millisecond, or meters a second.
-const top_speed = 11
 
 // Without the second limit, a masher's tiny strides would all be taken at top speed.
 fn least_time_for(distance: Int) -> Size { max(distance.ceil_div(top_speed), shortest_beat) }
@@ -44,6 +44,20 @@ pub type Runner {
   // Nobody gets ahead of a sprinter at 11 m/s, whose lap takes 36.37 s.
   claim @footfall.at <= 11 * @footfall_time
   claim if @lap is some(finished) { finished.time >= 3637 }
+  // A lap that was really run is never refused when it's read back. The rest lead up to that.
+  claim if @lap is some(finished) { finished.could_be_run() }
+  claim every i, split in @splits { is_possible_split(i, split_before(@splits, i), split) }
+  claim shortest_stride * @strides <= @stretch_run() <= longest_stride * @strides
+  claim @stretch_run() <= top_speed * @stretch_time()
+    and shortest_beat * @strides <= @stretch_time()
+
+// The distance since the last hurdle, or the blocks.
+spec fn Runner.stretch_run(self) -> Int { @footfall.at - stretch_start(@footfall.hurdles) }
+
+// The most time that can have passed since then, given that a split is rounded up.
+spec fn Runner.stretch_time(self) -> Int {
+  @footfall_time - 10 * split_before(@splits, @splits.size).time + 9
+}
 
 // The foot that the strides up to this hurdle began from.
 spec fn lead_before(splits: [Split], hurdle: Int) -> Foot {
@@ -212,8 +226,14 @@ pub fn Runner.tap(edit self, foot: Foot, now: Size) -> TapResult {
   if landing.is_past_finish() {
     to_line = time_to_line(@footfall.at, stride, landing_time - @footfall_time)
 
+    time = official_time(@footfall_time + to_line)
+    prove @splits.size == 10 and time >= 3637
+    prove is_possible_stretch(38_600, @strides - 1, time - @splits[9].time)
+
     // allow(slow-guard): it looks at ten splits, once in a lap.
-    @lap = Lap { splits: @splits, run_in: @strides, time: official_time(@footfall_time + to_line) }
+    finished = Lap { splits: @splits, run_in: @strides, time }
+    prove finished.could_be_run()
+    @lap = finished
   }
 
   @legs = @legs.after_step(gap)
