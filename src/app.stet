@@ -29,6 +29,8 @@ pub type App {
       @best is some(best) and (best == earlier or best.time < earlier.time)
     }
   }
+  // Only a tap can change it, so giving up or starting again can't.
+  claim every method except [tap] { @best == old @best }
 
 pub fn App.new(seed: Int, best: Lap?) -> App { App { best, rng: random.new(seed) } }
 
@@ -49,6 +51,13 @@ pub fn App.tick(edit self, now: Int) {
 
 // A tap before the gun is ignored.
 pub fn App.tap(edit self, foot: Foot, now: Int) {
+  // A new best is the lap that the player has finished, and a faster lap always becomes the best.
+  claim @best == old @best
+    or (@screen is :racing(after) and @best is not none and @best == after.race.player.lap)
+  claim if @screen is :racing(after) and now >= after.gun and after.race.player.lap is some(own) {
+    @best is some(best) and best.time <= own.time
+  }
+
   if edit @screen is :racing(heat) and now >= heat.gun {
     time = now - heat.gun
     if heat.race.player.tap(foot, time) is :wrong_foot { heat.last_stumble = time }

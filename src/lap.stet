@@ -11,7 +11,11 @@ import ./legs { shortest_beat }
 pub type Hundredths = Size
 
 // As in athletics, a time is rounded up.
-pub fn official_time(ms: Size) -> Hundredths { ms.ceil_div(10) }
+pub fn official_time(ms: Size) -> Hundredths {
+  claim ms <= 10 * result < ms + 10
+
+  ms.ceil_div(10)
+}
 
 // `time` is when the leading foot came down. `strides` leaves out the one over the hurdle.
 pub data Split { time: Hundredths, strides: Size, lead: Foot, clearance: Clearance }
@@ -88,6 +92,8 @@ pub fn personal_best(earlier: Lap?, latest: Lap) -> Lap {
 pub fn Lap.intervals(self) -> List<Hundredths> {
   claim result.size == hurdle_count + 1
   claim result.sum() == @time
+  claim result[0] == @splits[0].time and result[10] == @time - @splits[9].time
+  claim every i in 1..10 { result[i] == @splits[i].time - @splits[i - 1].time }
 
   var intervals = List<Hundredths>(), last = 0
   for split in @splits {

@@ -138,3 +138,20 @@ pub proof fn quicker_taps_never_lengthen_the_stride(legs: Legs, beat: Beat) {
 pub proof fn more_effort_never_shortens_the_stride(legs: Legs) {
   claim Legs { ..legs, effort: legs.effort.harder() }.stride() >= legs.stride()
 }
+
+pub proof fn less_effort_never_lengthens_the_stride(legs: Legs) {
+  claim Legs { ..legs, effort: legs.effort.easier() }.stride() <= legs.stride()
+}
+
+// A gap of over 450 ms is a stop, and not a slower beat.
+pub proof fn an_earlier_footfall_never_lengthens_the_next_stride(
+  legs: Legs,
+  short: Size,
+  long: Size,
+) {
+  require short <= long <= 450
+
+  claim legs.after_step(short).stride() <= legs.after_step(long).stride()
+
+  quicker_taps_never_lengthen_the_stride(legs.after_step(long), legs.after_step(short).beat)
+}

@@ -69,12 +69,37 @@ fn Race.place_for(self, players_lap: Lap, placed: Lap) -> Int {
 
 // Returns the whole field, fastest first, or none if the player hasn't finished.
 pub fn Race.results(self) -> List<Placing>? {
+  claim (result is none) == (@player.lap is none)
+
+  // Everyone is listed with their own lap, and a faster lap is always above a slower one.
+  claim if result is some(listed) {
+    listed.size == @rivals.size + 1
+      and listed.any(placing => placing.rival is none and placing.lap == @player.lap)
+      and @rivals.all(
+        other => listed.any(placing => placing.rival == other.rival and placing.lap == other.lap)
+      )
+  }
+
+  claim if result is some(listed) {
+    every i in 1..listed.size { listed[i - 1].lap.time <= listed[i].lap.time }
+  }
+
+  // A place is one more than the number of faster laps.
+  claim if result is some(listed) and @player.lap is some(players_lap) {
+    every placing in listed {
+      placing.place
+        == 1
+          + @rivals.count(other => other.lap.time < placing.lap.time)
+          + Int(players_lap.time < placing.lap.time)
+    }
+  }
+
   own = try @player.lap
   var field: List<Placing> = [Placing { place: @place_for(own, own), rival: none, lap: own }]
   for other in @rivals {
     field.push(Placing { place: @place_for(own, other.lap), rival: other.rival, lap: other.lap })
   }
 
-  field.sort_by(placing => placing.place)
+  field.sort_by(placing => placing.lap.time)
   field
 }

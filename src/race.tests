@@ -1,11 +1,11 @@
-fn new_race() -> Race {
-  var rng = random.new(1)
+fn new_race(seed: Int = 1) -> Race {
+  var rng = random.new(seed)
   Race.new(edit rng)
 }
 
 // The player copies each tap of one rival.
-fn shadowing(rival: Rival) -> Race {
-  var contest = new_race()
+fn shadowing(rival: Rival, seed: Int = 1) -> Race {
+  var contest = new_race(seed)
   contest.player.set_effort(rival.effort)
   for touchdown in contest.rivals[Int(rival)].trail[1..] {
     expect contest.player.tap(touchdown.footfall.foot, touchdown.time) == :stepped
@@ -14,9 +14,9 @@ fn shadowing(rival: Rival) -> Race {
   contest
 }
 
-test "a player who taps as a rival does runs the same lap" {
+test "a player who taps as a rival does runs the same lap" (seed: Int) {
   rival = each(Rival.all)
-  contest = shadowing(rival)
+  contest = shadowing(rival, seed)
   expect contest.player.lap == contest.rivals[Int(rival)].lap
 }
 

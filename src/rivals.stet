@@ -55,6 +55,8 @@ fn Rival.intended_gap(self, athlete: Runner) -> Int {
 }
 
 pub fn Rival.run(self, edit rng: random.Rng) -> Performance {
+  claim result.rival == self and result.lap.could_be_run()
+
   var athlete = Runner.new()
   var trail: List<Touchdown> = [Touchdown { time: 0, footfall: athlete.footfall }]
   athlete.set_effort(@effort)

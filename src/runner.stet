@@ -39,6 +39,13 @@ pub type Runner {
     (split.lead == lead_before(@splits, i)) == (split.strides % 2 == 1)
   }
   claim (@footfall.foot == lead_before(@splits, @splits.size)) == (@strides % 2 == 0)
+  // Legs only tire, and a hurdle or a lap that's been recorded stays as it was.
+  claim every method {
+    @legs.energy <= old @legs.energy
+      and @splits.size >= old @splits.size
+      and @splits[..old @splits.size] == old @splits
+      and (old @lap is none or @lap == old @lap)
+  }
   // No foot is planted within 80 cm of the next hurdle, or beyond it.
   claim if @footfall.hurdles < 10 { @footfall.at <= hurdle_at(@footfall.hurdles) - 800 }
   // Nobody gets ahead of a sprinter at 11 m/s, whose lap takes 36.37 s.
@@ -71,7 +78,11 @@ pub data Forecast { strides: Size, takeoff: Takeoff }
 
 pub fn Runner.new() -> Runner { Runner {} }
 
-pub fn Runner.set_effort(edit self, effort: Effort) { @legs.effort = effort }
+pub fn Runner.set_effort(edit self, effort: Effort) {
+  claim self == Runner { ..old self, legs: Legs { ..old @legs, effort } }
+
+  @legs.effort = effort
+}
 
 // The coming footfalls, at the present stride.
 pub fn Runner.marks(self) -> List<Footfall> {
@@ -167,6 +178,20 @@ pub fn Runner.tap(edit self, foot: Foot, now: Size) -> TapResult {
   }
 
   claim @legs.energy <= old @legs.energy
+
+  // A foot never lands before its tap, and lands late only if the legs can't be that quick.
+  claim if result == :stepped {
+    (distance, duration) = (@footfall.at - old @footfall.at, @footfall_time - old @footfall_time)
+    @footfall_time == now
+      or (@footfall_time > now and (duration == 120 or 11 * (duration - 1) < distance))
+  }
+
+  // The lap's time is the moment in its last stride when the runner reached the line.
+  claim if result == :stepped and @lap is some(finished) {
+    to_line =
+      time_to_line(old @footfall.at, (old @legs).stride(), @footfall_time - old @footfall_time)
+    finished.time == official_time(old @footfall_time + to_line)
+  }
 
   // However the keys are hit, no step is faster than 11 m/s, even over a hurdle.
   claim @footfall.at - old @footfall.at <= 11 * (@footfall_time - old @footfall_time)
