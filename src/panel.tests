@@ -1,3 +1,8 @@
+import ./hurdling { Clearance }
+import ./lap { Lap }
+import ./race { Race }
+import ./screen_checks { Rhythm, blank_stage, cells_in, in_seconds, verdict_color, words_in }
+
 test "a runner who can't stretch any further is told to add a stride" {
   far = Takeoff { distance: 2900, speed: 8000, lead: :left }
   expect advice(far, Legs { beat: 299, momentum: 1000 }) == "too far: tap slower"
@@ -7,4 +12,120 @@ test "a runner who can't stretch any further is told to add a stride" {
 test "there's no advice while the stride is still growing" {
   takeoff = Takeoff { distance: each(900, 1700, 2900), speed: 5000, lead: :left }
   expect advice(takeoff, Legs {}) == "gathering speed..."
+}
+
+// The panel at the moment that the runner's foot lands.
+fn panel_for(player: Runner, to_beat: Lap? = none) -> Frame {
+  var frame = blank_stage()
+  heat = Heat { race: Race { player, rivals: [] }, gun: 0, to_beat }
+  draw(edit frame, heat, player.footfall_time)
+  frame
+}
+
+// The zones as NOTES.md gives them.
+fn zone_at(distance: Int, speed: Int, lead: Foot) -> (Char, Clearance) {
+  miss = (distance - 1200 - speed / 10).abs()
+  clean = if lead is :left { 450 } else { 300 }
+  if speed < 4000 or miss > clean + 500 { return ('·', :hit) }
+  if miss > clean { ('▒', :close) } else { ('█', :clean) }
+}
+
+test "at every step, the gauge points at the takeoff, among the zones for its speed and leg" {
+  for player in each(Rhythm.all).steps() {
+    cells = cells_in(panel_for(player), 20)
+    takeoff = player.forecast()?.takeoff else {
+      expect cells.all(cell => cell.glyph == ' ')
+      continue
+    }
+
+    // A column is 6 cm.
+    hurdle = cells.find_where(cell => cell.glyph == '┫') else panic("there's no hurdle")
+    pointer = cells.find_where(cell => cell.glyph == '▼') else panic("there's no pointer")
+    expect (60 * (hurdle - pointer) - takeoff.distance).abs() <= 30
+    for column in 12..hurdle {
+      if (column - pointer).abs() <= 1 { continue }
+      (glyph, zone) = zone_at(60 * (hurdle - column), player.legs.speed(), takeoff.lead)
+      expect (cells[column].glyph, cells[column].style.color) == (glyph, verdict_color(zone))
+    }
+  }
+}
+
+test "at every step, the forecast is worded with its hurdle, count and leg" {
+  for player in each(Rhythm.all).steps() {
+    line = words_in(panel_for(player), 19)
+    next = player.forecast() else {
+      expect line == if player.lap is none { "No more hurdles. Spend what's left!" } else { "" }
+      continue
+    }
+
+    leg = if next.takeoff.lead is :left { "LEFT leads" } else { "RIGHT leads (weaker)" }
+    hint = advice(next.takeoff, player.legs)
+    expect line == "Next {player.splits.size + 1}/10 {next.strides} strides {leg} {hint}"
+  }
+}
+
+test advice_at {
+  1649, 9000, :left  => "too close: tap faster"
+  1650, 9000, :left  => "on the mark"
+  1650, 9000, :right => "too close: tap faster"
+  900, 9000, :left   => "too close: tap faster"
+  2550, 9000, :left  => "on the mark"
+  2550, 9000, :right => "too far: tap slower"
+  3400, 9000, :left  => "too far: tap slower"
+  1600, 3999, :left  => "too slow to clear it"
+}
+
+fn advice_at(distance: Size, speed: Int, lead: Foot) -> Text {
+  advice(Takeoff { distance, speed, lead }, Legs { momentum: 1000 })
+}
+
+table verdict_words(clearance: Clearance) -> Str {
+  :clean     => "clean"
+  :close     => "too close"
+  :stretched => "stretched"
+  :hit       => "HIT"
+}
+
+test "each hurdle is reported as it was run, and compared with the same hurdle of the best lap" {
+  best = Rhythm.steady.lap()
+  for player in each(Rhythm.all).steps() {
+    split = player.splits.last() else continue
+    if player.strides > 0 { continue }
+
+    number = player.splits.size
+    leg = if split.lead is :right { ", weaker leg" } else { "" }
+    report = "Hurdle {number}: {verdict_words(split.clearance)}{leg}"
+      + " after {split.strides} strides, at {in_seconds(split.time)}"
+    expect words_in(panel_for(player), 18) == report
+
+    behind = split.time - best.splits[number - 1].time
+    sign = if behind < 0 { "-" } else { "+" }
+    expect words_in(panel_for(player, best), 18) == "{report} {sign}{in_seconds(behind.abs())}"
+  }
+}
+
+test "the top rows have the clock, and the count, leg and verdict of each hurdle so far" {
+  for player in each(Rhythm.all).steps() {
+    frame = panel_for(player)
+    time = player.lap?.time else player.footfall_time / 10
+    expect words_in(frame, 0).ends_with(" 1st {in_seconds(time)}")
+
+    var counts = player.splits.map(split => "{split.strides}{split.lead.name[..1].upper_ascii()}")
+    counts.grow_to(10, "···")
+    expect words_in(frame, 1) == counts.join(" ")
+
+    cells = cells_in(frame, 1)
+    for i, split in player.splits {
+      expect cells[1 + 8 * i].style.color == verdict_color(split.clearance)
+    }
+  }
+}
+
+test "the readouts give the stride, cadence, speed, effort and energy" {
+  body = Legs { beat: 250, effort: :hard, energy: 4000, momentum: 1000 }
+  var frame = blank_stage()
+  write(edit frame, 0, 0, stride_line(body))
+  write(edit frame, 0, 1, energy_line(body))
+  expect words_in(frame, 0) == "Stride 2.22 m 4.0 taps/s 8.9 m/s Effort easy steady HARD"
+  expect words_in(frame, 1) == "Legs {"■".repeat(12)}{"·".repeat(18)} Good for 13 strides between"
 }
