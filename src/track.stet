@@ -131,9 +131,10 @@ fn draw_player(edit frame: Frame, camera: Camera, player: Runner, pose: Pose) {
 fn draw_marks(edit frame: Frame, camera: Camera, player: Runner) {
   fill_row(edit frame, marks_row, near_lane)
   forecast = player.forecast()
-  var count = player.strides
-  for mark in player.marks() {
-    count += 1
+
+  // The nearest is drawn last, so that the takeoff's badge can't hide the mark before it.
+  for index, mark in reverse player.marks() {
+    count = player.strides + index + 1
     column = camera.column(mark.at)
     letter = foot_letter(mark.foot)
     style = Style { color: foot_color(mark.foot), background: near_lane, bold: true }
