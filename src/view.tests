@@ -1,5 +1,6 @@
 // A Session runs the view with no terminal.
 import ./lap { Lap }
+import ./screen_checks { in_seconds }
 
 type Game { state: App, session: ui.Session }
 
@@ -184,6 +185,32 @@ test "each hurdle is compared with the best, and giving up leaves the best alone
   screen = game.run(21, 262ms)
   expect screen.contains("Best 51.65") and screen.contains("at 5.53  -0.14")
   expect game.press("\x1b").contains("Personal best 51.65   20 15 15 14 16 15 15 15 16 18")
+}
+
+test "a player who does just what the screen says gets the counts and legs that it forecast" {
+  set_time_limit(120s)
+  var game = Game.at_the_gun(), screen = game.screen(), gap = 270ms, forecasts = List<Text>()
+  while not screen.contains("Finished in") {
+    outlook = copy screen.lines()[19]
+    if outlook.contains("tap faster") or outlook.contains("quicken") {
+      gap = max(gap - 10ms, 250ms)
+    } else if outlook.contains("tap slower") {
+      gap = min(gap + 10ms, 310ms)
+    }
+
+    (_, letter) = marks_on(screen).first() else panic("there's no mark to step on")
+    screen = game.press(if letter == 'L' { "f" } else { "j" }, after: gap)
+    expect not screen.contains("Other foot!")
+
+    // As in "Next 2/10  13 strides   LEFT leads".
+    if screen.contains("Hurdle {forecasts.size + 1}:") {
+      words = outlook.words().list()
+      forecasts.push("{words[2]}{words[4][..1]}")
+    }
+  }
+
+  expect screen.lines()[1].words().list().join(" ") == forecasts.join(" ")
+  expect game.state.best?.time is some(time) and screen.contains("Finished in {in_seconds(time)}")
 }
 
 type Move = run(steps: Steps, gap_ms: u8) | key(Pressed) | wait(u16) | resize(u8, u8)

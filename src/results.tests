@@ -1,0 +1,72 @@
+import random
+import ./race { Race }
+import ./screen_checks { Rhythm, blank_stage, cells_in, in_seconds, verdict_color, words_in }
+
+fn field_with(rhythm: Rhythm) -> List<Placing> {
+  var rng = random.new(1), contest = Race.new(edit rng)
+  contest.player = rhythm.steps().last() else panic("there are steps")
+  contest.results() else panic("the player has finished")
+}
+
+fn results_for(field: [Placing], to_beat: Lap?) -> Frame {
+  var frame = blank_stage()
+  draw(edit frame, field, to_beat)
+  frame
+}
+
+// What a lap's column should say at a hurdle, as in "3.71 13Rc".
+fn entry(finished: Lap, hurdle: Size) -> Text {
+  split = finished.splits[hurdle]
+  since = if hurdle == 0 { 0 } else { finished.splits[hurdle - 1].time }
+  leg = if split.lead is :left { "L" } else { "R" }
+  fault = match split.clearance {
+    :clean => ""
+    :close => "c"
+    :stretched => "s"
+    :hit => "X"
+  }
+
+  "{in_seconds(split.time - since)} {split.strides}{leg}{fault}"
+}
+
+test "every time, count, leg and fault in the table is the one that was run" {
+  field = field_with(each(Rhythm.all))
+  best = Rhythm.uneven.lap()
+  frame = results_for(field, best)
+  laps = field.map(placing => placing.lap) + [best]
+
+  headings = field.map(placing => "{placing.place} {placing.rival?.title else "YOU"}")
+  expect words_in(frame, 4).starts_with(headings.join(" "))
+  for hurdle in 0..10 {
+    entries = laps.map(finished => entry(finished, hurdle))
+    expect words_in(frame, 6 + hurdle) == "{hurdle + 1} {entries.join(" ")}"
+
+    cells = cells_in(frame, 6 + hurdle)
+    for position, finished in laps {
+      expect cells[18 + 14 * position].style.color
+        == verdict_color(finished.splits[hurdle].clearance)
+    }
+  }
+
+  run_ins = laps.map(finished => {
+    "{in_seconds(finished.time - finished.splits[9].time)} {finished.run_in}"
+  })
+
+  expect words_in(frame, 16) == "Run-in {run_ins.join(" ")}"
+  expect words_in(frame, 17) == "Finish {laps.map(finished => in_seconds(finished.time)).join(" ")}"
+}
+
+test "the headline has the player's place and time, and the margin to the best" {
+  finished = Rhythm.steady.lap()
+  (place, headline) =
+    each((1, "You win"), (2, "You finish 2nd"), (3, "You finish 3rd"), (4, "You finish 4th"))
+  (ahead, verdict) = each(
+    (1, "A new personal best! -0.01"),
+    (0, "Against your best: +0.00"),
+    (-123, "Against your best: +1.23"),
+  )
+  best = Lap { ..finished, time: finished.time + ahead }
+  frame = results_for([Placing { place, rival: none, lap: finished }], best)
+  expect words_in(frame, 1) == "{headline} in {in_seconds(finished.time)}"
+  expect words_in(frame, 2) == verdict
+}
