@@ -52,7 +52,8 @@ test "at every step, the gauge points at the takeoff, among the zones for its sp
 
 test "at every step, the forecast is worded with its hurdle, count and leg" {
   for player in each(Rhythm.all).steps() {
-    line = words_in(panel_for(player), 19)
+    frame = panel_for(player)
+    line = words_in(frame, 19)
     next = player.forecast() else {
       expect line == if player.lap is none { "No more hurdles. Spend what's left!" } else { "" }
       continue
@@ -61,6 +62,8 @@ test "at every step, the forecast is worded with its hurdle, count and leg" {
     leg = if next.takeoff.lead is :left { "LEFT leads" } else { "RIGHT leads (weaker)" }
     hint = advice(next.takeoff, player.legs)
     expect line == "Next {player.splits.size + 1}/10 {next.strides} strides {leg} {hint}"
+    expect cells_in(frame, 19).last_where(cell => cell.glyph != ' ')?.style.color
+      == verdict_color(next.takeoff.clearance())
   }
 }
 
@@ -128,4 +131,12 @@ test "the readouts give the stride, cadence, speed, effort and energy" {
   write(edit frame, 0, 1, energy_line(body))
   expect words_in(frame, 0) == "Stride 2.22 m 4.0 taps/s 8.9 m/s Effort easy steady HARD"
   expect words_in(frame, 1) == "Legs {"■".repeat(12)}{"·".repeat(18)} Good for 13 strides between"
+}
+
+test "at every step, the readouts are of the player's own legs" {
+  for player in Rhythm.uneven.steps() {
+    frame = panel_for(player)
+    expect words_in(frame, 21).starts_with("Stride {meters(player.legs.stride())}")
+    expect words_in(frame, 22).count("■") == (30 * player.legs.energy).ceil_div(10_000)
+  }
 }

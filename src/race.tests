@@ -34,12 +34,28 @@ test "there are no results until the player finishes" {
   expect contest.place(-500) == 1 and contest.place(1000) == 4
 }
 
+test "during the race, the player drops a place the moment that a rival is past" {
+  var contest = new_race()
+  _ = contest.player.tap(:left, 1)
+  _ = contest.player.tap(:right, 130)
+  var places = Set<Int>()
+  for now in 300..3000 by 5 {
+    at = contest.player_pose(now).at()
+    not_past = contest.rivals.count(performance => rival_pose(performance, now).at() <= at)
+    expect contest.place(now) == 4 - not_past
+    places.add(contest.place(now))
+  }
+
+  expect places.has(1) and places.has(4)
+}
+
 test "the player waits on the first mark for a late tap" {
   var contest = new_race()
   expect contest.player_pose(5000).at() == 0
 
   _ = contest.player.tap(:left, 200)
   expect contest.player_pose(200).at() == contest.player.footfall.at
+  expect contest.player_pose(200 + 140).progress == 500
   expect contest.player_pose(5000).at() == contest.player.marks()[0].at
 }
 

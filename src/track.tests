@@ -34,7 +34,11 @@ test "at every step, each mark in view is drawn where it falls, with its foot's 
       }
     }
 
-    expect cells_in(track_at(contest, now), 16).map(cell => cell.glyph) == expected
+    cells = cells_in(track_at(contest, now), 16)
+    expect cells.map(cell => cell.glyph) == expected
+    for cell in cells.filter(cell => cell.glyph != ' ' and not cell.style.reverse) {
+      expect cell.style.color == foot_color(if cell.glyph == 'L' { :left } else { :right })
+    }
   }
 }
 

@@ -69,6 +69,24 @@ test "effort changes the stride at once" {
   expect game.press("ddd").contains("1.32 m") and game.screen().contains("EASY")
 }
 
+test "the up and down arrows change the effort too" {
+  var game = Game.at_the_gun()
+  expect game.press("\x1b[A").contains("HARD")
+  expect game.press("\x1b[B").contains("STEADY")
+}
+
+test "the key that's asked for is the next foot's" {
+  var game = Game.at_the_gun()
+  expect game.screen().contains("GO!     F")
+  expect game.press("j").contains("Other foot!   F")
+}
+
+test "a runner who's left in the blocks is shown to be last" {
+  var game = Game.at_the_gun()
+  expect game.screen().lines()[0].contains("1st")
+  expect game.press("", after: 1s).lines()[0].contains("4th")
+}
+
 test "the forecast names the count and the leg that the hurdle is then taken with" {
   var game = Game.at_the_gun()
   expect game.run(18, 262ms).contains("20 strides   LEFT leads   on the mark")
