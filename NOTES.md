@@ -4,6 +4,7 @@
 - It names no key for jumping, so there's none. The runner takes off from the last footfall that fits before a hurdle, and a stride is added by shortening all of them.
 - It doesn't say how effort is chosen. Two more keys move it between three levels.
 - It doesn't say which leg is the weaker. It's always the right.
+- It doesn't say what stopping does. Over 0.45 s between footfalls counts as a stop, which shortens the stride. So a runner who taps sooner than that can outstride one who stopped, and rule 4 is read as being about a runner who keeps going.
 
 ## Rules that must always hold
 1. My feet strictly alternate. An odd number of strides between hurdles keeps my leading leg, and an even number swaps it.
