@@ -71,7 +71,7 @@ pub fn is_possible_split(hurdle: Size, before: Split, split: Split) -> Bool {
 }
 
 // Whether this many strides fit in `room`, with none left for another, in `time` hundredths.
-pub fn is_possible_stretch(room: Int, strides: Int, time: Int) -> Bool {
+fn is_possible_stretch(room: Int, strides: Int, time: Int) -> Bool {
   // Each end of the stretch was rounded.
   most_ms = 10 * (time + 1)
   room / longest_stride <= strides <= room / shortest_stride

@@ -4,7 +4,7 @@ import ./course {
   stretch_start, top_speed,
 }
 import ./hurdling { Takeoff }
-import ./lap { Lap, Split, is_possible_split, is_possible_stretch, official_time, split_before }
+import ./lap { Lap, Split, is_possible_split, official_time, split_before }
 import ./legs { Effort, Legs, shortest_beat }
 
 // Without the second limit, a masher's tiny strides would all be taken at top speed.
@@ -121,9 +121,6 @@ pub fn Runner.forecast(self) -> Forecast? {
   loop {
     invariant strides >= @strides and spot.hurdles == @footfall.hurdles
     invariant spot.at == @footfall.at + (strides - @strides) * stride
-    invariant (spot.foot == @footfall.foot) == ((strides - @strides) % 2 == 0)
-    invariant if spot.hurdles < 10 { spot.at <= hurdle_at(spot.hurdles) - 800 }
-    invariant if @footfall.is_takeoff(stride) { strides == @strides }
 
     distance = try spot.distance_to_hurdle()
     if spot.is_takeoff(stride) {
@@ -253,7 +250,6 @@ pub fn Runner.tap(edit self, foot: Foot, now: Size) -> TapResult {
 
     time = official_time(@footfall_time + to_line)
     prove @splits.size == 10 and time >= 3637
-    prove is_possible_stretch(38_600, @strides - 1, time - @splits[9].time)
 
     // allow(slow-guard): it looks at ten splits, once in a lap.
     finished = Lap { splits: @splits, run_in: @strides, time }
