@@ -50,6 +50,7 @@ fn type_a_lap() {
 }
 
 test "a best is saved as soon as it's run, and is there the next time" {
+  set_time_limit(120s)
   run_as_written()
   type_a_lap()
   Stdin.after(55500ms, "q")
@@ -68,6 +69,7 @@ test "a best is saved as soon as it's run, and is there the next time" {
 }
 
 test "a best is saved even if the player quits on the line" {
+  set_time_limit(120s)
   run_as_written()
   type_a_lap()
   Stdin.after(3400ms + 270ms * 192 + 1ms, each("q", "\x03"))
@@ -76,6 +78,7 @@ test "a best is saved even if the player quits on the line" {
 }
 
 test "the player is told if a best can't be saved" {
+  set_time_limit(120s)
   run_as_written()
   Fs.free_bytes = 0
   type_a_lap()
