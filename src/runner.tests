@@ -154,3 +154,13 @@ fn Runner.handicap(self) -> Int {
 test "a search for the best tapping beats the rivals, but not the flat 400 m record of 43.03 s" {
   expect 4400 < fastest_lap_found(1000, 40).time < 4700
 }
+
+test "a wait before the last stride counts toward the lap's time" {
+  var runner = Runner.new()
+  while runner.marks().size > 1 { _ = runner.step_at(runner.footfall_time + 262) }
+
+  now = runner.footfall_time + 20_000
+  expect runner.step_at(now) == :stepped
+  time = runner.lap?.time else panic("it has finished")
+  expect now - 450 <= 10 * time <= now
+}
