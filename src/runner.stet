@@ -51,6 +51,10 @@ pub type Runner {
   // Nobody gets ahead of a sprinter at 11 m/s, whose lap takes 36.37 s.
   claim @footfall.at <= 11 * @footfall_time
   claim if @lap is some(finished) { finished.time >= 3637 }
+  // There's no pause: a lap's time is within 0.45 s of its last footfall, however late that came.
+  claim if @lap is some(finished) {
+    @footfall_time - 450 <= 10 * finished.time < @footfall_time + 10
+  }
   // A lap that was really run is never refused when it's read back. The rest lead up to that.
   claim if @lap is some(finished) { finished.could_be_run() }
   claim every i, split in @splits { is_possible_split(i, split_before(@splits, i), split) }
