@@ -14,7 +14,7 @@ pub const natural_beat = 280
 const full_stretch_beat = 300
 
 // A longer wait between taps is a break in the running, which loses momentum.
-const longest_flight = 450
+pub const longest_flight = 450
 
 pub const full_energy = 10_000
 pub type Energy = Int where 0 <= it <= full_energy

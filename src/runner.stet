@@ -5,20 +5,28 @@ import ./course {
 }
 import ./hurdling { Takeoff }
 import ./lap { Lap, Split, is_possible_split, official_time, split_before }
-import ./legs { Effort, Legs, shortest_beat }
+import ./legs { Effort, Legs, longest_flight, shortest_beat }
 
 // Without the second limit, a masher's tiny strides would all be taken at top speed.
 fn least_time_for(distance: Int) -> Size { max(distance.ceil_div(top_speed), shortest_beat) }
 
-// The clock stops at the line, which is partway through the last stride.
+// The clock stops at the line, which is partway through the last stride. Any of `duration` that's
+// too long for a stride was spent standing before it, so all of that counts.
 fn time_to_line(from: Int, stride: Stride, duration: Size) -> Size {
   proved require from < lap_length <= from + stride
 
-  claim result * stride <= duration * (lap_length - from) < (result + 1) * stride
-  claim result <= duration
+  claim {
+    wait = max(duration - 450, 0)
+    (result - wait) * stride
+      <= (duration - wait) * (lap_length - from)
+      < (result - wait + 1) * stride
+  }
+
+  claim duration - 450 <= result <= duration
   claim if stride <= 11 * duration { lap_length - from < 11 * (result + 1) }
 
-  duration * (lap_length - from) / stride
+  flight = min(duration, longest_flight)
+  duration - flight + flight * (lap_length - from) / stride
 }
 
 pub type Runner {
