@@ -266,3 +266,12 @@ test "a runner who wanders off for a day can still finish" {
   _ = game.finish(1s)
   expect game.press("", after: 1500ms).contains("You finish 4th")
 }
+
+test "a player who stops on the line is told that there's a stride to go" {
+  var game = Game.at_the_gun(), screen = game.screen()
+  while not screen.contains("No more hurdles") or marks_on(screen).size > 1 {
+    screen = game.press(if marks_on(screen)[0].1 == 'L' { "f" } else { "j" }, after: 270ms)
+  }
+
+  expect game.press("", after: 5s).contains("1 stride to go")
+}
