@@ -55,7 +55,11 @@ test "at every step, the forecast is worded with its hurdle, count and leg" {
     frame = panel_for(player)
     line = words_in(frame, 19)
     next = player.forecast() else {
-      expect line == if player.lap is none { "No more hurdles. Spend what's left!" } else { "" }
+      // On the run-in, it counts the strides that are left, right up to the last one.
+      to_go = (400_000 - player.footfall.at).ceil_div(player.legs.stride())
+      noun = if to_go == 1 { "stride" } else { "strides" }
+      run_in = "No more hurdles. Spend what's left! {to_go} {noun} to go"
+      expect line == if player.lap is none { run_in } else { "" }
       continue
     }
 
