@@ -27,6 +27,7 @@
 - A tap with the wrong foot, or before the gun, does nothing. There are no false starts.
 - A tap that's too early for the legs lands as soon as they allow, which is later for the long step over a hurdle. Further taps are dropped until it has.
 - There's no pause. The clock runs while the game is suspended or the window is too small, and a runner who stops has to gather speed again. A stop before the last stride counts too, so a lap's time is within 0.45 s of its last footfall.
+- The lap ends with the tap that lands a foot past the line. The runner is drawn there before that tap, so the run-in counts down the strides to go.
 - Times are rounded up to a hundredth. Equal times share a place, and equalling the personal best doesn't replace it.
 - The rivals keep their plans from race to race, but their taps are uneven, so their times vary.
 - A saved best that can't be read, or that nobody could have run, is never overwritten. The game warns and plays on. If a new best still can't be saved at the end, it says why and exits with 1.

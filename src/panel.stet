@@ -113,7 +113,14 @@ fn last_hurdle(number: Int, split: Split) -> List<Run> {
 // What will happen at the next hurdle if nothing changes.
 fn outlook(player: Runner) -> List<Run> {
   if player.lap is not none { return [] }
-  forecast = player.forecast() else return [bold("No more hurdles. Spend what's left!", amber)]
+  forecast = player.forecast() else {
+    // The runner is drawn on the way to the next mark, and so reaches the line before the last tap.
+    return [
+      bold("No more hurdles. Spend what's left!", amber),
+      bold("   {player.marks().size.with_noun("stride", "strides")} to go"),
+    ]
+  }
+
   takeoff = forecast.takeoff
   [
     span("Next {player.splits.size + 1}/{hurdle_count}".pad_end(11), gray),
