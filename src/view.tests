@@ -275,3 +275,8 @@ test "a player who stops on the line is told that there's a stride to go" {
 
   expect game.press("", after: 5s).contains("1 stride to go")
 }
+
+test "a beginner who taps too slowly to clear a hurdle is told so" {
+  var game = Game.at_the_gun()
+  expect game.run(20, 600ms).lines()[19].ends_with("too slow to clear it")
+}
