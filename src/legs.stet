@@ -73,7 +73,12 @@ pub fn Legs.stride(self) -> Stride {
 pub fn Legs.speed(self) -> Speed { @stride() * 1000 / @beat }
 
 // The stride is still growing quickly, out of the blocks or after a fault.
-pub fn Legs.is_gathering_speed(self) -> Bool { @momentum < 940 }
+pub fn Legs.is_gathering_speed(self) -> Bool {
+  // Keeping to the present beat really does gain momentum.
+  claim if result { @after_step(@beat).momentum > @momentum }
+
+  @momentum < 940
+}
 
 pub fn Legs.is_at_full_stretch(self) -> Bool { @beat >= full_stretch_beat }
 

@@ -14,6 +14,34 @@ test "there's no advice while the stride is still growing" {
   expect advice(takeoff, Legs {}) == "gathering speed..."
 }
 
+// The legs after a long run at this gap, with tiring left out.
+fn settled_at(gap: Size) -> Legs {
+  var body = Legs {}
+  for _ in 0..60 { body = Legs { ..body.after_step(gap), energy: 5000 } }
+  body
+}
+
+test "at any steady rhythm, doing what the advice says has the effect that it's meant to" {
+  for gap in 140..=900 by 10 {
+    // The stride only starts to shorten below 300 ms.
+    (body, quicker, slower) =
+      (settled_at(gap), settled_at(min(gap, 300) - 10), settled_at(gap + 10))
+    for distance in 800..800 + body.stride() by 100 {
+      takeoff = Takeoff { distance, speed: body.speed(), lead: :left }
+      match advice(takeoff, body) {
+        "on the mark" => expect takeoff.clearance() == :clean
+        "too close: tap faster" => expect quicker.stride() < body.stride()
+        "too far: tap slower" => expect slower.stride() > body.stride()
+        "can't reach: quicken, add a stride" =>
+          expect slower.stride() <= body.stride() and quicker.stride() < body.stride()
+        "too slow to clear it" => expect body.speed() < 4000
+        "losing speed: tap faster" => expect gap > 450 and quicker.speed() > body.speed()
+        else => panic("at {gap} ms, the advice is {advice(takeoff, body)}")
+      }
+    }
+  }
+}
+
 // The panel at the moment that the runner's foot lands.
 fn panel_for(player: Runner, to_beat: Lap? = none) -> Frame {
   var frame = blank_stage()
