@@ -24,6 +24,7 @@
 - Too close or stretched costs 12% of the speed, a hit 32%, and the weaker leg 6% more. Each also costs energy. The speed comes back over the next few strides. That loss comes on top of any from stopping.
 - A tap's timing changes the strides after it, and not its own. A change of effort moves the marks at once.
 - Tapping slower than 3.3 a second doesn't lengthen the stride, and faster than 4 a second doesn't add speed. Once the legs are empty, effort makes no difference.
+- The advice says "gathering speed" only while the present beat would gain some. A runner whose beat is over 0.45 s gets no steering, and is told that they're too slow or losing speed.
 - A tap with the wrong foot, or before the gun, does nothing. There are no false starts.
 - A tap that's too early for the legs lands as soon as they allow, which is later for the long step over a hurdle. Further taps are dropped until it has.
 - There's no pause. The clock runs while the game is suspended or the window is too small, and a runner who stops has to gather speed again. A stop before the last stride counts too, so a lap's time is within 0.45 s of its last footfall.

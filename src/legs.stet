@@ -72,12 +72,15 @@ pub fn Legs.stride(self) -> Stride {
 
 pub fn Legs.speed(self) -> Speed { @stride() * 1000 / @beat }
 
+// The taps are so far apart that each one is a stop.
+pub fn Legs.is_stopping(self) -> Bool { @beat > longest_flight }
+
 // The stride is still growing quickly, out of the blocks or after a fault.
 pub fn Legs.is_gathering_speed(self) -> Bool {
   // Keeping to the present beat really does gain momentum.
   claim if result { @after_step(@beat).momentum > @momentum }
 
-  @momentum < 940
+  @momentum < 940 and not @is_stopping()
 }
 
 pub fn Legs.is_at_full_stretch(self) -> Bool { @beat >= full_stretch_beat }

@@ -138,6 +138,9 @@ fn advice(takeoff: Takeoff, body: Legs) -> Str {
   if body.is_gathering_speed() { return "gathering speed..." }
   if takeoff.clearance() is :clean { return "on the mark" }
   if takeoff.speed < slowest_clearance { return "too slow to clear it" }
+
+  // Here quicker taps lengthen the stride, so the steering below would be the wrong way round.
+  if body.is_stopping() { return "losing speed: tap faster" }
   if takeoff.distance < ideal_distance(takeoff.speed) { return "too close: tap faster" }
   if body.is_at_full_stretch() {
     "can't reach: quicken, add a stride"
