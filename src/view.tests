@@ -280,3 +280,20 @@ test "a beginner who taps too slowly to clear a hurdle is told so" {
   var game = Game.at_the_gun()
   expect game.run(20, 600ms).lines()[19].ends_with("too slow to clear it")
 }
+
+test "the advice to add a stride is shown whole when the weaker leg leads" {
+  var game = Game.at_the_gun(), line = ""
+  while not (line.contains("RIGHT leads") and line.contains("can't reach")) {
+    expect game.state.best is none
+    line = game.run(2, 320ms).lines()[19]
+  }
+
+  expect line.ends_with("add a stride")
+}
+
+test "a warning is shown with its reason" {
+  var game = Game.new()
+  game.state.warning =
+    `Your best isn't saved: "/home/ann/.local/state/thirteen-strides/best.json": the disk is full`
+  expect game.screen().contains("is full")
+}
