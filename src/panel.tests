@@ -50,6 +50,22 @@ fn panel_for(player: Runner, to_beat: Lap? = none) -> Frame {
   frame
 }
 
+test "at any rhythm, nothing on the panel runs off the stage" {
+  best = Rhythm.steady.lap()
+  gap = each(1, 250, 280, 320, 440, 470, 600, 60_000)
+  var player = Runner.new()
+  player.set_effort(each(Effort.all))
+  while player.lap is none {
+    _ = player.tap(player.footfall.foot.other(), player.footfall_time + gap)
+
+    // A frame that's wider than the stage keeps what would have been cut off.
+    var frame = Frame.new((120, 24))
+    heat = Heat { race: Race { player, rivals: [] }, gun: 0, to_beat: best }
+    draw(edit frame, heat, player.footfall_time)
+    for line in frame.text().lines() { expect line.char_count() <= 80 }
+  }
+}
+
 // The zones as NOTES.md gives them.
 fn zone_at(distance: Int, speed: Int, lead: Foot) -> (Char, Clearance) {
   miss = (distance - 1200 - speed / 10).abs()

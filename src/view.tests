@@ -297,3 +297,14 @@ test "a warning is shown with its reason" {
     `Your best isn't saved: "/home/ann/.local/state/thirteen-strides/best.json": the disk is full`
   expect game.screen().contains("is full")
 }
+
+test "a warning of any length is shown whole, and one of two rows leaves the keys in view" {
+  var game = Game.new()
+  if each(false, true) { _ = game.race_again(270ms) }
+  for depth in 0..30 {
+    game.state.warning = `Can't read your best: "` + "/folder".repeat(depth) + `": access is denied`
+    screen = game.screen()
+    expect screen.words().list().join("").ends_with(game.state.warning.replace(" ", ""))
+    if depth <= 7 { expect screen.contains("Q to quit") }
+  }
+}
