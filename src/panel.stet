@@ -142,11 +142,7 @@ fn advice(takeoff: Takeoff, body: Legs) -> Str {
   // Here quicker taps lengthen the stride, so the steering below would be the wrong way round.
   if body.is_stopping() { return "losing speed: tap faster" }
   if takeoff.distance < ideal_distance(takeoff.speed) { return "too close: tap faster" }
-  if body.is_at_full_stretch() {
-    "can't reach: quicken, add a stride"
-  } else {
-    "too far: tap slower"
-  }
+  if body.is_at_full_stretch() { "too far: quicken, add a stride" } else { "too far: tap slower" }
 }
 
 // The zones come from the rule itself, so they move with the speed and narrow for the weaker leg.

@@ -6,7 +6,7 @@ import ./screen_checks { Rhythm, blank_stage, cells_in, in_seconds, verdict_colo
 test "a runner who can't stretch any further is told to add a stride" {
   far = Takeoff { distance: 2900, speed: 8000, lead: :left }
   expect advice(far, Legs { beat: 299, momentum: 1000 }) == "too far: tap slower"
-  expect advice(far, Legs { beat: 300, momentum: 1000 }) == "can't reach: quicken, add a stride"
+  expect advice(far, Legs { beat: 300, momentum: 1000 }) == "too far: quicken, add a stride"
 }
 
 test "there's no advice while the stride is still growing" {
@@ -32,7 +32,7 @@ test "at any steady rhythm, doing what the advice says has the effect that it's 
         "on the mark" => expect takeoff.clearance() == :clean
         "too close: tap faster" => expect quicker.stride() < body.stride()
         "too far: tap slower" => expect slower.stride() > body.stride()
-        "can't reach: quicken, add a stride" =>
+        "too far: quicken, add a stride" =>
           expect slower.stride() <= body.stride() and quicker.stride() < body.stride()
         "too slow to clear it" => expect body.speed() < 4000
         "losing speed: tap faster" => expect gap > 450 and quicker.speed() > body.speed()

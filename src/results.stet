@@ -49,7 +49,7 @@ pub fn draw(edit frame: Frame, field: [Placing], to_beat: Lap?) {
     draw_lap(edit frame, position, "{placing.place} {name}", vest_color(placing.rival), placing.lap)
   }
 
-  centered(edit frame, 20, [
+  centered(edit frame, 19, [
     span("Seconds, strides and leading leg. ", gray),
     span("c", clearance_color(:close)),
     span(" too close  ", gray),
@@ -58,7 +58,7 @@ pub fn draw(edit frame: Frame, field: [Placing], to_beat: Lap?) {
     span("X", clearance_color(:hit)),
     span(" hit", gray),
   ])
-  centered(edit frame, 22, [
+  centered(edit frame, 21, [
     badge(" Space ", green),
     span(" to race again     Esc for help     Q to quit", gray),
   ])

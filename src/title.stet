@@ -57,12 +57,12 @@ pub fn draw(edit frame: Frame, best: Lap?) {
 
   if best is some(record) {
     counts = record.splits.map(split => "{split.strides}").join(" ")
-    centered(edit frame, 20, [
+    centered(edit frame, 19, [
       span("Personal best "),
       bold(seconds(record.time), amber),
       span("   {counts}", gray),
     ])
   }
 
-  centered(edit frame, 22, [badge(" Space ", green), span(" to race     Q to quit", gray)])
+  centered(edit frame, 21, [badge(" Space ", green), span(" to race     Q to quit", gray)])
 }

@@ -283,7 +283,7 @@ test "a beginner who taps too slowly to clear a hurdle is told so" {
 
 test "the advice to add a stride is shown whole when the weaker leg leads" {
   var game = Game.at_the_gun(), line = ""
-  while not (line.contains("RIGHT leads") and line.contains("can't reach")) {
+  while not (line.contains("RIGHT leads") and line.contains("quicken")) {
     expect game.state.best is none
     line = game.run(2, 320ms).lines()[19]
   }
