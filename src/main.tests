@@ -3,6 +3,8 @@ import sockets { FakeSignals }
 import system { FakeDisk, FakeEnv, FakeLog, FakeStdin, FakeStdout }
 import tasks
 import unix { FakeTerminal }
+import extra/tui
+import ./screen_checks { Rhythm }
 
 const best_path = "/home/ann/.local/state/thirteen-strides/best.json"
 
@@ -103,4 +105,32 @@ test "the game starts with a warning if the saved best is damaged" {
   Stdin.after(1s, "q")
   expect main() == 0 and Stdout.out.contains("Can't read your best")
   expect Fs.files[best_path] == "shopping list"
+}
+
+// Runs the game, makes `change` half a second in, and returns the screen at `time`.
+fn screen_after_change(time: Duration, change: concurrent fn()) -> Text {
+  Stdin.after(time + 100ms, "q")
+  (_, output) = tasks.all(
+    () => main(),
+    () => {
+      _ = tasks.sleep(500ms)
+      change()
+      _ = tasks.sleep(time - 500ms)
+      copy Stdout.out
+    },
+  )
+
+  var pane = tui.Pane.new(80, 24, 0)
+  _ = pane.push(output)
+  pane.frame(0).text()
+}
+
+test "a lap that's slower than one from another window isn't called a personal best" {
+  set_time_limit(120s)
+  run_as_written()
+  type_a_lap()
+  faster = Rhythm.brisk.lap()
+  screen = screen_after_change(58s, () => best_file.save(faster) catch e { panic("{e}") })
+  expect faster.time < 5165 and screen.contains("in 51.65")
+  expect screen.contains("Against your best: +")
 }
