@@ -4,7 +4,7 @@ import system { FakeDisk, FakeEnv, FakeLog, FakeStdin, FakeStdout }
 import tasks
 import unix { FakeTerminal }
 import extra/tui
-import ./screen_checks { Rhythm }
+import ./screen_checks { Rhythm, in_seconds }
 
 const best_path = "/home/ann/.local/state/thirteen-strides/best.json"
 
@@ -133,4 +133,35 @@ test "a lap that's slower than one from another window isn't called a personal b
   screen = screen_after_change(58s, () => best_file.save(faster) catch e { panic("{e}") })
   expect faster.time < 5165 and screen.contains("in 51.65")
   expect screen.contains("Against your best: +")
+}
+
+type Saved = nothing | junk | fast | middling | slow
+
+table lap_in_file(saved: Saved) -> Lap? {
+  :nothing or :junk => none
+  :fast             => Rhythm.brisk.lap()
+  :middling         => Rhythm.steady.lap()
+  :slow             => Rhythm.mashing.lap()
+}
+
+fn replace_file(saved: Saved) {
+  io.remove(best_path) catch e { panic("{e}") }
+  if saved is :junk { Fs.files[best_path] = copy "shopping list".bytes }
+  if lap_in_file(saved) is some(best) {
+    best_file.save(best) catch e { panic("{e}") }
+  }
+}
+
+test "however the file changes before a race, the time to beat is the fastest that was seen" {
+  run_as_written()
+  (earlier, later) = (each(Saved.all), each(Saved.all))
+  replace_file(earlier)
+  Stdin.after(1s, " ")
+  top = copy screen_after_change(1500ms, () => replace_file(later)).lines()[0]
+
+  expect top.contains("1st")
+  match [earlier, later].filter_map(saved => lap_in_file(saved)?.time).min() {
+    some(fastest) => expect top.contains("Best {in_seconds(fastest)}")
+    none => expect not top.contains("Best")
+  }
 }
