@@ -31,4 +31,5 @@
 - The lap ends with the tap that lands a foot past the line. The runner is drawn there before that tap, so the run-in counts down the strides to go.
 - Times are rounded up to a hundredth. Equal times share a place, and equalling the personal best doesn't replace it.
 - The rivals keep their plans from race to race, but their taps are uneven, so their times vary.
+- The saved best is read again as each race starts, so a faster lap from another window becomes the time to beat. One that's saved during the race doesn't count until the next.
 - A saved best that can't be read, or that nobody could have run, is never overwritten. The game warns and plays on. If a new best still can't be saved at the end, it says why and exits with 1.

@@ -29,12 +29,19 @@ pub type App {
       @best is some(best) and (best == earlier or best.time < earlier.time)
     }
   }
-  // Only a tap can change it, so giving up or starting again can't.
-  claim every method except [tap] { @best == old @best }
+  // Only a tap or a saved lap can change it, so giving up can't.
+  claim every method except [tap, start_race] { @best == old @best }
 
 pub fn App.new(seed: Int, best: Lap?) -> App { App { best, rng: random.new(seed) } }
 
-pub fn App.start_race(edit self, now: Int) {
+// `saved` is the best that's on file now, which another copy of the game may have run.
+pub fn App.start_race(edit self, now: Int, saved: Lap?) {
+  // The race is run against the faster of that lap and this game's own best.
+  claim @best == old @best or (saved is not none and @best == saved)
+  claim if saved is some(other) { @best is some(best) and best.time <= other.time }
+  claim @screen is :racing(heat) and heat.to_beat == @best and heat.race.player.lap is none
+
+  if saved is some(other) { @best = personal_best(@best, other) }
   @screen = :racing(Heat { race: Race.new(edit @rng), gun: now + wait_for_gun, to_beat: @best })
 }
 

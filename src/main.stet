@@ -38,6 +38,11 @@ fn load() -> State {
   State { app, tried: best }
 }
 
+// If the file can't be read now, the race goes ahead. Saving a new best will report the trouble.
+fn saved_best() -> Lap? {
+  best_file.load() catch _ { none }
+}
+
 fn save(edit state: State) {
   best = state.app.best else return
   (state.tried, state.is_unsaved) = (best, true)
@@ -57,7 +62,7 @@ fn autosave(edit state: State) {
 fn run_on_screen(edit state: State) -> ui.Ending {
   (ending, received) = terminal.full_screen(time_to_stop, screen => with ScreenIo = screen.io() {
     ui.run(edit state, screen_options, (edit draft, edit provider) => with ui.View = edit provider {
-      view.show(edit draft.app)
+      view.show(edit draft.app, saved_best)
       autosave(edit draft)
     })
   })

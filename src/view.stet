@@ -2,6 +2,7 @@
 import extra/term_ui as ui
 import extra/tui { Frame, Key }
 import ./app { App }
+import ./lap { Lap }
 import ./paint { fill_row, night, red, span, stage_columns, stage_rows, write }
 import ./panel
 import ./results
@@ -11,7 +12,8 @@ import ./track
 const frame_time = 25ms
 
 // This runs again after every key or timer, so it changes the state only inside a handler.
-pub fn show(edit game: App) {
+// `saved_best` is called as each race starts.
+pub fn show(edit game: App, saved_best: fn() -> Lap?) {
   now = ui.elapsed().ms()
   if game.screen is :racing(_) {
     if is_pressed('f', :left) { game.tap(:left, now) }
@@ -20,7 +22,7 @@ pub fn show(edit game: App) {
     if is_pressed('d', :down) { game.ease_off() }
     if ui.every("frame", frame_time) { game.tick(now) }
   } else if is_pressed(' ', :enter) {
-    game.start_race(now)
+    game.start_race(now, saved_best())
   }
 
   if ui.is_pressed(:escape) { game.show_title() }

@@ -1,5 +1,4 @@
 // A Session runs the view with no terminal.
-import ./lap { Lap }
 import ./screen_checks { in_seconds }
 
 type Game { state: App, session: ui.Session }
@@ -12,7 +11,9 @@ fn Game.new(size: (Int, Int) = (80, 24)) -> Game {
 
 fn Game.screen(edit self) -> Text {
   edit state = @state
-  @session.render((edit provider) => with ui.View = edit provider { show(edit state) }).text()
+  @session
+    .render((edit provider) => with ui.View = edit provider { show(edit state, () => none) })
+    .text()
 }
 
 // Waits, types the keys, and returns the screen.
