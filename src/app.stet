@@ -49,6 +49,12 @@ pub fn App.show_title(edit self) { @screen = :title }
 
 // Moves on to the results, if it's time to.
 pub fn App.tick(edit self, now: Int) {
+  // What it shows are this race's own results, against the best as it stood at the start.
+  claim @screen == old @screen
+    or (old @screen is :racing(before)
+      and before.race.results() is some(listed)
+      and @screen == :results(listed, before.to_beat))
+
   :racing(heat) = @screen else return
   field = heat.race.results() else return
   if now - heat.gun >= heat.race.player.footfall_time + run_out {

@@ -119,6 +119,7 @@ pub fn Legs.land_from(edit self, takeoff: Takeoff) {
 
   claim @energy <= old @energy and @momentum <= 1000 - takeoff.loss()
   claim if takeoff.loss() == 0 { self == old self } else { @speed() < (old self).speed() }
+  claim @beat == old @beat and (takeoff.loss() == 0 or @stride() < (old self).stride())
 
   loss = takeoff.loss()
   @energy = max(@energy - loss / 2, 0)
@@ -145,6 +146,13 @@ pub proof fn quicker_taps_never_lengthen_the_stride(legs: Legs, beat: Beat) {
 
 pub proof fn more_effort_never_shortens_the_stride(legs: Legs) {
   claim Legs { ..legs, effort: legs.effort.harder() }.stride() >= legs.stride()
+}
+
+pub proof fn effort_counts_until_the_legs_are_empty(legs: Legs) {
+  require legs.energy > 0
+
+  claim Legs { ..legs, effort: :easy }.stride() < Legs { ..legs, effort: :steady }.stride()
+  claim Legs { ..legs, effort: :steady }.stride() < Legs { ..legs, effort: :hard }.stride()
 }
 
 pub proof fn less_effort_never_lengthens_the_stride(legs: Legs) {

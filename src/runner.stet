@@ -174,6 +174,10 @@ pub fn Runner.takeoff(self) -> Takeoff? {
 fn Runner.gap_until(self, landing_time: Size) -> Size? {
   require landing_time >= @footfall_time
 
+  // `tap`'s claims call this too, so they can't tell whether it's right.
+  claim (result is none) == (@footfall == blocks)
+  claim if result is some(gap) { @footfall_time + gap == landing_time }
+
   if @footfall == blocks { none } else { landing_time - @footfall_time }
 }
 
@@ -206,11 +210,14 @@ pub fn Runner.tap(edit self, foot: Foot, now: Size) -> TapResult {
   claim @footfall.at - old @footfall.at <= 11 * (@footfall_time - old @footfall_time)
 
   // However long the runner waited, and however tired, a faulty takeoff or the weaker leg leaves
-  // them slower than a faultless step at the same moment would have. Nothing else does.
+  // them slower than a faultless step at the same moment would have. Nothing else does. The player
+  // sets the beat, so it's the stride that has to be shorter.
   claim if result == :stepped {
     faultless = (old @legs).after_step((old self).gap_until(@footfall_time))
     if (old self).takeoff() is some(jump) and (jump.clearance() != :clean or foot == :right) {
       @legs.speed() < faultless.speed()
+        and @legs.stride() < faultless.stride()
+        and @legs.beat == faultless.beat
     } else {
       @legs == faultless
     }
