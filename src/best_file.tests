@@ -32,15 +32,15 @@ test "copies of the game that save at once keep the fastest lap" {
 }
 
 test "whatever fails while they save, a lap that was saved isn't lost to a slower one" {
-  simulate(() => {
-    saved = tasks.map([5000, 4800, 4900], time => {
-      save(lap_in(time)) catch _ { return none }
-      Size.of(time)
-    })
+  saved = simulate(() => tasks.map([5000, 4800, 4900], time => {
+    save(lap_in(time)) catch _ { return none }
+    Size.of(time)
+  }))
 
-    fastest = saved.filter_map(time => time).min() else return
-    expect (load() catch _ { return })?.time is some(time) and time <= fastest
-  })
+  // The faults are over, so the file has to be readable, even if no save succeeded.
+  best = load()
+  fastest = saved.filter_map(time => time).min() else return
+  expect best?.time is some(time) and time <= fastest
 }
 
 test "a crash during a save leaves the old best or the new one" {
