@@ -4,7 +4,10 @@
 - It names no key for jumping, so there's none. The runner takes off from the last footfall that fits before a hurdle, and a stride is added by shortening all of them.
 - It doesn't say how effort is chosen. Two more keys move it between three levels.
 - It doesn't say which leg is the weaker. It's always the right.
-- It doesn't say what stopping does. Over 0.45 s between footfalls counts as a stop, which shortens the stride. So a runner who taps sooner than that can outstride one who stopped, and rule 4 is read as being about a runner who keeps going.
+- It doesn't say what stopping does. Over 0.45 s between footfalls counts as a stop, which shortens the stride. So a runner who taps sooner than that can outstride one who stopped, and rule 4 is read as being about a runner who keeps going. With half-spent legs, steady taps give 2.40 m at 0.45 s and 1.50 m at 0.6 s. A stop could cost only time instead, but then a runner who stood still would set off at full stride.
+- It doesn't say when the takeoff speed is measured. It's the speed on arriving at the last footfall, so a runner who waits there still clears cleanly, and loses the time and the momentum after. The wait could count toward the verdict instead, but then the forecast wouldn't be certain.
+- It doesn't say what ends the lap. It takes a tap to land past the line, though the runner is drawn there first, so the run-in counts down the strides to go. The last stride could land by itself instead.
+- It doesn't say whether a saved best has to be genuine. A made-up lap of 36.37 s or more is believed, though the fastest real one that's known is about 45.5 s. Saving every tap, and replaying them, would settle it, but any change to the rules would then void old bests.
 
 ## Rules that must always hold
 1. My feet strictly alternate. An odd number of strides between hurdles keeps my leading leg, and an even number swaps it.
@@ -13,7 +16,7 @@
 4. My legs only tire. Tiring or tapping faster never lengthens my stride, and trying harder never shortens it.
 5. Mashing or holding keys can't carry me faster than a sprinter, and my rivals run by the same rules.
 6. My results are what I ran: all ten hurdles in order, with their exact stride counts, and splits that add up to my time.
-7. My personal best is only ever replaced by a faster lap that I finished.
+7. My personal best is only ever replaced by a faster lap that I finished, in this window or another.
 
 ## Other rules
 - The lap is 400 m, with ten hurdles: the first at 45 m, and the rest 35 m apart.
@@ -28,7 +31,6 @@
 - A tap with the wrong foot, or before the gun, does nothing. There are no false starts.
 - A tap that's too early for the legs lands as soon as they allow, which is later for the long step over a hurdle. Further taps are dropped until it has.
 - There's no pause. The clock runs while the game is suspended or the window is too small, and a runner who stops has to gather speed again. A stop before the last stride counts too, so a lap's time is within 0.45 s of its last footfall.
-- The lap ends with the tap that lands a foot past the line. The runner is drawn there before that tap, so the run-in counts down the strides to go.
 - Times are rounded up to a hundredth. Equal times share a place, and equalling the personal best doesn't replace it.
 - The rivals keep their plans from race to race, but their taps are uneven, so their times vary.
 - The saved best is read again as each race starts, so a faster lap from another window becomes the time to beat. One that's saved during the race doesn't count until the next.
