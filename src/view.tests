@@ -1,4 +1,5 @@
 // A Session runs the view with no terminal.
+import ./runner { Runner }
 import ./screen_checks { in_seconds }
 
 type Game { state: App, session: ui.Session }
@@ -307,5 +308,85 @@ test "a warning of any length is shown whole, and one of two rows leaves the key
     screen = game.screen()
     expect screen.words().list().join("").ends_with(game.state.warning.replace(" ", ""))
     if depth <= 7 { expect screen.contains("Q to quit") }
+  }
+}
+
+fn Game.player(self) -> Runner {
+  :racing(heat) = @state.screen else panic("the race is on")
+  heat.race.player
+}
+
+// Makes each tap `gap` after the footfall before it, which may have come later than its own tap.
+fn Game.hold_beat(edit self, taps: Int, gap: Duration) {
+  for _ in 0..taps {
+    before = @player()
+    _ = @press(if before.footfall.foot is :right { "f" } else { "j" }, after: gap)
+    @session.advance(Duration.from_ms(@player().footfall_time - before.footfall_time) - gap)
+  }
+}
+
+// Types the keys, and returns what the Legs line says after its bar.
+fn Game.promise(edit self, keys: Str = "") -> Text {
+  @press(keys).lines()[22].words().list()[2..].join(" ")
+}
+
+test "in the blocks, the promised count is to the first hurdle, and follows the effort" {
+  var game = Game.new()
+  expect game.promise(" ") == "Good for 19 strides"
+  expect game.promise("d") == "Good for 20 strides"
+  expect game.promise("kk") == "Good for 18 strides"
+}
+
+test "after a hit, the promised count can be made, and easing off changes it at once" {
+  var game = Game.at_the_gun()
+  game.hold_beat(21, 270ms)
+  expect game.screen().contains("Hurdle 1: HIT after 20 strides")
+  expect game.promise() == "Good for 14 strides"
+  expect game.promise("d") == "Good for 15 strides"
+  expect game.promise("k") == "Good for 14 strides"
+
+  game.hold_beat(15, 300ms)
+  expect game.screen().contains("Hurdle 2: clean, weaker leg after 14 strides")
+}
+
+test "the promised count allows for a hit with the weaker leg" {
+  var game = Game.at_the_gun()
+  game.hold_beat(34, 280ms)
+  expect game.screen().contains("Hurdle 2: HIT, weaker leg")
+  expect game.promise() == "Good for 15 strides"
+}
+
+test "a count that reaches the hurdle, but never cleanly, isn't promised" {
+  var game = Game.at_the_gun()
+  game.hold_beat(21, 260ms)
+  expect game.screen().contains("Hurdle 1: clean")
+  expect game.promise() == "Good for 13 strides"
+  expect game.promise("k") == "Good for 12 strides"
+}
+
+test promise_at_260_ms {
+  32 => "Good for 13 strides"
+  33 => "No clean takeoff at this effort"
+  34 => "No clean takeoff at this effort"
+  35 => "Good for 13 strides"
+  37 => "Good for 13 strides"
+  38 => "Good for 14 strides"
+}
+
+fn promise_at_260_ms(taps: Int) -> Text {
+  var game = Game.at_the_gun()
+  game.hold_beat(taps, 260ms)
+  expect game.screen().contains("Hurdle 2: stretched") == (taps >= 35)
+  game.promise()
+}
+
+test "from the last hurdle on, the Legs line has its bar and no promise" {
+  var game = Game.at_the_gun()
+  while game.player().splits.size < 10 { game.hold_beat(1, 280ms) }
+  loop {
+    line = copy game.screen().lines()[22]
+    expect line.count("■") + line.count("·") == 30 and game.promise() == ""
+    if game.player().lap is not none { break }
+    game.hold_beat(1, 280ms)
   }
 }
