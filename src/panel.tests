@@ -188,3 +188,51 @@ test "at every step, the readouts are of the player's own legs" {
     expect words_in(frame, 22).count("■") == (30 * player.legs.energy).ceil_div(10_000)
   }
 }
+
+// The counts at which the steady beats of README.md take off cleanly for the next hurdle.
+fn clean_counts(player: Runner) -> List<Size> {
+  var counts = List<Size>()
+  for gap in 200..=450 by 5 {
+    var ahead = copy player
+    while ahead.takeoff() is none {
+      expect ahead.tap(ahead.footfall.foot.other(), ahead.footfall_time + gap) == :stepped
+    }
+
+    if ahead.takeoff()?.clearance() == :clean { counts.push(ahead.strides) }
+  }
+
+  counts
+}
+
+fn expect_true_promise(player: Runner) {
+  due: Text = if player.splits.size == 10 {
+    ""
+  } else if clean_counts(player).min() is some(count) {
+    "Good for {count} strides"
+  } else {
+    "No clean takeoff at this effort"
+  }
+
+  expect words_in(panel_for(player), 22).words().list()[2..].join(" ") == due
+}
+
+test "at every step, the promise is the smallest count that a steady beat takes off cleanly at" {
+  for player in each(Rhythm.all).steps() { expect_true_promise(player) }
+}
+
+data Spell { effort: Effort, gap: Gap, taps: Taps }
+type Gap = Int where 1 <= it <= 700
+type Taps = Int where 0 <= it <= 40
+
+test "the promise is true after any mix of efforts and beats" (spells: List<Spell>) {
+  var player = Runner.new()
+  for spell in spells {
+    player.set_effort(spell.effort)
+    expect_true_promise(player)
+    for _ in 0..spell.taps {
+      _ = player.tap(player.footfall.foot.other(), player.footfall_time + spell.gap)
+    }
+
+    expect_true_promise(player)
+  }
+}
