@@ -17,6 +17,8 @@
 5. Mashing or holding keys can't carry me faster than a sprinter, and my rivals run by the same rules.
 6. My results are what I ran: all ten hurdles in order, with their exact stride counts, and splits that add up to my time.
 7. My personal best is only ever replaced by a faster lap that I finished, in this window or another.
+8. When I'm told that I'm good for a count, some steady beat really takes off cleanly after exactly that many strides, and none does after fewer.
+9. The same taps always run the same lap. Looking ahead changes nothing.
 
 ## Other rules
 - The lap is 400 m, with ten hurdles: the first at 45 m, and the rest 35 m apart.
@@ -28,6 +30,7 @@
 - A tap's timing changes the strides after it, and not its own. A change of effort moves the marks at once.
 - Tapping slower than 3.3 a second doesn't lengthen the stride, and faster than 4 a second doesn't add speed. Once the legs are empty, effort makes no difference.
 - The advice says "gathering speed" only while the present beat would gain some. A runner whose beat is over 0.45 s gets no steering, and is told that they're too slow or losing speed.
+- The "Good for" readout is there from the blocks, and follows each footfall and each change of effort. From the landing after the tenth hurdle, the Legs line has only its bar.
 - A tap with the wrong foot, or before the gun, does nothing. There are no false starts.
 - A tap that's too early for the legs lands as soon as they allow, which is later for the long step over a hurdle. Further taps are dropped until it has.
 - There's no pause. The clock runs while the game is suspended or the window is too small, and a runner who stops has to gather speed again. A stop before the last stride counts too, so a lap's time is within 0.45 s of its last footfall.

@@ -11,7 +11,6 @@ pub const nearest_takeoff = 800
 
 // How far past a hurdle the leading foot comes down.
 const landing_distance = 1400
-pub const landing_to_hurdle = hurdle_spacing - landing_distance
 
 // No legs take a stride outside this range (see `Legs.stride`).
 pub type Stride = Int where shortest_stride <= it <= longest_stride

@@ -1,6 +1,6 @@
 // What sets the length of a stride: cadence, effort, tiredness and momentum.
-import ./course { Stride, landing_to_hurdle }
-import ./hurdling { Speed, Takeoff, ideal_distance }
+import ./course { Stride }
+import ./hurdling { Speed, Takeoff }
 
 // The milliseconds from one tap to the next, averaged over the last few.
 pub type Beat = Int where shortest_beat <= it <= longest_beat
@@ -84,12 +84,6 @@ pub fn Legs.is_gathering_speed(self) -> Bool {
 }
 
 pub fn Legs.is_at_full_stretch(self) -> Bool { @beat >= full_stretch_beat }
-
-// The count between two hurdles at full stretch, with this effort and the energy that's left now.
-pub fn Legs.fewest_strides(self) -> Int {
-  longest = Legs { ..self, beat: full_stretch_beat, momentum: 1000 }
-  (landing_to_hurdle - ideal_distance(longest.speed())).ceil_div(longest.stride())
-}
 
 // Follows a footfall that came `gap` milliseconds after the one before it.
 fn Legs.keep_time(edit self, gap: Size) {

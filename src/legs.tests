@@ -12,8 +12,6 @@ test "fresh legs can take thirteen strides, and tired ones can't at any cadence 
     < stride_for(13)
 }
 
-expect flying.fewest_strides() == 12 and Legs { energy: 5000 }.fewest_strides() == 14
-
 test "mashing is no faster than four taps a second, and tires the legs sooner" {
   brisk = Legs { ..flying, beat: 250 }
   mashing = Legs { ..flying, beat: 125 }

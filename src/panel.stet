@@ -10,6 +10,7 @@ import ./paint {
   meters, ordinal, red, seconds, span, white, write,
 }
 import ./runner { Runner }
+import ./steady_beat { fewest_clean_strides }
 
 // The first row below the track.
 const top = 18
@@ -42,7 +43,7 @@ pub fn draw(edit frame: Frame, heat: Heat, now: Int) {
   write(edit frame, 1, top + 1, outlook(player))
   if player.forecast() is some(forecast) { draw_gauge(edit frame, top + 2, forecast.takeoff) }
   write(edit frame, 1, top + 3, stride_line(player.legs))
-  write(edit frame, 1, top + 4, energy_line(player.legs))
+  write(edit frame, 1, top + 4, energy_line(player.legs) + promise(player))
   centered(edit frame, top + 5, [
     span("F", foot_color(:left)),
     span(" left foot   ", gray),
@@ -196,8 +197,14 @@ fn energy_line(body: Legs) -> List<Run> {
     span("Legs       ", gray),
     span("■".repeat(filled), color),
     span("·".repeat(energy_columns - filled), gray),
-    span("     Good for ", gray),
-    bold("{body.fewest_strides()}"),
-    span(" strides between", gray),
   ]
+}
+
+// The fewest strides that can still clear the next hurdle cleanly.
+fn promise(player: Runner) -> List<Run> {
+  if player.splits.size == hurdle_count { return [] }
+  match fewest_clean_strides(player) {
+    some(count) => [span("     Good for ", gray), bold("{count}"), span(" strides", gray)]
+    none => [span("     No clean takeoff at this effort", amber)]
+  }
 }

@@ -178,7 +178,7 @@ test "the readouts give the stride, cadence, speed, effort and energy" {
   write(edit frame, 0, 0, stride_line(body))
   write(edit frame, 0, 1, energy_line(body))
   expect words_in(frame, 0) == "Stride 2.22 m 4.0 taps/s 8.9 m/s Effort easy steady HARD"
-  expect words_in(frame, 1) == "Legs {"■".repeat(12)}{"·".repeat(18)} Good for 13 strides between"
+  expect words_in(frame, 1) == "Legs {"■".repeat(12)}{"·".repeat(18)}"
 }
 
 test "at every step, the readouts are of the player's own legs" {
