@@ -5,3 +5,7 @@ limits src/main.stet
   may edit $HOME/.local/state/thirteen-strides, $XDG_STATE_HOME/thirteen-strides
   may run nothing
   only src/best_file may use files
+
+// The test script makes a named pipe in its own empty folder.
+limits test/run.stet
+  only test/run may use files

@@ -1,4 +1,5 @@
 // These tests run the real main on a fake terminal. Time is simulated, so waiting takes no time.
+import file_details
 import sockets { FakeSignals }
 import system { FakeDisk, FakeEnv, FakeLog, FakeStdin, FakeStdout }
 import tasks
@@ -164,4 +165,40 @@ test "however the file changes before a race, the time to beat is the fastest th
     some(fastest) => expect top.contains("Best {in_seconds(fastest)}")
     none => expect not top.contains("Best")
   }
+}
+
+// A warning may wrap anywhere, so this leaves out all spaces and line breaks.
+fn shows(screen: Str, text: Str) -> Bool {
+  screen.words().list().join("").contains(text.replace(" ", ""))
+}
+
+fn make_pipe() {
+  io.make_private_folders("/home/ann/.local/state/thirteen-strides") catch e { panic("{e}") }
+  file_details.make_pipe(best_path, 0o600) catch e { panic("{e}") }
+}
+
+test "with a named pipe for a best, the title has a warning with its whole path" {
+  run_as_written()
+  make_pipe()
+  screen = screen_after_change(1s, () => {})
+  expect screen.contains("to race")
+  expect shows(screen, "Can't read your best: \"{best_path}\": it's a pipe")
+}
+
+test "with a named pipe for a best, a lap can be run, and quitting says why it isn't saved" {
+  set_time_limit(120s)
+  run_as_written()
+  make_pipe()
+  type_a_lap()
+  Stdin.after(58s, "q")
+  expect main() == 1 and Stdout.out.contains("A new personal best!")
+  expect Log.lines.any(line => line.contains("isn't saved: \"{best_path}\": it's a pipe"))
+  expect io.stat(best_path)?.kind == :pipe
+}
+
+test "the warning about a damaged best has its whole path, and the reason" {
+  run_as_written()
+  Fs.files[best_path] = copy "junk".bytes
+  screen = screen_after_change(1s, () => {})
+  expect shows(screen, "\"{best_path}\": must be JSON, but has a syntax error at byte 0")
 }

@@ -2,6 +2,8 @@
 //
 // Keep this to starting, a key or two and quitting. Test whole screens with a ui.Session.
 import exec
+import file_details
+import io
 import net
 import settings
 import tasks
@@ -15,20 +17,22 @@ fn wait_for(terminal: net.Conn, edit screen: tui.Pane, text: Str) {
   }
 }
 
-fn main() {
+// Starts a race from a title that shows `greeting`, and quits. Its home folder is this one.
+fn play(greeting: Str) {
   program = settings.program("PROGRAM") else panic("PROGRAM isn't set")
   options = exec.Start {
     input: :terminal,
     output: :terminal,
     rows: 24,
     columns: 80,
+    settings: [exec.EnvVar { name: "HOME", value: "." }, exec.unset("XDG_STATE_HOME")],
     input_permit: exec.any_input(),
   }
 
   :started(child) = exec.start(program, options) else panic("it didn't start")
   terminal = Exec.stream(child, :input) else panic("it has no terminal")
   var screen = tui.Pane.new(80, 24, 0)
-  wait_for(terminal, edit screen, "to race")
+  wait_for(terminal, edit screen, greeting)
   terminal.add(" ".bytes)
   wait_for(terminal, edit screen, "GO!")
   terminal.add("ff".bytes)
@@ -38,4 +42,13 @@ fn main() {
   // Read to the end, since it can't end while the terminal's buffer is full.
   while tasks.limit_waits(10s, () => terminal.next()) is not none {}
   if not exec.wait_for_end(child) is :exited(0) { panic("it didn't end cleanly") }
+}
+
+fn main() {
+  play("to race")
+
+  // Reading a real named pipe would wait for a writer.
+  io.make_private_folders(".local/state/thirteen-strides")
+  file_details.make_pipe(".local/state/thirteen-strides/best.json", 0o600)
+  play("Can't read your best")
 }
