@@ -1,5 +1,6 @@
 // These tests run the real main on a fake terminal. Time is simulated, so waiting takes no time.
 import file_details
+import json
 import sockets { FakeSignals }
 import system { FakeDisk, FakeEnv, FakeLog, FakeStdin, FakeStdout }
 import tasks
@@ -7,6 +8,7 @@ import unix { FakeTerminal }
 import extra/tui
 import ./screen_checks { Rhythm, in_seconds }
 
+const best_folder: Path = "/home/ann/.local/state/thirteen-strides"
 const best_path = "/home/ann/.local/state/thirteen-strides/best.json"
 
 with Env = FakeEnv { vars: Map.of_pairs([("HOME", "/home/ann")]), arguments: [] },
@@ -172,14 +174,9 @@ fn shows(screen: Str, text: Str) -> Bool {
   screen.words().list().join("").contains(text.replace(" ", ""))
 }
 
-fn make_pipe() {
-  io.make_private_folders("/home/ann/.local/state/thirteen-strides") catch e { panic("{e}") }
-  file_details.make_pipe(best_path, 0o600) catch e { panic("{e}") }
-}
-
 test "with a named pipe for a best, the title has a warning with its whole path" {
   run_as_written()
-  make_pipe()
+  put_in_place(:pipe)
   screen = screen_after_change(1s, () => {})
   expect screen.contains("to race")
   expect shows(screen, "Can't read your best: \"{best_path}\": it's a pipe")
@@ -188,7 +185,7 @@ test "with a named pipe for a best, the title has a warning with its whole path"
 test "with a named pipe for a best, a lap can be run, and quitting says why it isn't saved" {
   set_time_limit(120s)
   run_as_written()
-  make_pipe()
+  put_in_place(:pipe)
   type_a_lap()
   Stdin.after(58s, "q")
   expect main() == 1 and Stdout.out.contains("A new personal best!")
@@ -201,4 +198,84 @@ test "the warning about a damaged best has its whole path, and the reason" {
   Fs.files[best_path] = copy "junk".bytes
   screen = screen_after_change(1s, () => {})
   expect shows(screen, "\"{best_path}\": must be JSON, but has a syntax error at byte 0")
+}
+
+table Obstacle   | reason: Str {
+  pipe           | "it's a pipe"
+  folder         | "it's a folder"
+  link_to_pipe   | "it's a pipe"
+  link_to_folder | "it's a folder"
+  link_to_device | "it's a pipe, a socket or a device"
+  link_to_junk   | "must be JSON"
+  link_to_itself | "the path or the operation is invalid"
+  broken_link    | "it's a link to a file that doesn't exist"
+  junk           | "must be JSON"
+  impossible_lap | "nobody could run its lap"
+  forbidden      | "access is denied"
+}
+
+fn put_in_place(obstacle: Obstacle) {
+  other: Path = "{best_folder}/other"
+  io.make_private_folders(best_folder)
+  match obstacle {
+    :pipe => file_details.make_pipe(best_path, 0o600)
+    :folder => io.make_folders(best_path)
+    :link_to_pipe => file_details.make_pipe(other, 0o600)
+    :link_to_folder => io.make_folders(other)
+    :link_to_device => file_details.make_symlink("/dev/null", best_path)
+    :link_to_junk => io.save(other, "junk")
+    :link_to_itself => file_details.make_symlink(best_path, best_path)
+    :broken_link => file_details.make_symlink(other, best_path)
+    :junk => io.save(best_path, "junk")
+    :impossible_lap => io.save(best_path, json.encode(Lap { ..Rhythm.steady.lap(), run_in: 0 }))
+    :forbidden => {
+      best_file.save(Rhythm.mashing.lap())
+      file_details.chmod(best_path, 0o200)
+    }
+  }
+
+  if io.exists(other) { file_details.make_symlink(other, best_path) }
+}
+
+// Whatever a save could change: the names in the folder, what each is, and every file's contents.
+fn disk_state() -> Text {
+  entries = io.list(best_folder).map(entry => (entry.name, entry.stat.kind, entry.stat.inode))
+  "{entries} {Fs.files}"
+}
+
+test "whatever can't be read, each warning has its whole path and why, and it's left untouched" {
+  obstacle = each(Obstacle.all)
+  put_in_place(obstacle)
+  before = disk_state()
+  trouble = "\"{best_path}\": {obstacle.reason}"
+  expect load().app.warning.starts_with("Can't read your best: {trouble}")
+
+  var refusal = ""
+  best_file.save(Rhythm.brisk.lap()) catch e { refusal = "{e}" }
+  expect refusal.starts_with(trouble) and disk_state() == before
+}
+
+test "whatever can't be read, and whenever it appears, a race starts" {
+  run_as_written()
+  (obstacle, is_there_first) = (each(Obstacle.all), each(true, false))
+  if is_there_first { put_in_place(obstacle) }
+  Stdin.after(1s, " ")
+  screen = screen_after_change(1100ms, () => {
+    if not is_there_first {
+      put_in_place(obstacle) catch e { panic("{e}") }
+    }
+  })
+
+  expect screen.contains("On your marks")
+}
+
+test "a best is read and saved through a link to an ordinary file" {
+  other: Path = "{best_folder}/other"
+  best_file.save(Rhythm.steady.lap())
+  io.rename(best_path, other)
+  file_details.make_symlink(other, best_path)
+  expect best_file.load() == Rhythm.steady.lap()
+
+  best_file.save(Rhythm.brisk.lap())
+  expect best_file.load() == Rhythm.brisk.lap() and io.is_same_file(best_path, other)
 }
