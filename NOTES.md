@@ -19,6 +19,7 @@
 7. My personal best is only ever replaced by a faster lap that I finished, in this window or another.
 8. When I'm told that I'm good for a count, some steady beat really takes off cleanly after exactly that many strides, and none does after fewer.
 9. The same taps always run the same lap. Looking ahead changes nothing.
+10. A best that can't be read never keeps me from playing, and is never overwritten.
 
 ## Other rules
 - The lap is 400 m, with ten hurdles: the first at 45 m, and the rest 35 m apart.
@@ -37,4 +38,6 @@
 - Times are rounded up to a hundredth. Equal times share a place, and equalling the personal best doesn't replace it.
 - The rivals keep their plans from race to race, but their taps are uneven, so their times vary.
 - The saved best is read again as each race starts, so a faster lap from another window becomes the time to beat. One that's saved during the race doesn't count until the next.
-- A saved best that can't be read, or that nobody could have run, is never overwritten. The game warns and plays on. If a new best still can't be saved at the end, it says why and exits with 1.
+- A saved best that nobody could have run counts as one that can't be read. The game warns and plays on. If a new best still can't be saved at the end, it says why and exits with 1.
+- Anything at best.json but an ordinary file, or a link to one, is a best that can't be read, and that includes a link to nothing. Starting the game, starting a race and saving never wait on it.
+- Every warning about a best that can't be read has the file's whole path and the reason. One that becomes unreadable while the game is open is reported when there's a new best to save.

@@ -64,8 +64,8 @@ test "a damaged file is refused, and isn't overwritten" {
     valid.replace(":900,", ":499,"),
   )
   Fs.files[path] = copy damaged.bytes
-  expect load() fails json.Error { .. }
-  expect save(lap_in(4800)) fails json.Error { .. }
+  expect load() fails Damaged { damage: :malformed(_), .. }
+  expect save(lap_in(4800)) fails Damaged { damage: :malformed(_), .. }
   expect Fs.files[path] == damaged
 }
 
@@ -84,8 +84,8 @@ fn uniform_lap(strides: Size, time: Size) -> Lap {
 test "a lap that nobody could have run is refused, and isn't overwritten" {
   impossible = json.encode(each(uniform_lap(0, 0), uniform_lap(14, 5000)))
   Fs.files[path] = copy impossible.bytes
-  expect load() fails ImpossibleLap {}
-  expect save(lap_in(4800)) fails ImpossibleLap {}
+  expect load() fails Damaged { damage: :impossible_lap, .. }
+  expect save(lap_in(4800)) fails Damaged { damage: :impossible_lap, .. }
   expect Fs.files[path] == impossible
 }
 

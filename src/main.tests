@@ -99,7 +99,8 @@ test "a saved best of 0.00 s gets a warning, and isn't shown as the time to beat
     concat([`{"splits":[`, "{split},".repeat(9), split, `],"run_in":0,"time":0}`])
   Stdin.after(1s, "q")
   expect main() == 0 and not Stdout.out.contains("Personal best")
-  expect Stdout.out.contains("Can't read your best: best.json has a lap that nobody could run")
+  expect Stdout.out.contains("Can't read your best: ")
+  expect load().app.warning == "Can't read your best: \"{best_path}\": nobody could run its lap"
 }
 
 test "the game starts with a warning if the saved best is damaged" {
