@@ -280,3 +280,13 @@ test "a best is read and saved through a link to an ordinary file" {
   best_file.save(Rhythm.brisk.lap())
   expect best_file.load() == Rhythm.brisk.lap() and io.is_same_file(best_path, other)
 }
+
+test "with a relative XDG_STATE_HOME, a new best is saved under the home folder" {
+  set_time_limit(120s)
+  run_as_written()
+  Env.vars["XDG_STATE_HOME"] = "state"
+  type_a_lap()
+  Stdin.after(55500ms, "q")
+  expect main() == 0 and Fs.files.keys() == [best_path] and not io.exists("state")
+  expect load().app.best?.time == 5165
+}
