@@ -109,3 +109,23 @@ test "a best that the first version saved still loads" {
   Fs.files[path] = copy first_version_best.bytes
   expect load()?.time == 4565
 }
+
+test "the best is read and saved under XDG_STATE_HOME only if that's absolute" {
+  start = each("", "/", "./", "../", "~/", " /")
+  value = start + each("", "state", "state/", "my/state")
+  Env.vars = Map.of_pairs([("HOME", "/home/ann"), ("XDG_STATE_HOME", value)])
+
+  // Each place has a best already, and the one that's to be ignored has the faster.
+  named = system.any_path(if value.is_empty() { "." } else { value })
+  home: Path = "/home/ann/.local/state"
+  (used, ignored) = if start == "/" { (named, home) } else { (home, named) }
+  for (place, time) in [(used, 5000), (ignored, 4900)] {
+    io.make_private_folders("{place}/thirteen-strides")
+    io.save("{place}/thirteen-strides/best.json", json.encode(lap_in(time)))
+  }
+
+  expect load() == lap_in(5000)
+  save(lap_in(4800))
+  expect io.read_text("{used}/thirteen-strides/best.json") == json.encode(lap_in(4800))
+  expect io.read_text("{ignored}/thirteen-strides/best.json") == json.encode(lap_in(4900))
+}
