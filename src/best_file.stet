@@ -26,8 +26,13 @@ Damaged is Shown {
 fn damaged(file: Path, take damage: Damage) -> Damaged { Damaged { path: file.display(), damage } }
 
 fn folder() -> Path {
-  settings.path("XDG_STATE_HOME/thirteen-strides")
-    else settings.path("HOME/.local/state/thirteen-strides")
+  // A relative value would make the best depend on where the game is started.
+  is_absolute = settings.text("XDG_STATE_HOME") is some(value) and value.starts_with("/")
+  if is_absolute and settings.path("XDG_STATE_HOME/thirteen-strides") is some(named) {
+    return named
+  }
+
+  settings.path("HOME/.local/state/thirteen-strides")
     else fail settings.invalid("HOME", "it isn't set")
 }
 
