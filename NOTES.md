@@ -1,19 +1,13 @@
 # Notes
 
 ## Open questions about the spec
-- It names no key for jumping, so there's none. The runner takes off from the last footfall that fits before a hurdle, and a stride is added by shortening all of them.
-- It doesn't say how effort is chosen. Two more keys move it between three levels.
-- It doesn't say which leg is the weaker. It's always the right.
-- It doesn't say what stopping does. Over 0.45 s between footfalls counts as a stop, which shortens the stride. So a runner who taps sooner than that can outstride one who stopped, and rule 4 is read as being about a runner who keeps going. With half-spent legs, steady taps give 2.40 m at 0.45 s and 1.50 m at 0.6 s. A stop could cost only time instead, but then a runner who stood still would set off at full stride.
-- It doesn't say when the takeoff speed is measured. It's the speed on arriving at the last footfall, so a runner who waits there still clears cleanly, and loses the time and the momentum after. The wait could count toward the verdict instead, but then the forecast wouldn't be certain.
-- It doesn't say what ends the lap. It takes a tap to land past the line, though the runner is drawn there first, so the run-in counts down the strides to go. The last stride could land by itself instead.
-- It doesn't say whether a saved best has to be genuine. A made-up lap of 36.37 s or more is believed, though the fastest real one that's known is about 45.5 s. Saving every tap, and replaying them, would settle it, but any change to the rules would then void old bests.
+- Should best.json be allowed to link to an ordinary file outside its own folder? The game may only use that folder, so such a link counts as a best that can't be read ("access is denied"). Following it anywhere would take `may edit anything` in package.stet. A link within the folder works, and so does making the folder itself a link.
 
 ## Rules that must always hold
 1. My feet strictly alternate. An odd number of strides between hurdles keeps my leading leg, and an even number swaps it.
 2. The marks don't lie. They're laid out at my present stride, and my next foot lands on the first of them.
 3. Only my takeoff distance, speed and leg decide how I clear a hurdle. Arriving too close or on the weaker leg always costs me speed.
-4. My legs only tire. Tiring or tapping faster never lengthens my stride, and trying harder never shortens it.
+4. My legs only tire. Tiring never lengthens my stride, and trying harder never shortens it. Faster taps never lengthen the stride of a runner who keeps going, with no stop of over 0.45 s.
 5. Mashing or holding keys can't carry me faster than a sprinter, and my rivals run by the same rules.
 6. My results are what I ran: all ten hurdles in order, with their exact stride counts, and splits that add up to my time.
 7. My personal best is only ever replaced by a faster lap that I finished, in this window or another.
@@ -25,7 +19,12 @@
 - The lap is 400 m, with ten hurdles: the first at 45 m, and the rest 35 m apart.
 - The left foot takes the first stride, so an even count to the first hurdle leads with the left.
 - A count leaves out the step over the hurdle. A split is taken when the leading foot lands, always 1.4 m past it.
-- A runner takes off when another stride would land within 0.8 m of the hurdle.
+- There's no key for jumping. A runner takes off when another stride would land within 0.8 m of the hurdle, and a stride is added by shortening all of them.
+- Two keys move the effort between three levels.
+- The right leg is always the weaker.
+- The takeoff speed is the speed on arriving at the last footfall. A runner who waits there can still clear cleanly, and loses the time and the momentum after.
+- Over 0.45 s between footfalls is a stop, which shortens the stride. So a runner who taps sooner than that can outstride one who stopped.
+- It takes a tap to land past the line, though the runner is drawn there first, so the run-in counts down the strides to go.
 - The ideal takeoff is 2.1 m out at 9 m/s, and nearer when slower. It's clean within 45 cm of that with the left leg leading, and 30 cm with the right. Up to 50 cm further off is too close or stretched. Beyond that, or below 4 m/s, the hurdle is hit.
 - Too close or stretched costs 12% of the speed, a hit 32%, and the weaker leg 6% more. Each also costs energy. The speed comes back over the next few strides. That loss comes on top of any from stopping.
 - A tap's timing changes the strides after it, and not its own. A change of effort moves the marks at once.
@@ -38,6 +37,7 @@
 - Times are rounded up to a hundredth. Equal times share a place, and equalling the personal best doesn't replace it.
 - The rivals keep their plans from race to race, but their taps are uneven, so their times vary.
 - The saved best is read again as each race starts, so a faster lap from another window becomes the time to beat. One that's saved during the race doesn't count until the next.
+- A saved best needn't be genuine. A made-up lap of 36.37 s or more is believed, if it's within README.md's limits.
 - A saved best that nobody could have run counts as one that can't be read. The game warns and plays on. If a new best still can't be saved at the end, it says why and exits with 1.
 - Anything at best.json but an ordinary file, or a link to one, is a best that can't be read, and that includes a link to nothing. Starting the game, starting a race and saving never wait on it.
 - Every warning about a best that can't be read has the file's whole path and the reason. One that becomes unreadable while the game is open is reported when there's a new best to save.
