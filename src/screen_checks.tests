@@ -71,3 +71,17 @@ test "the rhythms reach every verdict on both legs, and both short and long stri
   strides = Rhythm.all.flat_map(rhythm => rhythm.steps().map(runner => runner.legs.stride()))
   expect strides.any(stride => stride < 1000) and strides.any(stride => stride > 2400)
 }
+
+// The same taps always run the same lap, so that a saved best stays a fair time to beat.
+test time_and_counts {
+  :steady   => (5146, [20, 15, 15, 14, 16, 15, 15, 15, 15, 17])
+  :brisk    => (4975, [19, 14, 15, 14, 14, 14, 16, 17, 19, 18])
+  :uneven   => (5193, [20, 13, 13, 13, 14, 14, 14, 15, 15, 15])
+  :mashing  => (5488, [38, 39, 39, 39, 39, 39, 39, 39, 39, 39])
+  :stopping => (15_375, [27, 20, 20, 21, 22, 22, 23, 24, 25, 28])
+}
+
+fn time_and_counts(rhythm: Rhythm) -> (Int, List<Size>) {
+  finished = rhythm.lap()
+  (finished.time, finished.splits.map(split => split.strides))
+}
