@@ -62,8 +62,17 @@ fn next_split(athlete: Runner, gap: Gap) -> Split {
   }
 }
 
-// Returns none if the tap is refused.
+// Returns none if the lap is over.
 fn after_tap(take athlete: Runner, gap: Gap) -> Runner? {
+  // The claims above call this too, so they can't tell whether it keeps the beat and the effort.
+  claim (result is none) == (old athlete.lap is not none)
+  claim if result is some(next) {
+    least_time = (next.footfall.at - old athlete.footfall.at).ceil_div(11)
+    next.footfall == (old athlete).marks()[0]
+      and next.footfall_time == old athlete.footfall_time + max(gap, least_time)
+      and next.legs.effort == old athlete.legs.effort
+  }
+
   outcome = athlete.tap(athlete.footfall.foot.other(), athlete.footfall_time + gap)
   if outcome is :stepped { athlete } else { none }
 }
