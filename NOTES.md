@@ -40,5 +40,5 @@
 - A saved best needn't be genuine. A made-up lap of 36.37 s or more is believed, if it's within README.md's limits.
 - A saved best that nobody could have run counts as one that can't be read. The game warns and plays on. If a new best still can't be saved at the end, it says why and exits with 1.
 - Anything at best.json but an ordinary file, or a link to one, is a best that can't be read, and that includes a link to nothing. Starting the game, starting a race and saving never wait on it.
-- Every warning about a best that can't be read has the file's whole path and the reason. One that becomes unreadable while the game is open is reported when there's a new best to save.
+- Every warning about a best that can't be read has the file's whole path and the reason, though Stet's messages cut a path at 1,000 bytes. One that becomes unreadable while the game is open is reported when there's a new best to save.
 - A relative XDG_STATE_HOME is ignored, as an empty one is, for both reading and saving. A best that's already in such a folder is left there.
