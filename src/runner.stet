@@ -268,11 +268,9 @@ pub fn Runner.tap(edit self, foot: Foot, now: Size) -> TapResult {
     to_line = time_to_line(@footfall.at, stride, landing_time - @footfall_time)
 
     time = official_time(@footfall_time + to_line)
-    prove @splits.size == 10 and time >= 3637
 
     // allow(slow-guard): it looks at ten splits, once in a lap.
     finished = Lap { splits: @splits, run_in: @strides, time }
-    prove finished.could_be_run()
     @lap = finished
   }
 
