@@ -1,7 +1,7 @@
 # Notes
 
 ## Open questions about the spec
-- Should best.json be allowed to link to an ordinary file outside its own folder? The game may only use that folder, so such a link counts as a best that can't be read ("access is denied"). Following it anywhere would take `may edit anything` in package.stet. A link within the folder works, and so does making the folder itself a link.
+- Does "as planned at the gun" include a call that's changed in the blocks? I took it not to. The results show the plan's own counts, so pressing S before the gun and running 19 is marked as off a plan of 20.
 
 ## Rules that must always hold
 1. My feet strictly alternate. An odd number of strides between hurdles keeps my leading leg, and an even number swaps it.
@@ -13,7 +13,10 @@
 7. My personal best is only ever replaced by a faster lap that I finished, in this window or another.
 8. When I'm told that I'm good for a count, some steady beat really takes off cleanly after exactly that many strides, and none does after fewer.
 9. The same taps always run the same lap. Looking ahead changes nothing.
-10. A best that can't be read never keeps me from playing, and is never overwritten.
+10. A best or a plan that can't be read never keeps me from playing, and is never overwritten. Neither file's trouble affects the other.
+11. Holding the beat that I'm given, at my present effort, takes off cleanly after exactly the call, on the leg shown. "Can't make" means that no steady beat does.
+12. Plans and calls never move my feet: the same taps and efforts run the same lap as before. Only I change the call.
+13. Tapping as the rehearsal did runs exactly its times. A rehearsal is never a personal best.
 
 ## Other rules
 - The lap is 400 m, with ten hurdles: the first at 45 m, and the rest 35 m apart.
@@ -29,7 +32,12 @@
 - Too close or stretched costs 12% of the speed, a hit 32%, and the weaker leg 6% more. Each also costs energy. The speed comes back over the next few strides. That loss comes on top of any from stopping.
 - A tap's timing changes the strides after it, and not its own. A change of effort moves the marks at once.
 - Tapping slower than 3.3 a second doesn't lengthen the stride, and faster than 4 a second doesn't add speed. Once the legs are empty, effort makes no difference.
-- The advice says "gathering speed" only while the present beat would gain some. A runner whose beat is over 0.45 s gets no steering, and is told that they're too slow or losing speed.
+- Of the steady beats that make the call, the one that's given is of 300 ms or less if any is, then takes off nearest the ideal spot, then is nearest the present cadence, and then is the quicker. It follows each footfall and each change of effort or call, and not the clock, so a late tap leaves the pacer full.
+- The advice is "hold it" when the cadence is within 5 ms of that beat, and otherwise "tap faster" or "tap slower". In the blocks, with a cadence over 0.45 s or with no beat, it steers by the forecast instead.
+- Advice that steers by the forecast says "gathering speed" only while the present cadence would gain some. A runner whose cadence is over 0.45 s gets no steering, and is told that they're too slow or losing speed.
+- The call can be changed from "On your marks", and even to a count that's already been passed. After hurdle 10 there's no call or pacer. Neither a call nor a change of effort in a race changes the plan.
+- The legs of the coming hurdles follow from the last real lead, then the call, and then the plan.
+- The plan's screen opens on hurdle 1. There the arrows don't stand in for F, J, K and D.
 - The "Good for" readout is there from the blocks, and follows each footfall and each change of effort. From the landing after the tenth hurdle, the Legs line has only its bar.
 - A tap with the wrong foot, or before the gun, does nothing. There are no false starts.
 - A tap that's too early for the legs lands as soon as they allow, which is later for the long step over a hurdle. Further taps are dropped until it has.
@@ -40,5 +48,8 @@
 - A saved best needn't be genuine. A made-up lap of 36.37 s or more is believed, if it's within README.md's limits.
 - A saved best that nobody could have run counts as one that can't be read. The game warns and plays on. If a new best still can't be saved at the end, it says why and exits with 1.
 - Anything at best.json but an ordinary file, or a link to one, is a best that can't be read, and that includes a link to nothing. Starting the game, starting a race and saving never wait on it.
+- A link that leads outside the game's folder is refused ("access is denied"). A link within the folder works, and so does making the folder itself a link.
 - Every warning about a best that can't be read has the file's whole path and the reason, though Stet's messages cut a path at 1,000 bytes. One that becomes unreadable while the game is open is reported when there's a new best to save.
 - A relative XDG_STATE_HOME is ignored, as an empty one is, for both reading and saving. A best that's already in such a folder is left there.
+- A plan that's unreadable or outside the limits is treated as an unreadable best is, in all of the above, and the starting plan stands in. Each file has its own warning.
+- The plan is read only as the game starts. It's saved on leaving its screen or quitting, if it differs from the one that this window last read or saved, so a window with no change never undoes another's save. A save that fails is tried again at each of those times.
