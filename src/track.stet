@@ -96,6 +96,12 @@ fn draw_rival(edit frame: Frame, camera: Camera, lane: Size, performance: Perfor
   vest = vest_color(performance.rival)
   draw_lane(edit frame, camera, top, rival_rows, far_lanes[lane])
 
+  var picture = Picture.new(rival_rows)
+  add_hurdles(edit picture, camera, performance.lap.splits, pose, 2)
+  picture.add_rival(column, pose, vest)
+  picture.draw(edit frame, top, far_lanes[lane])
+
+  // The label is drawn last, since a figure that's just out of sight still reaches the edge.
   name = performance.rival.title
   gap = (pose.at() - camera.at).abs() / 1000
   style = Style { color: vest, background: far_lanes[lane] }
@@ -112,11 +118,6 @@ fn draw_rival(edit frame: Frame, camera: Camera, lane: Size, performance: Perfor
       style,
     )
   }
-
-  var picture = Picture.new(rival_rows)
-  add_hurdles(edit picture, camera, performance.lap.splits, pose, 2)
-  picture.add_rival(column, pose, vest)
-  picture.draw(edit frame, top, far_lanes[lane])
 }
 
 fn draw_player(edit frame: Frame, camera: Camera, player: Runner, pose: Pose) {

@@ -108,8 +108,8 @@ test "each rival is drawn in their own lane, where they are, among their own hur
 
       // The start and finish lines cross the row that has the name.
       label = words_in(frame, 4 + 2 * lane)
-      if column < -2 { expect label.starts_with("< {name} {gap} m") }
-      if column > 81 { expect label.ends_with("{name} {gap} m >") }
+      if column < 0 { expect label.starts_with("< {name} {gap} m") }
+      if column >= 80 { expect label.ends_with("{name} {gap} m >") }
       if 0 <= column < 80 {
         cell = cells_in(frame, 4 + 2 * lane)[column]
         expect [cell.style.color, cell.style.background].has(vest_color(Rival.all[lane]))
@@ -123,6 +123,18 @@ test "each rival is drawn in their own lane, where they are, among their own hur
       expect bars.filter(bar => (bar - column).abs() > 2)
         == standing.filter(bar => (bar - column).abs() > 2)
     }
+  }
+}
+
+test "a rival who's just out of sight doesn't cover their own label, in any pose" {
+  var rng = random.new(1)
+  performance = Rival.okafor.run(edit rng)
+  (column, label) = each((-1, "< Okafor 6 m"), (-2, "< Okafor 6 m"), (80, "Okafor 34 m >"))
+  for now in 6000..11_000 by 50 {
+    camera = Camera { at: rival_pose(performance, now).at() - 500 * (column - 11) }
+    var frame = blank_stage()
+    draw_rival(edit frame, camera, 0, performance, now)
+    expect words_in(frame, 4).contains(label)
   }
 }
 
