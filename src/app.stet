@@ -3,6 +3,7 @@
 import random
 import ./course { Foot }
 import ./lap { Lap, personal_best }
+import ./plan { Hurdle, Plan, Step, starting_plan }
 import ./race { Placing, Race }
 
 const wait_for_gun = 2400
@@ -14,11 +15,16 @@ const run_out = 1500
 // with the wrong foot. `to_beat` is the personal best as it stood at the start.
 pub data Heat { race: Race, gun: Int, to_beat: Lap?, last_stumble: Int? = none }
 
-pub type Screen = title | racing(Heat) | results(field: List<Placing>, to_beat: Lap?)
+pub type Screen =
+  | title
+  | planning(chosen: Hurdle)
+  | racing(Heat)
+  | results(field: List<Placing>, to_beat: Lap?)
 
 pub type App {
   pub readonly screen: Screen = :title,
   pub readonly best: Lap?,
+  pub readonly plan: Plan = starting_plan,
   // Trouble with the saved best, which is shown between races.
   pub warning: Text = "",
   rng: random.Rng,
@@ -31,6 +37,10 @@ pub type App {
   }
   // Only a tap or a saved lap can change it, so giving up can't.
   claim every method except [tap, start_race] { @best == old @best }
+  // The plan changes only on its own screen, so it's the same from the gun to the results.
+  claim every method {
+    @plan == old @plan or (old @screen is :planning(_) and @screen is :planning(_))
+  }
 
 pub fn App.new(seed: Int, best: Lap?) -> App { App { best, rng: random.new(seed) } }
 
@@ -40,12 +50,28 @@ pub fn App.start_race(edit self, now: Int, saved: Lap?) {
   claim @best == old @best or (saved is not none and @best == saved)
   claim if saved is some(other) { @best is some(best) and best.time <= other.time }
   claim @screen is :racing(heat) and heat.to_beat == @best and heat.race.player.lap is none
+  claim @screen is :racing(heat) and heat.race.player.legs.effort == @plan.effort
 
   if saved is some(other) { @best = personal_best(@best, other) }
-  @screen = :racing(Heat { race: Race.new(edit @rng), gun: now + wait_for_gun, to_beat: @best })
+  var contest = Race.new(edit @rng)
+  contest.player.set_effort(@plan.effort)
+  @screen = :racing(Heat { race: contest, gun: now + wait_for_gun, to_beat: @best })
 }
 
 pub fn App.show_title(edit self) { @screen = :title }
+
+pub fn App.show_plan(edit self) { @screen = :planning(0) }
+
+// The choice stops at the first hurdle and the last.
+pub fn App.choose_hurdle(edit self, step: Step) {
+  if @screen is :planning(chosen) and Hurdle.of(chosen + step) is some(next) {
+    @screen = :planning(next)
+  }
+}
+
+pub fn App.change_count(edit self, step: Step) {
+  if @screen is :planning(chosen) { @plan.change_count(chosen, step) }
+}
 
 // Moves on to the results, if it's time to.
 pub fn App.tick(edit self, now: Int) {
@@ -79,12 +105,14 @@ pub fn App.tap(edit self, foot: Foot, now: Int) {
 }
 
 pub fn App.push_harder(edit self) {
+  if @screen is :planning(_) { @plan.effort = @plan.effort.harder() }
   if edit @screen is :racing(heat) {
     heat.race.player.set_effort(heat.race.player.legs.effort.harder())
   }
 }
 
 pub fn App.ease_off(edit self) {
+  if @screen is :planning(_) { @plan.effort = @plan.effort.easier() }
   if edit @screen is :racing(heat) {
     heat.race.player.set_effort(heat.race.player.legs.effort.easier())
   }

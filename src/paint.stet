@@ -3,6 +3,7 @@ import extra/tui { Color, Frame, Run, Style }
 import ./course { Foot }
 import ./hurdling { Clearance }
 import ./lap { Hundredths }
+import ./legs { Effort }
 import ./rivals { Rival }
 
 pub const stage_columns = 80
@@ -50,6 +51,17 @@ pub fn bold(text: Str, color: Color = white) -> Run {
 // Reversed text still stands out where there are no colors.
 pub fn badge(text: Str, color: Color) -> Run {
   Run { text, style: Style { color, background: night, bold: true, reverse: true } }
+}
+
+// All three efforts, with the chosen one picked out.
+pub fn effort_choice(chosen: Effort) -> List<Run> {
+  Effort.all.map(effort => {
+    if effort == chosen {
+      badge(" {effort.name.upper_ascii()} ", amber)
+    } else {
+      span(" {effort.name} ", gray)
+    }
+  })
 }
 
 pub fn fill_row(edit frame: Frame, row: Int, background: Color) {

@@ -4,10 +4,10 @@ import ./app { Heat }
 import ./course { Foot, blocks, hurdle_count, stronger_leg }
 import ./hurdling { Takeoff, ideal_distance, slowest_clearance }
 import ./lap { Split }
-import ./legs { Effort, Legs, full_energy }
+import ./legs { Legs, full_energy }
 import ./paint {
-  amber, badge, bold, centered, clearance_color, foot_color, foot_letter, gray, green, margin,
-  meters, ordinal, red, seconds, span, white, write,
+  amber, badge, bold, centered, clearance_color, effort_choice, foot_color, foot_letter, gray,
+  green, margin, meters, ordinal, red, seconds, span, white, write,
 }
 import ./runner { Runner }
 import ./steady_beat { fewest_clean_strides }
@@ -173,14 +173,7 @@ fn stride_line(body: Legs) -> List<Run> {
     span("   {(1000.0 / F64(body.beat)).to_fixed(1)} taps/s"),
     span("{(F64(body.speed()) / 1000.0).to_fixed(1)} m/s".pad_start(11)),
     span("     Effort ", gray),
-  ]
-    + Effort.all.map(effort => {
-      if effort == body.effort {
-        badge(" {effort.name.upper_ascii()} ", amber)
-      } else {
-        span(" {effort.name} ", gray)
-      }
-    })
+  ] + effort_choice(body.effort)
 }
 
 fn energy_line(body: Legs) -> List<Run> {

@@ -1,5 +1,6 @@
 import ./hurdling { Clearance }
 import ./lap { Lap }
+import ./legs { Effort }
 import ./race { Race }
 import ./screen_checks { Rhythm, blank_stage, cells_in, in_seconds, verdict_color, words_in }
 

@@ -60,7 +60,7 @@ pub fn draw(edit frame: Frame, field: [Placing], to_beat: Lap?) {
   ])
   centered(edit frame, 21, [
     badge(" Space ", green),
-    span(" to race again     Esc for help     Q to quit", gray),
+    span(" to race again     P to plan     Esc for help     Q to quit", gray),
   ])
 }
 

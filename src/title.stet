@@ -64,5 +64,8 @@ pub fn draw(edit frame: Frame, best: Lap?) {
     ])
   }
 
-  centered(edit frame, 21, [badge(" Space ", green), span(" to race     Q to quit", gray)])
+  centered(edit frame, 21, [
+    badge(" Space ", green),
+    span(" to race     P to plan     Q to quit", gray),
+  ])
 }

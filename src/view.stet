@@ -5,6 +5,7 @@ import ./app { App }
 import ./lap { Lap }
 import ./paint { fill_row, night, red, span, stage_columns, stage_rows, write }
 import ./panel
+import ./planner
 import ./results
 import ./title
 import ./track
@@ -23,6 +24,15 @@ pub fn show(edit game: App, saved_best: fn() -> Lap?) {
     if ui.every("frame", frame_time) { game.tick(now) }
   } else if is_pressed(' ', :enter) {
     game.start_race(now, saved_best())
+  } else if game.screen is :planning(_) {
+    if ui.is_pressed(:up) { game.choose_hurdle(-1) }
+    if ui.is_pressed(:down) { game.choose_hurdle(1) }
+    if ui.is_pressed(:left) { game.change_count(-1) }
+    if ui.is_pressed(:right) { game.change_count(1) }
+    if is_letter_pressed('k') { game.push_harder() }
+    if is_letter_pressed('d') { game.ease_off() }
+  } else if is_letter_pressed('p') {
+    game.show_plan()
   }
 
   if ui.is_pressed(:escape) { game.show_title() }
@@ -50,6 +60,7 @@ fn draw(edit frame: Frame, game: App, now: Int) {
   for row in 0..stage_rows { fill_row(edit stage, row, night) }
   match game.screen {
     :title => title.draw(edit stage, game.best)
+    :planning(chosen) => planner.draw(edit stage, game.plan, chosen)
     :results(field, to_beat) => results.draw(edit stage, field, to_beat)
     :racing(heat) => {
       track.draw(edit stage, heat.race, now - heat.gun)

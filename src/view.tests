@@ -1,4 +1,5 @@
 // A Session runs the view with no terminal.
+import ./plan { Plan }
 import ./runner { Runner }
 import ./screen_checks { in_seconds }
 
@@ -389,4 +390,67 @@ test "from the last hurdle on, the Legs line has its bar and no promise" {
     if game.player().lap is not none { break }
     game.hold_beat(1, 280ms)
   }
+}
+
+const up = "\x1b[A"
+const down = "\x1b[B"
+const right = "\x1b[C"
+const left = "\x1b[D"
+
+// Returns a row's text, with one space between its words.
+fn row_of(screen: Str, row: Size) -> Text { screen.lines()[row].words().list().join(" ") }
+
+// Returns the plan screen's counts and legs, as in "20L 13L 14R".
+fn plan_on(screen: Str) -> Text {
+  rows = screen.lines()[4..14].map(line => line.replace("<", "").replace(">", ""))
+  rows
+    .map(row => {
+      words = row.words().list()
+      "{words[1]}{words[2][..1].upper_ascii()}"
+    })
+    .join(" ")
+}
+
+test "P opens the plan from the title and the results, which both say so, but not from a race" {
+  var game = Game.new()
+  screen = if each(false, true) { game.race_again(270ms) } else { game.screen() }
+  expect screen.contains("P to plan") and game.press(each("p", "P")).contains("Your plan")
+  expect game.press("\x1b").contains("B  E  T  W  E  E  N")
+  expect game.press("p" + each(" ", "\r")).contains("On your marks")
+  expect game.press("p").contains("On your marks")
+}
+
+test "the starting plan leads with the left at every hurdle but the seventh" {
+  var game = Game.new()
+  screen = game.press("p")
+  expect plan_on(screen) == "20L 13L 13L 13L 13L 13L 14R 14L 15L 15L"
+  expect row_of(screen, 16) == "The weaker leg leads at 1 hurdle" and screen.contains("STEADY")
+}
+
+test "an even count to hurdle 2 puts eight hurdles on the weaker leg" {
+  var game = Game.new()
+  screen = game.press("p{down}{right}")
+  expect plan_on(screen) == "20L 14R 13R 13R 13R 13R 14L 14R 15R 15R"
+  expect row_of(screen, 16) == "The weaker leg leads at 8 hurdles"
+  expect row_of(screen, 5).starts_with("2 < 14 >") and screen.count("<") == 1
+}
+
+test "the chosen hurdle, the counts and the effort all stop at their limits" {
+  var game = Game.new()
+  expect row_of(game.press("p{up}" + left.repeat(3)), 4).starts_with("1 < 18 >")
+  expect row_of(game.press(right.repeat(9)), 4).starts_with("1 < 26 >")
+  expect row_of(game.press(down.repeat(10) + left.repeat(4)), 13).starts_with("10 < 12 >")
+  expect row_of(game.press(up + right.repeat(6)), 12).starts_with("9 < 20 >")
+  expect game.state.plan
+    == Plan { counts: [26, 13, 13, 13, 13, 13, 14, 14, 20, 12], effort: :steady }
+  expect game.press("kK").contains("HARD") and game.press("d").contains("STEADY")
+
+  screen = game.press("Dd")
+  expect screen.contains("EASY") and game.press("fjasp") == screen
+}
+
+test "a race starts at the plan's effort, and a change of effort there leaves the plan alone" {
+  var game = Game.new()
+  expect game.press("pk ").contains("HARD") and game.press("dd").contains("EASY")
+  expect game.press("\x1b ").contains("HARD")
 }

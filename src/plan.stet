@@ -1,0 +1,57 @@
+// The strides that the player means to take to each hurdle, and the legs that follow from them.
+import ./course { Foot, hurdle_count }
+import ./lap { Split, split_before }
+import ./legs { Effort }
+
+// Hurdles are counted from 0.
+pub type Hurdle = Int where 0 <= it < hurdle_count
+
+fn is_within_limits(hurdle: Int, count: Int) -> Bool {
+  if hurdle == 0 { 18 <= count <= 26 } else { 12 <= count <= 20 }
+}
+
+// `effort` is what a race starts at.
+pub data Plan { counts: [Size; hurdle_count], effort: Effort }
+  where every hurdle, count in counts { is_within_limits(hurdle, count) },
+    "its counts must be 18 to 26 for the first hurdle, and 12 to 20 for the rest"
+
+pub const starting_plan = Plan { counts: [20, 13, 13, 13, 13, 13, 14, 14, 15, 15], effort: :steady }
+
+// One more or one fewer.
+pub type Step = Int where it == 1 or it == -1
+
+// A count that's at its limit stays there.
+pub fn Plan.change_count(edit self, hurdle: Hurdle, step: Step) {
+  claim {
+    (fewest, most) = if hurdle == 0 { (18, 26) } else { (12, 20) }
+    @counts[hurdle] == (old @counts[hurdle] + step).clamp(fewest, most)
+  }
+
+  claim @effort == old @effort
+  claim every other, count in @counts { other == hurdle or count == old @counts[other] }
+
+  count = @counts[hurdle] + step
+  if is_within_limits(hurdle, count) { @counts[hurdle] = count }
+}
+
+// The leading leg at all ten hurdles, for a runner who has `run` the first of them and keeps to
+// the plan from there.
+pub fn Plan.leads(self, run: [Split]) -> List<Foot> {
+  require run.size <= hurdle_count
+
+  claim result.size == hurdle_count
+  claim every i, split in run { result[i] == split.lead }
+
+  // An odd count keeps the leading leg, and an even count swaps it.
+  claim every i in run.size..hurdle_count {
+    (result[i] == if i == 0 { :right } else { result[i - 1] }) == (@counts[i] % 2 == 1)
+  }
+
+  var leads = run.map(split => split.lead), lead = split_before(run, run.size).lead
+  for hurdle in run.size..hurdle_count {
+    if @counts[hurdle] % 2 == 0 { lead = lead.other() }
+    leads.push(lead)
+  }
+
+  leads
+}
