@@ -1,13 +1,16 @@
 // What a runner can still make of the next hurdle, at the present effort and one steady beat.
 import ./course { hurdle_count }
+import ./hurdling { Takeoff, ideal_distance }
 import ./lap { Split }
-import ./runner { Runner }
+import ./legs { Beat }
+import ./runner { Forecast, Runner }
 
 // A steady beat's milliseconds from each footfall to the next tap.
-type Gap = Int where quickest_gap <= it <= slowest_gap
+pub type Gap = Int where quickest_gap <= it <= slowest_gap
 const quickest_gap = 200
 const slowest_gap = 450
 const gap_step = 5
+const slowest_preferred_gap = 300
 
 // The count includes the strides that have been taken. Returns none if no beat ends clean.
 pub fn fewest_clean_strides(athlete: Runner) -> Size? {
@@ -33,20 +36,65 @@ pub fn fewest_clean_strides(athlete: Runner) -> Size? {
 
   var fewest: Size? = none
   for gap in quickest_gap..=slowest_gap by gap_step {
-    split = next_split(athlete, gap)
-    if split.clearance is :clean { fewest = min(fewest else split.strides, split.strides) }
+    Forecast { strides, takeoff } = approach(athlete, gap)
+    if takeoff.clearance() is :clean { fewest = min(fewest else strides, strides) }
   }
 
   fewest
 }
 
-// Taps a copy of the runner over the next hurdle, so that nothing on the way is left out.
-fn next_split(athlete: Runner, gap: Gap) -> Split {
+// The beat that takes off cleanly after exactly `call` strides, or none if no beat does.
+pub fn beat_for(athlete: Runner, call: Size) -> Gap? {
   require athlete.splits.size < hurdle_count
 
-  claim recorded_after(athlete, gap, result.strides - athlete.strides + 1) == result
+  // Holding it really does that.
+  claim if result is some(beat) {
+    beat % 5 == 0
+      and recorded_after(athlete, beat, call - athlete.strides + 1) is some(split)
+      and split.clearance == :clean
+      and split.strides == call
+  }
+
+  // If there's none, then no beat does, however long it's held.
+  claim every gap in 200..=450 by 5 {
+    every taps: Size {
+      if recorded_after(athlete, gap, taps) is some(split) and split.clearance == :clean {
+        split.strides != call or result is not none
+      }
+    }
+  }
+
+  var best: (Rank, Gap)? = none
+  for gap in quickest_gap..=slowest_gap by gap_step {
+    Forecast { strides, takeoff } = approach(athlete, gap)
+    if strides != call or takeoff.clearance() is not :clean { continue }
+    choice = (rank(gap, takeoff, athlete.legs.beat), gap)
+    if best is not some(other) or choice < other { best = choice }
+  }
+
+  (try best).1
+}
+
+// Of the beats that make a call, the one with the lowest rank is given, and then the quicker.
+type Rank = (Bool, Int, Int)
+
+fn rank(gap: Gap, takeoff: Takeoff, cadence: Beat) -> Rank {
+  miss = takeoff.distance - ideal_distance(takeoff.speed)
+  (gap > slowest_preferred_gap, miss.abs(), (gap - cadence).abs())
+}
+
+// Taps a copy of the runner up to the next hurdle, so that nothing on the way is left out.
+fn approach(athlete: Runner, gap: Gap) -> Forecast {
+  require athlete.splits.size < hurdle_count
+
+  claim after_taps(athlete, gap, result.strides - athlete.strides)?.takeoff() == result.takeoff
+  claim recorded_after(athlete, gap, result.strides - athlete.strides + 1) is some(split)
+    and split.strides == result.strides
+    and split.clearance == result.takeoff.clearance()
   claim every taps: Size {
-    if recorded_after(athlete, gap, taps) is some(split) { split == result }
+    if recorded_after(athlete, gap, taps) is some(split) {
+      split.strides == result.strides and split.clearance == result.takeoff.clearance()
+    }
   } by {
     to_cross = result.strides - athlete.strides + 1
     more_taps_keep_the_record(athlete, gap, min(taps, to_cross), max(taps, to_cross))
@@ -57,8 +105,8 @@ fn next_split(athlete: Runner, gap: Gap) -> Split {
     invariant ahead.splits.size == athlete.splits.size and ahead.strides >= athlete.strides
     invariant after_taps(athlete, gap, ahead.strides - athlete.strides) == ahead
 
+    if ahead.takeoff() is some(takeoff) { return Forecast { strides: ahead.strides, takeoff } }
     ahead = after_tap(ahead, gap) else panic("a runner with a hurdle to go can take a step")
-    if ahead.splits.get(athlete.splits.size) is some(split) { return split }
   }
 }
 
