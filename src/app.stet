@@ -5,6 +5,8 @@ import ./course { Foot }
 import ./lap { Lap, personal_best }
 import ./plan { Hurdle, Plan, Step, starting_plan }
 import ./race { Placing, Race }
+import ./runner { Runner }
+import ./steady_beat { Gap, beat_for, recorded_after }
 
 const wait_for_gun = 2400
 
@@ -12,8 +14,34 @@ const wait_for_gun = 2400
 const run_out = 1500
 
 // `gun` is on the caller's clock, and `last_stumble` is the time since the gun of the latest tap
-// with the wrong foot. `to_beat` is the personal best as it stood at the start.
-pub data Heat { race: Race, gun: Int, to_beat: Lap?, last_stumble: Int? = none }
+// with the wrong foot. `to_beat` is the personal best as it stood at the start. `calls` is this
+// race's own copy of the plan, with the changes that the player has called.
+pub data Heat { race: Race, calls: Plan, gun: Int, to_beat: Lap?, last_stumble: Int? = none }
+
+// The count and leg for the next hurdle. `beat` is none if no steady beat makes it cleanly.
+pub data Call { count: Size, lead: Foot, beat: Gap? }
+
+// Returns none after the last hurdle. This isn't stored, so it can never lag behind the runner.
+pub fn Heat.call(self) -> Call? {
+  claim (result is none) == (@race.player.splits.size == 10)
+  claim if result is some(call) {
+    call.count == @calls.counts[@race.player.splits.size]
+      and call.beat == beat_for(@race.player, call.count)
+  }
+
+  // Holding the beat takes off cleanly after exactly the call, on the call's leg.
+  claim if result is some(call) and call.beat is some(beat) {
+    recorded_after(@race.player, beat, call.count - @race.player.strides + 1) is some(split)
+      and split.clearance == :clean
+      and split.strides == call.count
+      and split.lead == call.lead
+  }
+
+  player = @race.player
+  hurdle = try Hurdle.of(player.splits.size)
+  count = @calls.counts[hurdle]
+  Call { count, lead: @calls.leads(player.splits)[hurdle], beat: beat_for(player, count) }
+}
 
 pub type Screen =
   | title
@@ -50,12 +78,14 @@ pub fn App.start_race(edit self, now: Int, saved: Lap?) {
   claim @best == old @best or (saved is not none and @best == saved)
   claim if saved is some(other) { @best is some(best) and best.time <= other.time }
   claim @screen is :racing(heat) and heat.to_beat == @best and heat.race.player.lap is none
-  claim @screen is :racing(heat) and heat.race.player.legs.effort == @plan.effort
+  claim @screen is :racing(heat)
+    and heat.race.player.legs.effort == @plan.effort
+    and heat.calls == @plan
 
   if saved is some(other) { @best = personal_best(@best, other) }
   var contest = Race.new(edit @rng)
   contest.player.set_effort(@plan.effort)
-  @screen = :racing(Heat { race: contest, gun: now + wait_for_gun, to_beat: @best })
+  @screen = :racing(Heat { race: contest, calls: @plan, gun: now + wait_for_gun, to_beat: @best })
 }
 
 pub fn App.show_title(edit self) { @screen = :title }
@@ -88,6 +118,12 @@ pub fn App.tick(edit self, now: Int) {
   }
 }
 
+spec fn tapped(athlete: Runner, foot: Foot, time: Size) -> Runner {
+  var after = athlete
+  _ = after.tap(foot, time)
+  after
+}
+
 // A tap before the gun is ignored.
 pub fn App.tap(edit self, foot: Foot, now: Int) {
   // A new best is the lap that the player has finished, and a faster lap always becomes the best.
@@ -97,10 +133,32 @@ pub fn App.tap(edit self, foot: Foot, now: Int) {
     @best is some(best) and best.time <= own.time
   }
 
+  // The runner's step depends on the tap alone, and the calls stay as they were.
+  claim if old @screen is :racing(before) and now >= before.gun {
+    @screen is :racing(after)
+      and after.race.player == tapped(before.race.player, foot, now - before.gun)
+      and after.calls == before.calls
+  }
+
   if edit @screen is :racing(heat) and now >= heat.gun {
     time = now - heat.gun
     if heat.race.player.tap(foot, time) is :wrong_foot { heat.last_stumble = time }
     if heat.race.player.lap is some(finished) { @best = personal_best(@best, finished) }
+  }
+}
+
+pub fn App.change_call(edit self, step: Step) {
+  // It moves nobody, and leaves every hurdle but the next as it was.
+  claim if old @screen is :racing(before) {
+    @screen is :racing(after)
+      and after == Heat { ..before, calls: after.calls }
+      and every i in 0..10 {
+        i == before.race.player.splits.size or after.calls.counts[i] == before.calls.counts[i]
+      }
+  }
+
+  if edit @screen is :racing(heat) and Hurdle.of(heat.race.player.splits.size) is some(next) {
+    heat.calls.change_count(next, step)
   }
 }
 

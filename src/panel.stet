@@ -1,6 +1,6 @@
 // The readouts above and below the track. `now` is in milliseconds since the gun.
 import extra/tui { Frame, Run }
-import ./app { Heat }
+import ./app { Call, Heat }
 import ./course { Foot, blocks, hurdle_count, stronger_leg }
 import ./hurdling { Takeoff, ideal_distance, slowest_clearance }
 import ./lap { Split }
@@ -9,8 +9,12 @@ import ./paint {
   amber, badge, bold, centered, clearance_color, effort_choice, foot_color, foot_letter, gray,
   green, margin, meters, ordinal, red, seconds, span, white, write,
 }
+import ./plan { Plan }
 import ./runner { Runner }
 import ./steady_beat { fewest_clean_strides }
+
+// The last row above the track.
+const call_row = 3
 
 // The first row below the track.
 const top = 18
@@ -38,7 +42,8 @@ pub fn draw(edit frame: Frame, heat: Heat, now: Int) {
     write(edit frame, 48, 0, [span("Best {seconds(best.time)}", gray)])
   }
 
-  draw_counts(edit frame, player.splits)
+  draw_counts(edit frame, heat.calls, player.splits)
+  if heat.call() is some(call) { draw_call(edit frame, call) }
   centered(edit frame, top, announcement(heat, now))
   write(edit frame, 1, top + 1, outlook(player))
   if player.forecast() is some(forecast) { draw_gauge(edit frame, top + 2, forecast.takeoff) }
@@ -52,21 +57,42 @@ pub fn draw(edit frame: Frame, heat: Heat, now: Int) {
   ])
 }
 
-// The stride count and leading leg of each hurdle so far.
-fn draw_counts(edit frame: Frame, splits: [Split]) {
-  for index in 0..hurdle_count {
-    runs: List<Run> = if splits.get(index) is some(split) {
-      [
+// The stride count and leading leg of each hurdle. The word below says whether it's been run.
+fn draw_counts(edit frame: Frame, calls: Plan, splits: [Split]) {
+  for index, lead in calls.leads(splits) {
+    column = 1 + 8 * index
+    if splits.get(index) is some(split) {
+      write(edit frame, column, 1, [
         bold("{split.strides}", clearance_color(split.clearance)),
-        bold(foot_letter(split.lead), foot_color(split.lead)),
-      ]
+        bold(foot_letter(lead), foot_color(lead)),
+      ])
+      write(edit frame, column, 2, [span("ran", gray)])
     } else {
-      [span("···", gray)]
+      is_next = index == splits.size
+      write(edit frame, column, 1, [
+        span("{calls.counts[index]}", if is_next { white } else { gray }),
+        span(foot_letter(lead), foot_color(lead)),
+      ])
+      write(edit frame, column, 2, [if is_next { bold("CALL") } else { span("plan", gray) }])
     }
-
-    write(edit frame, 1 + 8 * index, 1, runs)
   }
 }
+
+fn draw_call(edit frame: Frame, call: Call) {
+  write(edit frame, 1, call_row, [
+    span("Call ", gray),
+    bold("{call.count} "),
+    badge(" {call.lead.name.upper_ascii()} ", foot_color(call.lead)),
+  ])
+  write(edit frame, 18, call_row, match call.beat {
+    some(beat) => [bold(taps_a_second(beat)), span(" ({beat} ms)", gray)]
+    none => [bold("Can't make {call.count} cleanly", amber)]
+  })
+
+  write(edit frame, 64, call_row, [span("A more  S fewer", gray)])
+}
+
+fn taps_a_second(gap: Int) -> Text { "{(1000.0 / F64(gap)).to_fixed(1)} taps/s" }
 
 fn key_for(foot: Foot) -> Run {
   badge(if foot is :left { " F " } else { " J " }, foot_color(foot))
@@ -170,7 +196,7 @@ fn stride_line(body: Legs) -> List<Run> {
   [
     span("Stride     ", gray),
     bold(meters(body.stride())),
-    span("   {(1000.0 / F64(body.beat)).to_fixed(1)} taps/s"),
+    span("   {taps_a_second(body.beat)}"),
     span("{(F64(body.speed()) / 1000.0).to_fixed(1)} m/s".pad_start(11)),
     span("     Effort ", gray),
   ] + effort_choice(body.effort)

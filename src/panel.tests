@@ -1,6 +1,7 @@
 import ./hurdling { Clearance }
 import ./lap { Lap }
 import ./legs { Effort }
+import ./plan { starting_plan }
 import ./race { Race }
 import ./screen_checks { Rhythm, blank_stage, cells_in, in_seconds, verdict_color, words_in }
 
@@ -46,7 +47,7 @@ test "at any steady rhythm, doing what the advice says has the effect that it's 
 // The panel at the moment that the runner's foot lands.
 fn panel_for(player: Runner, to_beat: Lap? = none) -> Frame {
   var frame = blank_stage()
-  heat = Heat { race: Race { player, rivals: [] }, gun: 0, to_beat }
+  heat = Heat { race: Race { player, rivals: [] }, calls: starting_plan, gun: 0, to_beat }
   draw(edit frame, heat, player.footfall_time)
   frame
 }
@@ -61,7 +62,7 @@ test "at any rhythm, nothing on the panel runs off the stage" {
 
     // A frame that's wider than the stage keeps what would have been cut off.
     var frame = Frame.new((120, 24))
-    heat = Heat { race: Race { player, rivals: [] }, gun: 0, to_beat: best }
+    heat = Heat { race: Race { player, rivals: [] }, calls: starting_plan, gun: 0, to_beat: best }
     draw(edit frame, heat, player.footfall_time)
     for line in frame.text().lines() { expect line.char_count() <= 80 }
   }
@@ -156,15 +157,22 @@ test "each hurdle is reported as it was run, and compared with the same hurdle o
   }
 }
 
-test "the top rows have the clock, and the count, leg and verdict of each hurdle so far" {
+test "the top rows have the clock, each hurdle as it was run, and the rest as planned" {
   for player in each(Rhythm.all).steps() {
     frame = panel_for(player)
     time = player.lap?.time else player.footfall_time / 10
     expect words_in(frame, 0).ends_with(" 1st {in_seconds(time)}")
 
     var counts = player.splits.map(split => "{split.strides}{split.lead.name[..1].upper_ascii()}")
-    counts.grow_to(10, "···")
-    expect words_in(frame, 1) == counts.join(" ")
+    var labels = List<Text>.filled(counts.size, "ran")
+    var is_left = player.splits.last()?.lead == :left
+    for count in starting_plan.counts[player.splits.size..] {
+      if count % 2 == 0 { is_left = not is_left }
+      labels.push(if counts.size == player.splits.size { "CALL" } else { "plan" })
+      counts.push("{count}{if is_left { "L" } else { "R" }}")
+    }
+
+    expect words_in(frame, 1) == counts.join(" ") and words_in(frame, 2) == labels.join(" ")
 
     cells = cells_in(frame, 1)
     for i, split in player.splits {

@@ -130,7 +130,7 @@ spec fn after_taps(athlete: Runner, gap: Gap, taps: Int) -> Runner? {
 }
 
 // How the next hurdle has been recorded after this many more taps, or none if it's still ahead.
-spec fn recorded_after(athlete: Runner, gap: Gap, taps: Int) -> Split? {
+pub spec fn recorded_after(athlete: Runner, gap: Gap, taps: Int) -> Split? {
   (try after_taps(athlete, gap, taps)).splits.get(athlete.splits.size)
 }
 

@@ -15,7 +15,6 @@ import ./sprites { Picture }
 const millimeters_per_column = 500
 const player_column = 11
 
-const crowd_top = 2
 const rivals_top = 4
 const rival_rows = 2
 const player_top = 10
@@ -25,7 +24,6 @@ const marks_row = 16
 const near_lane = Color.numbered(52)
 const far_lanes = [Color.numbered(88), Color.numbered(52), Color.numbered(88)]
 const lane_paint = Color.numbered(131)
-const shirts = [67, 137, 102, 139, 65, 145, 96]
 
 // `at` is where the player is on the lap.
 type Camera { at: Int }
@@ -39,24 +37,9 @@ fn Camera.column(self, at: Int) -> Int {
 pub fn draw(edit frame: Frame, contest: Race, now: Int) {
   pose = contest.player_pose(now)
   camera = Camera { at: pose.at() }
-  draw_crowd(edit frame, camera, now)
   for lane, rival in contest.rivals { draw_rival(edit frame, camera, lane, rival, now) }
   draw_player(edit frame, camera, contest.player, pose)
   draw_marks(edit frame, camera, contest.player)
-}
-
-// The stand is further away, so it slides by more slowly.
-fn draw_crowd(edit frame: Frame, camera: Camera, now: Int) {
-  for row in crowd_top..rivals_top {
-    for column in 0..stage_columns {
-      seat = column + camera.at / (millimeters_per_column * (6 - row))
-      person = (seat * seat * 31 + seat * 17 + row * seat * 59) % 101
-      is_cheering = camera.at > 330_000 and (person + now / 250) % 4 == 0
-      glyph = if person % 3 == 0 { " " } else if is_cheering { "Y" } else { "o" }
-      color = Color.numbered(u8(shirts[person % shirts.size]))
-      frame.put(column, row, glyph, Style { color, background: :numbered(235) })
-    }
-  }
 }
 
 // Paints the ground of one lane, with a tick every 5 m and the start and finish lines.

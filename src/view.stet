@@ -21,6 +21,8 @@ pub fn show(edit game: App, saved_best: fn() -> Lap?) {
     if is_pressed('j', :right) { game.tap(:right, now) }
     if is_pressed('k', :up) { game.push_harder() }
     if is_pressed('d', :down) { game.ease_off() }
+    if is_letter_pressed('a') { game.change_call(1) }
+    if is_letter_pressed('s') { game.change_call(-1) }
     if ui.every("frame", frame_time) { game.tick(now) }
   } else if is_pressed(' ', :enter) {
     game.start_race(now, saved_best())
