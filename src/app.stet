@@ -43,6 +43,11 @@ pub fn Heat.call(self) -> Call? {
   Call { count, lead: @calls.leads(player.splits)[hurdle], beat: beat_for(player, count) }
 }
 
+// The milliseconds until the next tap is due on this beat, which are negative once it's late.
+pub fn Heat.time_to_tap(self, beat: Gap, since_gun: Int) -> Int {
+  @race.player.footfall_time + beat - since_gun
+}
+
 pub type Screen =
   | title
   | planning(chosen: Hurdle)

@@ -4,14 +4,14 @@ import ./app { Call, Heat }
 import ./course { Foot, blocks, hurdle_count, stronger_leg }
 import ./hurdling { Takeoff, ideal_distance, slowest_clearance }
 import ./lap { Split }
-import ./legs { Legs, full_energy }
+import ./legs { Beat, Legs, full_energy }
 import ./paint {
   amber, badge, bold, centered, clearance_color, effort_choice, foot_color, foot_letter, gray,
   green, margin, meters, ordinal, red, seconds, span, white, write,
 }
 import ./plan { Plan }
 import ./runner { Runner }
-import ./steady_beat { fewest_clean_strides }
+import ./steady_beat { Gap, fewest_clean_strides }
 
 // The last row above the track.
 const call_row = 3
@@ -22,12 +22,14 @@ const top = 18
 // In milliseconds.
 const set_call = 1000
 const stumble_notice = 700
+const beat_tolerance = 5
 
 // The takeoff gauge shows the ground just before the hurdle, at this many millimeters a column.
 const gauge_scale = 60
 const gauge_columns = 66
 
 const energy_columns = 30
+const pacer_columns = 20
 
 pub fn draw(edit frame: Frame, heat: Heat, now: Int) {
   player = heat.race.player
@@ -43,9 +45,14 @@ pub fn draw(edit frame: Frame, heat: Heat, now: Int) {
   }
 
   draw_counts(edit frame, heat.calls, player.splits)
-  if heat.call() is some(call) { draw_call(edit frame, call) }
+  call = heat.call()
+  if call is some(next) { draw_call(edit frame, next) }
+  if call?.beat is some(beat) {
+    write(edit frame, 39, call_row, pacer(beat, heat.time_to_tap(beat, now)))
+  }
+
   centered(edit frame, top, announcement(heat, now))
-  write(edit frame, 1, top + 1, outlook(player))
+  write(edit frame, 1, top + 1, outlook(player, call?.beat))
   if player.forecast() is some(forecast) { draw_gauge(edit frame, top + 2, forecast.takeoff) }
   write(edit frame, 1, top + 3, stride_line(player.legs))
   write(edit frame, 1, top + 4, energy_line(player.legs) + promise(player))
@@ -90,6 +97,16 @@ fn draw_call(edit frame: Frame, call: Call) {
   })
 
   write(edit frame, 64, call_row, [span("A more  S fewer", gray)])
+}
+
+// It's empty until the footfall or the gun, and full from the moment that the tap is due.
+fn pacer(beat: Gap, time_to_tap: Int) -> List<Run> {
+  empty = (time_to_tap.clamp(0, beat) * pacer_columns).ceil_div(beat)
+  [
+    span("[", gray),
+    span("█".repeat(pacer_columns - empty), if empty == 0 { green } else { white }),
+    span("·".repeat(empty) + "]", gray),
+  ]
 }
 
 fn taps_a_second(gap: Int) -> Text { "{(1000.0 / F64(gap)).to_fixed(1)} taps/s" }
@@ -138,7 +155,7 @@ fn last_hurdle(number: Int, split: Split) -> List<Run> {
 }
 
 // What will happen at the next hurdle if nothing changes.
-fn outlook(player: Runner) -> List<Run> {
+fn outlook(player: Runner, beat: Gap?) -> List<Run> {
   if player.lap is not none { return [] }
   forecast = player.forecast() else {
     // The runner is drawn on the way to the next mark, and so reaches the line before the last tap.
@@ -156,10 +173,23 @@ fn outlook(player: Runner) -> List<Run> {
       if takeoff.lead == stronger_leg { " LEFT leads " } else { " RIGHT leads (weaker) " },
       foot_color(takeoff.lead),
     ),
-    bold("  {advice(takeoff, player.legs)}", clearance_color(takeoff.clearance())),
+    span("  "),
+    if beat is some(gap) and player.footfall != blocks and not player.legs.is_stopping() {
+      pace_advice(player.legs.beat, gap)
+    } else {
+      bold(advice(takeoff, player.legs), clearance_color(takeoff.clearance()))
+    },
   ]
 }
 
+// Steers toward the call's beat. This doesn't take the forecast's color, since the forecast
+// assumes the present stride, and so may show a hit that holding the beat avoids.
+fn pace_advice(cadence: Beat, beat: Gap) -> Run {
+  if (cadence - beat).abs() <= beat_tolerance { return bold("hold it", green) }
+  bold(if cadence > beat { "tap faster" } else { "tap slower" }, amber)
+}
+
+// Steers by the forecast, when there's no beat to follow.
 fn advice(takeoff: Takeoff, body: Legs) -> Str {
   // The marks assume the present stride, so steering by them now would overcorrect.
   if body.is_gathering_speed() { return "gathering speed..." }

@@ -1,9 +1,11 @@
+import extra/tui { Color }
 import ./hurdling { Clearance }
 import ./lap { Lap }
 import ./legs { Effort }
 import ./plan { starting_plan }
 import ./race { Race }
 import ./screen_checks { Rhythm, blank_stage, cells_in, in_seconds, verdict_color, words_in }
+import ./steady_beat { beat_for }
 
 test "a runner who can't stretch any further is told to add a stride" {
   far = Takeoff { distance: 2900, speed: 8000, lead: :left }
@@ -96,7 +98,7 @@ test "at every step, the gauge points at the takeoff, among the zones for its sp
   }
 }
 
-test "at every step, the forecast is worded with its hurdle, count and leg" {
+test "at every step, the forecast is worded with its hurdle, count, leg and advice" {
   for player in each(Rhythm.all).steps() {
     frame = panel_for(player)
     line = words_in(frame, 19)
@@ -110,10 +112,19 @@ test "at every step, the forecast is worded with its hurdle, count and leg" {
     }
 
     leg = if next.takeoff.lead is :left { "LEFT leads" } else { "RIGHT leads (weaker)" }
-    hint = advice(next.takeoff, player.legs)
+    beat = beat_for(player, starting_plan.counts[player.splits.size])
+    cadence = player.legs.beat
+    (hint, color): (Str, Color) = match beat {
+      some(gap) if player.footfall.at > 0 and cadence <= 450 => match cadence - gap {
+        -5..=5 => ("hold it", green)
+        6..=999 => ("tap faster", amber)
+        else => ("tap slower", amber)
+      }
+      else => (advice(next.takeoff, player.legs), verdict_color(next.takeoff.clearance()))
+    }
+
     expect line == "Next {player.splits.size + 1}/10 {next.strides} strides {leg} {hint}"
-    expect cells_in(frame, 19).last_where(cell => cell.glyph != ' ')?.style.color
-      == verdict_color(next.takeoff.clearance())
+    expect cells_in(frame, 19).last_where(cell => cell.glyph != ' ')?.style.color == color
   }
 }
 
@@ -127,6 +138,15 @@ test advice_at {
   3400, 9000, :left  => "too far: tap slower"
   1600, 3999, :left  => "too slow to clear it"
 }
+
+test pace_advice_at {
+  264, 270 => "tap slower"
+  265, 270 => "hold it"
+  275, 270 => "hold it"
+  276, 270 => "tap faster"
+}
+
+fn pace_advice_at(cadence: Beat, beat: Gap) -> Text { pace_advice(cadence, beat).text }
 
 fn advice_at(distance: Size, speed: Int, lead: Foot) -> Text {
   advice(Takeoff { distance, speed, lead }, Legs { momentum: 1000 })
@@ -229,8 +249,8 @@ test "at every step, the promise is the smallest count that a steady beat takes 
   for player in each(Rhythm.all).steps() { expect_true_promise(player) }
 }
 
-data Spell { effort: Effort, gap: Gap, taps: Taps }
-type Gap = Int where 1 <= it <= 700
+data Spell { effort: Effort, gap: AnyGap, taps: Taps }
+type AnyGap = Int where 1 <= it <= 700
 type Taps = Int where 0 <= it <= 40
 
 test "the promise is true after any mix of efforts and beats" (spells: List<Spell>) {

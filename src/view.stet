@@ -24,6 +24,7 @@ pub fn show(edit game: App, saved_best: fn() -> Lap?) {
     if is_letter_pressed('a') { game.change_call(1) }
     if is_letter_pressed('s') { game.change_call(-1) }
     if ui.every("frame", frame_time) { game.tick(now) }
+    redraw_when_tap_is_due(game, now)
   } else if is_pressed(' ', :enter) {
     game.start_race(now, saved_best())
   } else if game.screen is :planning(_) {
@@ -40,6 +41,14 @@ pub fn show(edit game: App, saved_best: fn() -> Lap?) {
   if ui.is_pressed(:escape) { game.show_title() }
   if is_letter_pressed('q') { ui.quit() }
   ui.canvas((edit frame) => draw(edit frame, game, now))
+}
+
+// Waiting for the next frame would fill the pacer late by several steps of the beat.
+fn redraw_when_tap_is_due(game: App, now: Int) {
+  :racing(heat) = game.screen else return
+  beat = heat.call()?.beat else return
+  wait = heat.time_to_tap(beat, now - heat.gun)
+  if wait > 0 { _ = ui.after("tap", Duration.from_ms(wait)) }
 }
 
 // Caps Lock is easy to hit in a sprint, so it makes no difference.

@@ -92,12 +92,14 @@ test "a runner who's left in the blocks is shown to be last" {
 
 test "the forecast names the count and the leg that the hurdle is then taken with" {
   var game = Game.at_the_gun()
-  expect game.run(18, 262ms).contains("20 strides   LEFT leads   on the mark")
+  expect game.run(18, 262ms).contains("20 strides   LEFT leads   tap faster")
+  expect game.press("ss").contains("20 strides   LEFT leads   on the mark")
   expect game.run(3, 262ms).contains("Hurdle 1: clean after 20 strides, at 5.53")
 }
 
-test "the advice says which way to steer" {
+test "when the call can't be made, the advice says which way to steer" {
   var close = Game.at_the_gun(), far = Game.at_the_gun()
+  _ = (close.press("ss"), far.press("ss"))
   expect close.run(18, 270ms).contains("too close: tap faster")
   expect far.run(18, 280ms).contains("too far: tap slower")
 }
@@ -526,4 +528,59 @@ test "calls never move the feet, and there are none after the last hurdle" {
   expect game.player().lap?.time == 5011
   expect game.player().splits.map(split => split.strides)
     == [20, 13, 14, 15, 16, 14, 16, 17, 16, 17]
+}
+
+// Waits, and returns how many of the pacer's 20 cells are filled, or none if there's no pacer.
+fn Game.pacer(edit self, after: Duration = 0s) -> Int? {
+  row = row_of(@press("", after), 3)
+  cells = try row.cut('[').1
+  expect cells.count("█") + cells.count("·") == 20
+  cells.count("█")
+}
+
+test "the pacer fills from the gun, and is full from the moment that the tap is due" {
+  var game = Game.new()
+  _ = game.press(" ")
+  expect game.pacer() == 0 and game.pacer(after: 2400ms) == 0
+  expect game.pacer(after: 128ms) == 10 and game.pacer(after: 126ms) == 19
+  expect game.session.next_timeout() == 1ms
+  expect game.pacer(after: 1ms) == 20 and game.pacer(after: 1h) == 20
+}
+
+test "the pacer fills from the footfall, which over a hurdle comes after the tap" {
+  var game = Game.at_the_gun()
+  game.hold_beat(20, 260ms)
+  tap_time = game.player().footfall_time + 260
+  _ = game.press("f", after: 260ms)
+  in_the_air = Duration.from_ms(game.player().footfall_time - tap_time)
+  expect in_the_air > 20ms and game.pacer() == 0 and game.pacer(after: in_the_air) == 0
+  expect game.pacer(after: 269ms) == 19 and game.pacer(after: 1ms) == 20
+}
+
+// Types the keys, and returns the advice.
+fn Game.advice(edit self, keys: Str = "") -> Text {
+  last = @press(keys).lines()[19].split_text("  ").list().last() else panic("the row has parts")
+  last.trim()
+}
+
+test "the advice steers toward the call's beat" {
+  var game = Game.at_the_gun()
+  expect game.advice() == "gathering speed..."
+  game.hold_beat(21, 260ms)
+  expect game.advice() == "hold it" and game.advice("a") == "tap faster"
+  expect game.advice("sd") == "tap slower"
+}
+
+test "with no beat, there's no pacer, and the advice goes by the forecast" {
+  var game = Game.at_the_gun()
+  game.hold_beat(21, 270ms)
+  expect game.pacer() is none and game.advice() == "gathering speed..."
+}
+
+test "with a cadence over 0.45 s, the advice goes by the forecast, though there's a beat" {
+  var game = Game.at_the_gun()
+  game.hold_beat(3, 700ms)
+  _ = game.press("aa")
+  expect game.player().legs.beat > 450 and game.pacer() is not none
+  expect game.advice() == "too slow to clear it"
 }
