@@ -111,7 +111,7 @@ fn approach(athlete: Runner, gap: Gap) -> Forecast {
 }
 
 // Returns none if the lap is over.
-fn after_tap(take athlete: Runner, gap: Gap) -> Runner? {
+pub fn after_tap(take athlete: Runner, gap: Gap) -> Runner? {
   // The claims above call this too, so they can't tell whether it keeps the beat and the effort.
   claim (result is none) == (old athlete.lap is not none)
   claim if result is some(next) {

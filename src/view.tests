@@ -1,4 +1,5 @@
 // A Session runs the view with no terminal.
+import ./legs { Effort }
 import ./plan { Plan }
 import ./runner { Runner }
 import ./screen_checks { in_seconds }
@@ -583,4 +584,81 @@ test "with a cadence over 0.45 s, the advice goes by the forecast, though there'
   _ = game.press("aa")
   expect game.player().legs.beat > 450 and game.pacer() is not none
   expect game.advice() == "too slow to clear it"
+}
+
+// Returns the plan screen's splits, and then its finish or where it breaks down.
+fn rehearsal_on(screen: Str) -> Text {
+  rows = screen.lines()[4..15].filter(line => line.size > 54)
+  rows.map(row => row[54..].trim()).join(" ")
+}
+
+test "the rehearsal follows each edit, and is never a personal best" {
+  var game = Game.new()
+  expect rehearsal_on(game.press("p"))
+    == "5.47 9.29 13.17 17.17 21.24 25.43 29.38 33.80 37.85 42.25 47.20"
+  expect row_of(game.screen(), 14) == "Finish 47.20"
+  expect row_of(game.press("k"), 14) == "Finish 47.52"
+  expect rehearsal_on(game.press("dd")).ends_with("Breaks down at hurdle 5")
+  expect game.state.best is none and not game.press("\x1b").contains("Personal best")
+}
+
+test "a rehearsal that breaks down has the splits before that, and the plan can still be raced" {
+  var game = Game.new()
+  screen = game.press("p{down.repeat(6)}{left}{down}{left}{down}{left}{left}{down}{left}{left}")
+  expect game.state.plan.counts == [20, 13, 13, 13, 13, 13, 13, 13, 13, 13]
+  expect rehearsal_on(screen) == "5.47 9.29 13.17 17.17 21.24 25.43 29.59 Breaks down at hurdle 8"
+  expect row_of(game.press(" "), 1) == "20L 13L 13L 13L 13L 13L 13L 13L 13L 13L"
+}
+
+test "with 14 to hurdle 2, the rehearsal breaks down at hurdle 6" {
+  var game = Game.new()
+  expect rehearsal_on(game.press("p{down}{right}")).ends_with("Breaks down at hurdle 6")
+}
+
+test "18 to the first hurdle takes a hard effort" {
+  var game = Game.new()
+  expect rehearsal_on(game.press("p{left}{left}")) == "Breaks down at hurdle 1"
+  expect row_of(game.press(left + "k"), 14) == "Finish 47.18"
+}
+
+// Returns the milliseconds of the beat that's shown.
+fn Game.beat(edit self) -> Int? { (try @call().cut('(').1).trim_suffix(" ms)").to_int() }
+
+// Edits the starting plan, and races it on the beats that the screen gives.
+fn expect_race_as_rehearsed(edits: Str) {
+  var game = Game.new()
+  screen = game.press("p{edits}")
+  _ = game.press(" ")
+  _ = game.press("", after: 2400ms)
+  while game.beat() is some(beat) { game.hold_beat(1, Duration.from_ms(beat)) }
+
+  // Every hurdle was clean, with the count and leg that the plan showed.
+  splits = copy game.player().splits
+  expect splits.all(split => split.clearance is :clean)
+  expect row_of(game.screen(), 1) == plan_on(screen)
+
+  var times = splits.map(split => in_seconds(split.time))
+  if splits.size < 10 {
+    // A beat that's been given is never lost on the way to the hurdle.
+    expect game.call().contains("Can't make") and game.player().strides == 0
+    times.push("Breaks down at hurdle {splits.size + 1}")
+  } else {
+    while game.player().lap is none { game.hold_beat(1, 250ms) }
+    times.push(in_seconds(game.player().lap?.time else panic("it has finished")))
+  }
+
+  expect rehearsal_on(screen) == times.join(" ")
+}
+
+test "tapping on each beat that's given runs exactly the rehearsal's times" {
+  expect_race_as_rehearsed(each("", "k", "d", "{left}{left}k", "{down}{right}"))
+}
+
+// Plans that are far from the starting one mostly break down at once.
+type Nudge = Int where -1 <= it <= 2
+
+test "any plan is raced as it was rehearsed" (nudges: [Nudge; 10], effort: Effort) {
+  set_time_limit(120s)
+  moves = nudges.map(nudge => (if nudge < 0 { left } else { right }).repeat(nudge.abs()))
+  expect_race_as_rehearsed(moves.join(down) + "dd" + "k".repeat(Int(effort)))
 }

@@ -1,0 +1,35 @@
+// The lap of a runner who keeps the plan's effort, and taps exactly on each beat that's given.
+import ./plan { Hurdle, Plan }
+import ./runner { Runner }
+import ./steady_beat { after_tap, beat_for }
+
+const run_in_gap = 250
+
+// Returns the runner at the finish, or else where the next hurdle has no beat.
+pub fn rehearse(planned: Plan) -> Runner {
+  // Each hurdle that it reaches is taken cleanly, after the planned count, at the planned effort.
+  claim every i, split in result.splits {
+    split.strides == planned.counts[i] and split.clearance == :clean
+  }
+
+  claim result.legs.effort == planned.effort
+
+  // It gives up only if no beat makes the next count.
+  claim if result.lap is none {
+    result.splits.size < 10 and beat_for(result, planned.counts[result.splits.size]) is none
+  }
+
+  var athlete = Runner.new()
+  athlete.set_effort(planned.effort)
+  while athlete.lap is none {
+    gap = if Hurdle.of(athlete.splits.size) is some(next) {
+      beat_for(athlete, planned.counts[next]) else break
+    } else {
+      run_in_gap
+    }
+
+    athlete = after_tap(athlete, gap) else panic("a runner who hasn't finished can take a step")
+  }
+
+  athlete
+}
