@@ -7,9 +7,11 @@ import ./paint {
   amber, badge, bold, centered, clearance_color, foot_color, foot_letter, gray, green, margin,
   ordinal, seconds, span, vest_color, write,
 }
+import ./plan { Plan }
 import ./race { Placing }
 
-const label_columns = 9
+const plan_column = 8
+const label_columns = 11
 const lap_columns = 14
 const heading_row = 4
 const first_split_row = heading_row + 2
@@ -22,7 +24,7 @@ table fault_sign(clearance: Clearance) -> Str {
   :hit       => "X"
 }
 
-pub fn draw(edit frame: Frame, field: [Placing], to_beat: Lap?) {
+pub fn draw(edit frame: Frame, field: [Placing], to_beat: Lap?, planned: Plan) {
   own = field.first_where(placing => placing.rival is none) else panic("the player ran")
   headline = if own.place == 1 { "You win" } else { "You finish {ordinal(own.place)}" }
   centered(edit frame, 1, [bold("{headline} in {seconds(own.lap.time)}", amber)])
@@ -49,6 +51,7 @@ pub fn draw(edit frame: Frame, field: [Placing], to_beat: Lap?) {
     draw_lap(edit frame, position, "{placing.place} {name}", vest_color(placing.rival), placing.lap)
   }
 
+  draw_plan(edit frame, planned, own.lap)
   centered(edit frame, 19, [
     span("Seconds, strides and leading leg. ", gray),
     span("c", clearance_color(:close)),
@@ -56,12 +59,29 @@ pub fn draw(edit frame: Frame, field: [Placing], to_beat: Lap?) {
     span("s", clearance_color(:stretched)),
     span(" stretched  ", gray),
     span("X", clearance_color(:hit)),
-    span(" hit", gray),
+    span(" hit  ", gray),
+    span("*", amber),
+    span(" off plan", gray),
   ])
   centered(edit frame, 21, [
     badge(" Space ", green),
     span(" to race again     P to plan     Esc for help     Q to quit", gray),
   ])
+}
+
+// The planned counts, with a mark wherever the player ran another.
+fn draw_plan(edit frame: Frame, planned: Plan, own: Lap) {
+  write(edit frame, plan_column, first_split_row - 1, [span("Plan", gray)])
+  var kept = 0
+  for index, count in planned.counts {
+    is_kept = own.splits[index].strides == count
+    if is_kept { kept += 1 }
+    write(edit frame, plan_column, first_split_row + index, [
+      if is_kept { span("{count}") } else { bold("{count}*", amber) },
+    ])
+  }
+
+  centered(edit frame, 3, [span("On plan at {kept} of {hurdle_count}")])
 }
 
 fn draw_lap(edit frame: Frame, position: Int, heading: Str, color: Color, finished: Lap) {

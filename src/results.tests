@@ -1,4 +1,5 @@
 import random
+import ./plan { starting_plan }
 import ./race { Race }
 import ./screen_checks { Rhythm, blank_stage, cells_in, in_seconds, verdict_color, words_in }
 
@@ -10,7 +11,7 @@ fn field_with(rhythm: Rhythm) -> List<Placing> {
 
 fn results_for(field: [Placing], to_beat: Lap?) -> Frame {
   var frame = blank_stage()
-  draw(edit frame, field, to_beat)
+  draw(edit frame, field, to_beat, starting_plan)
   frame
 }
 
@@ -30,7 +31,8 @@ fn entry(finished: Lap, hurdle: Size) -> Text {
 }
 
 test "every time, count, leg and fault in the table is the one that was run" {
-  field = field_with(each(Rhythm.all))
+  rhythm = each(Rhythm.all)
+  (field, own) = (field_with(rhythm), rhythm.lap())
   best = Rhythm.uneven.lap()
   frame = results_for(field, best)
   laps = field.map(placing => placing.lap) + [best]
@@ -39,11 +41,13 @@ test "every time, count, leg and fault in the table is the one that was run" {
   expect words_in(frame, 4).starts_with(headings.join(" "))
   for hurdle in 0..10 {
     entries = laps.map(finished => entry(finished, hurdle))
-    expect words_in(frame, 6 + hurdle) == "{hurdle + 1} {entries.join(" ")}"
+    count = starting_plan.counts[hurdle]
+    mark = if own.splits[hurdle].strides == count { "" } else { "*" }
+    expect words_in(frame, 6 + hurdle) == "{hurdle + 1} {count}{mark} {entries.join(" ")}"
 
     cells = cells_in(frame, 6 + hurdle)
     for position, finished in laps {
-      expect cells[18 + 14 * position].style.color
+      expect cells[20 + 14 * position].style.color
         == verdict_color(finished.splits[hurdle].clearance)
     }
   }

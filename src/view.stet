@@ -72,7 +72,7 @@ fn draw(edit frame: Frame, game: App, now: Int) {
   match game.screen {
     :title => title.draw(edit stage, game.best)
     :planning(chosen) => planner.draw(edit stage, game.plan, chosen)
-    :results(field, to_beat) => results.draw(edit stage, field, to_beat)
+    :results(field, to_beat) => results.draw(edit stage, field, to_beat, game.plan)
     :racing(heat) => {
       track.draw(edit stage, heat.race, now - heat.gun)
       panel.draw(edit stage, heat, now - heat.gun)

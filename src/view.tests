@@ -166,8 +166,8 @@ test "the results follow the finish, with each split and stride count beside the
   expect screen.contains("You finish 3rd in 51.65")
   rows = screen.lines().map(line => line.words().list().join(" "))
   expect rows[4] == "1 Okafor 2 Lindqvist 3 YOU 4 Baptiste"
-  expect rows[6].words().list()[5..7] == ["5.67", "20LX"]
-  expect rows[15].words().list()[5..7] == ["5.22", "18Ls"]
+  expect rows[6].words().list()[6..8] == ["5.67", "20LX"]
+  expect rows[15].words().list()[6..8] == ["5.22", "18Ls"]
   expect rows[16].words().list()[5..7] == ["5.93", "{finished.run_in}"]
   expect rows[17].words().get(3) == "51.65"
 
@@ -661,4 +661,33 @@ test "any plan is raced as it was rehearsed" (nudges: [Nudge; 10], effort: Effor
   set_time_limit(120s)
   moves = nudges.map(nudge => (if nudge < 0 { left } else { right }).repeat(nudge.abs()))
   expect_race_as_rehearsed(moves.join(down) + "dd" + "k".repeat(Int(effort)))
+}
+
+// Returns the results' column of planned counts.
+fn plan_in_results(screen: Str) -> Text {
+  screen.lines()[6..16].map(line => line.words().list()[1]).join(" ")
+}
+
+test "the results mark where the plan wasn't run, whatever was called, beside all five laps" {
+  var game = Game.new()
+  _ = game.race_again(270ms)
+  _ = game.press(" s")
+  _ = game.press("", after: 2400ms)
+  game.hold_beat(40, 260ms)
+  _ = game.press("a")
+  while game.player().lap is none { game.hold_beat(1, 260ms) }
+
+  screen = game.press("", after: 1500ms)
+  expect screen.contains("in 50.11") and row_of(screen, 3) == "On plan at 2 of 10"
+  expect plan_in_results(screen) == "20 13 13* 13* 13* 13* 14* 14* 15* 15*"
+  expect row_of(screen, 4) == "1 Okafor 2 Lindqvist 3 YOU 4 Baptiste Old best"
+  expect row_of(screen, 15).ends_with("5.22 18Ls")
+}
+
+test "the results are of the plan as it was edited" {
+  var game = Game.new()
+  _ = game.press("p{down}{down}{right}")
+  screen = game.race_again(260ms)
+  expect plan_in_results(screen).starts_with("20 13 14 13*")
+    and screen.contains("On plan at 3 of 10")
 }
