@@ -4,7 +4,7 @@ stet 55 sha384:26ddffcae810c9e652173bd82c143449b901fbec22662ef3d37be99e9c436ea6b
 limits src/main.stet
   may edit $HOME/.local/state/thirteen-strides, $XDG_STATE_HOME/thirteen-strides
   may run nothing
-  only src/best_file may use files
+  only src/state_folder may use files
 
 // The test script makes a named pipe in its own empty folder.
 limits test/run.stet

@@ -1,7 +1,9 @@
+import io
 import sim
 import system { FakeDisk, FakeEnv, FakeLog }
 import tasks
 import ./lap { Split }
+import ./state_folder { Damaged }
 
 const path = "/state/thirteen-strides/best.json"
 
