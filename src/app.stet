@@ -3,7 +3,7 @@
 import random
 import ./course { Foot }
 import ./lap { Lap, personal_best }
-import ./plan { Hurdle, Plan, Step, starting_plan }
+import ./plan { Hurdle, Plan, Step }
 import ./race { Placing, Race }
 import ./runner { Runner }
 import ./steady_beat { Gap, beat_for, recorded_after }
@@ -57,9 +57,10 @@ pub type Screen =
 pub type App {
   pub readonly screen: Screen = :title,
   pub readonly best: Lap?,
-  pub readonly plan: Plan = starting_plan,
-  // Trouble with the saved best, which is shown between races.
-  pub warning: Text = "",
+  pub readonly plan: Plan,
+  // Trouble with each saved file, which is shown between races.
+  pub best_warning: Text = "",
+  pub plan_warning: Text = "",
   rng: random.Rng,
 }
   // A best is never lost, and only a faster lap replaces it.
@@ -75,7 +76,9 @@ pub type App {
     @plan == old @plan or (old @screen is :planning(_) and @screen is :planning(_))
   }
 
-pub fn App.new(seed: Int, best: Lap?) -> App { App { best, rng: random.new(seed) } }
+pub fn App.new(seed: Int, best: Lap?, planned: Plan) -> App {
+  App { best, plan: planned, rng: random.new(seed) }
+}
 
 // `saved` is the best that's on file now, which another copy of the game may have run.
 pub fn App.start_race(edit self, now: Int, saved: Lap?) {

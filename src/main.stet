@@ -9,6 +9,8 @@ import extra/term_ui as ui
 import ./app { App }
 import ./best_file
 import ./lap { Lap }
+import ./plan { Plan, starting_plan }
+import ./plan_file
 import ./view
 
 // Run a lap of hurdles by tapping out strides.
@@ -22,20 +24,26 @@ const screen_options = ui.Options { uses_mouse: false, uses_alt: false }
 
 const save_delay = 100ms
 
-// `tried` is the last best that was loaded, or that a save was tried for.
-type State { app: App, tried: Lap?, is_unsaved: Bool = false }
+// `tried` is the last best that was loaded, or that a save was tried for. `kept_plan` is the plan
+// that the game started with or last saved, or none if the last save failed.
+type State { app: App, tried: Lap?, is_unsaved: Bool = false, kept_plan: Plan? }
 
-// The game can still be played if the saved best can't be read.
+// The game can still be played if the saved best or plan can't be read.
 fn load() -> State {
-  var warning = ""
+  var best_warning = "", plan_warning = ""
   best: Lap? = best_file.load() catch e {
-    warning = "Can't read your best: {e}"
+    best_warning = "Can't read your best: {e}"
     none
   }
 
-  var app = App.new(Random.below(1 << 62), best)
-  app.warning = warning
-  State { app, tried: best }
+  saved_plan: Plan? = plan_file.load() catch e {
+    plan_warning = "Can't read your plan: {e}"
+    none
+  }
+
+  var app = App.new(Random.below(1 << 62), best, saved_plan else starting_plan)
+  (app.best_warning, app.plan_warning) = (best_warning, plan_warning)
+  State { app, tried: best, kept_plan: app.plan }
 }
 
 // If the file can't be read now, the race goes ahead. Saving a new best will report the trouble.
@@ -43,27 +51,63 @@ fn saved_best() -> Lap? {
   best_file.load() catch _ { none }
 }
 
-fn save(edit state: State) {
+fn save_best(edit state: State) {
   best = state.app.best else return
   (state.tried, state.is_unsaved) = (best, true)
   best_file.save(best)
   state.is_unsaved = false
-  state.app.warning.clear()
+  state.app.best_warning.clear()
 }
 
 // A save that fails is tried again when the program ends.
 fn autosave(edit state: State) {
   if state.app.best != state.tried and ui.every("save", save_delay) {
-    save(edit state) catch e { state.app.warning = "Your best isn't saved: {e}" }
+    save_best(edit state) catch e { state.app.best_warning = "Your best isn't saved: {e}" }
   }
+}
+
+// A plan that hasn't changed isn't saved, since that could undo another window's save.
+fn save_changed_plan(edit state: State) {
+  if state.app.plan == state.kept_plan { return }
+  state.kept_plan = none
+  plan_file.save(state.app.plan)
+  state.kept_plan = state.app.plan
+  state.app.plan_warning.clear()
+}
+
+fn show_and_save(edit state: State) {
+  was_planning = state.app.screen is :planning(_)
+  view.show(edit state.app, saved_best)
+  if was_planning and state.app.screen is not :planning(_) {
+    save_changed_plan(edit state) catch e { state.app.plan_warning = "Your plan isn't saved: {e}" }
+  }
+
+  autosave(edit state)
+}
+
+// Tries both files, whatever happens to the first, and returns false if either isn't saved.
+fn save_at_exit(edit state: State) -> Bool {
+  var is_saved = true
+  if state.is_unsaved or state.app.best != state.tried {
+    save_best(edit state) catch e {
+      _ = io.report(1, "thirteen-strides: your best isn't saved: {e}")
+      is_saved = false
+    }
+  }
+
+  save_changed_plan(edit state) catch e {
+    _ = io.report(1, "thirteen-strides: your plan isn't saved: {e}")
+    is_saved = false
+  }
+
+  is_saved
 }
 
 // Takes over the terminal, runs the view until it ends, and then puts the terminal back.
 fn run_on_screen(edit state: State) -> ui.Ending {
   (ending, received) = terminal.full_screen(time_to_stop, screen => with ScreenIo = screen.io() {
     ui.run(edit state, screen_options, (edit draft, edit provider) => with ui.View = edit provider {
-      view.show(edit draft.app, saved_best)
-      autosave(edit draft)
+      show_and_save(edit draft)
     })
   })
 
@@ -79,12 +123,7 @@ fn main() -> u8 {
     return io.report(1, "thirteen-strides: can't use the terminal: {e}")
   }
 
-  if state.is_unsaved or state.app.best != state.tried {
-    save(edit state) catch e {
-      return io.report(1, "thirteen-strides: your best isn't saved: {e}")
-    }
-  }
-
+  if not save_at_exit(edit state) { return 1 }
   match ending {
     :quit => 0
     :interrupted => 130  // as a shell reports Ctrl-C

@@ -10,6 +10,7 @@ import ./screen_checks { Rhythm, in_seconds }
 
 const best_folder: Path = "/home/ann/.local/state/thirteen-strides"
 const best_path = "/home/ann/.local/state/thirteen-strides/best.json"
+const plan_path = "/home/ann/.local/state/thirteen-strides/plan.json"
 
 with Env = FakeEnv { vars: Map.of_pairs([("HOME", "/home/ann")]), arguments: [] },
   Fs, Disk, FileInfo, FileControl = FakeDisk.new(),
@@ -100,7 +101,8 @@ test "a saved best of 0.00 s gets a warning, and isn't shown as the time to beat
   Stdin.after(1s, "q")
   expect main() == 0 and not Stdout.out.contains("Personal best")
   expect Stdout.out.contains("Can't read your best: ")
-  expect load().app.warning == "Can't read your best: \"{best_path}\": nobody could run its lap"
+  expect load().app.best_warning
+    == "Can't read your best: \"{best_path}\": nobody could run its lap"
 }
 
 test "the game starts with a warning if the saved best is damaged" {
@@ -215,27 +217,27 @@ table Obstacle   | reason: Str {
   forbidden      | "access is denied"
 }
 
-fn put_in_place(obstacle: Obstacle) {
+fn put_in_place(obstacle: Obstacle, file: Path = best_path) {
   other: Path = "{best_folder}/other"
   io.make_private_folders(best_folder)
   match obstacle {
-    :pipe => file_details.make_pipe(best_path, 0o600)
-    :folder => io.make_folders(best_path)
+    :pipe => file_details.make_pipe(file, 0o600)
+    :folder => io.make_folders(file)
     :link_to_pipe => file_details.make_pipe(other, 0o600)
     :link_to_folder => io.make_folders(other)
-    :link_to_device => file_details.make_symlink("/dev/null", best_path)
+    :link_to_device => file_details.make_symlink("/dev/null", file)
     :link_to_junk => io.save(other, "junk")
-    :link_to_itself => file_details.make_symlink(best_path, best_path)
-    :broken_link => file_details.make_symlink(other, best_path)
-    :junk => io.save(best_path, "junk")
-    :impossible_lap => io.save(best_path, json.encode(Lap { ..Rhythm.steady.lap(), run_in: 0 }))
+    :link_to_itself => file_details.make_symlink(file, file)
+    :broken_link => file_details.make_symlink(other, file)
+    :junk => io.save(file, "junk")
+    :impossible_lap => io.save(file, json.encode(Lap { ..Rhythm.steady.lap(), run_in: 0 }))
     :forbidden => {
-      best_file.save(Rhythm.mashing.lap())
-      file_details.chmod(best_path, 0o200)
+      io.save(file, json.encode(Rhythm.mashing.lap()))
+      file_details.chmod(file, 0o200)
     }
   }
 
-  if io.exists(other) { file_details.make_symlink(other, best_path) }
+  if io.exists(other) { file_details.make_symlink(other, file) }
 }
 
 // Whatever a save could change: the names in the folder, what each is, and every file's contents.
@@ -249,7 +251,7 @@ test "whatever can't be read, each warning has its whole path and why, and it's 
   put_in_place(obstacle)
   before = disk_state()
   trouble = "\"{best_path}\": {obstacle.reason}"
-  expect load().app.warning.starts_with("Can't read your best: {trouble}")
+  expect load().app.best_warning.starts_with("Can't read your best: {trouble}")
 
   var refusal = ""
   best_file.save(Rhythm.brisk.lap()) catch e { refusal = "{e}" }
@@ -289,4 +291,116 @@ test "with a relative XDG_STATE_HOME, a new best is saved under the home folder"
   Stdin.after(55500ms, "q")
   expect main() == 0 and Fs.files.keys() == [best_path] and not io.exists("state")
   expect load().app.best?.time == 5165
+}
+
+// Opens the plan, and makes it 18 to the first hurdle at a hard effort.
+const edit_plan = "p\x1b[D\x1b[Dk"
+const edited_plan = Plan { counts: [18, 13, 13, 13, 13, 13, 14, 14, 15, 15], effort: :hard }
+
+test "a changed plan is saved on quitting from its screen, and is raced to the next time" {
+  run_as_written()
+  Stdin.after(1s, edit_plan)
+  (key, code) = each(("q", 0), ("\x03", 130))
+  Stdin.after(2s, key)
+  expect main() == code and load().app.plan == edited_plan and Fs.files.keys() == [plan_path]
+
+  Stdin.after(200ms, " ")
+  screen = screen_after_change(1s, () => {})
+  expect screen.contains("Call 18") and screen.contains("HARD")
+}
+
+test "a changed plan is saved after a signal" {
+  run_as_written()
+  Stdin.after(1s, edit_plan)
+  Signals.after(2s, :term)
+  _ = main()
+  expect plan_file.load() == edited_plan
+}
+
+test "a plan is saved on leaving its screen, and not before, and a later save then wins" {
+  run_as_written()
+  Stdin.after(100ms, edit_plan)
+  Stdin.after(1s, each("\x1b", " ", "\r", " \x1bp"))
+  Stdin.after(3s, "q")
+  (code, seen) = tasks.all(
+    () => main(),
+    () => {
+      _ = tasks.sleep(900ms)
+      before = plan_file.load()
+      _ = tasks.sleep(1s)
+      after = plan_file.load()
+      plan_file.save(starting_plan)
+      (before, after)
+    },
+  )
+  expect code == 0 and seen == (none, edited_plan) and plan_file.load() == starting_plan
+}
+
+test "a window saves over another's plan only if its own has changed" {
+  run_as_written()
+  (keys, is_changed) = each(("p", false), ("pkd", false), (" ksa", false), ("pk", true))
+  Stdin.after(1s, keys)
+  Stdin.after(1500ms, "\x1b")
+  _ = screen_after_change(2s, () => plan_file.save(edited_plan) catch e { panic("{e}") })
+  expect plan_file.load()
+    == if is_changed { Plan { ..starting_plan, effort: :hard } } else { edited_plan }
+}
+
+test "a plan that can't be read gets a warning, is left untouched, and fails only after an edit" {
+  run_as_written()
+  obstacle = each(Obstacle.all.filter(obstacle => obstacle is not :impossible_lap))
+  put_in_place(obstacle, plan_path)
+  before = disk_state()
+  trouble = "\"{plan_path}\": {obstacle.reason}"
+  expect load().app.plan == starting_plan and load().app.best_warning == ""
+  expect load().app.plan_warning.starts_with("Can't read your plan: {trouble}")
+
+  (keys, is_edited) = each(("p", false), (edit_plan, true), (edit_plan + " ", true))
+  Stdin.after(1s, keys)
+  Stdin.after(2s, "q")
+  expect main() == u8(is_edited) and disk_state() == before
+  expect Log.lines.any(line => line.contains("your plan isn't saved: {trouble}")) == is_edited
+}
+
+fn write_count_of_11() {
+  io.make_private_folders(best_folder)
+  io.save(plan_path, json.encode(starting_plan).replace("15]", "11]"))
+}
+
+test "a plan outside the limits and a damaged best each get their own warning" {
+  run_as_written()
+  write_count_of_11()
+  put_in_place(:junk)
+  screen = screen_after_change(1s, () => {})
+  expect shows(screen, "Can't read your best: \"{best_path}\": must be JSON")
+  expect shows(screen, "Can't read your plan: \"{plan_path}\": its counts must be 18 to 26")
+}
+
+test "whichever file can't be read, the other is saved, and each failure is reported" {
+  set_time_limit(120s)
+  run_as_written()
+  (is_plan_bad, is_best_bad) = each((true, false), (false, true), (true, true))
+  if is_plan_bad { write_count_of_11() }
+  if is_best_bad { put_in_place(:junk) }
+  Stdin.after(500ms, "p\x1b[C")
+  type_a_lap()
+  Stdin.after(58s, "p\x1b[C")
+  screen = screen_after_change(59s, () => {})
+  expect screen.contains("< 22 >") and Stdout.out.contains("A new personal best!")
+
+  for (name, is_bad) in [("plan", is_plan_bad), ("best", is_best_bad)] {
+    expect screen.contains("Your {name} isn't saved") == is_bad
+    expect Log.lines.any(line => line.contains("your {name} isn't saved")) == is_bad
+  }
+
+  expect load().app.plan.counts[0] == if is_plan_bad { 20 } else { 22 }
+  expect load().app.best?.time == if is_best_bad { none } else { 5165 }
+}
+
+test "a save that failed is tried again on quitting" {
+  run_as_written()
+  write_count_of_11()
+  Stdin.after(100ms, edit_plan + "\x1b")
+  screen = screen_after_change(1s, () => io.remove(plan_path) catch e { panic("{e}") })
+  expect screen.contains("Your plan isn't saved") and plan_file.load() == edited_plan
 }

@@ -1,4 +1,5 @@
 // The strides that the player means to take to each hurdle, and the legs that follow from them.
+import json { Json }
 import ./course { Foot, hurdle_count }
 import ./lap { Split, split_before }
 import ./legs { Effort }
@@ -14,6 +15,8 @@ fn is_within_limits(hurdle: Int, count: Int) -> Bool {
 pub data Plan { counts: [Size; hurdle_count], effort: Effort }
   where every hurdle, count in counts { is_within_limits(hurdle, count) },
     "its counts must be 18 to 26 for the first hurdle, and 12 to 20 for the rest"
+
+pub Plan is Json { is_saved = true }
 
 pub const starting_plan = Plan { counts: [20, 13, 13, 13, 13, 13, 14, 14, 15, 15], effort: :steady }
 

@@ -79,17 +79,19 @@ fn draw(edit frame: Frame, game: App, now: Int) {
     }
   }
 
-  if game.screen is not :racing(_) and not game.warning.is_empty() {
-    draw_warning(edit stage, game.warning)
+  if game.screen is not :racing(_) {
+    draw_warnings(edit stage, [game.best_warning, game.plan_warning])
   }
 
   for row in 0..frame.rows { fill_row(edit frame, row, night) }
   frame.put_frame((frame.columns - stage_columns) / 2, (frame.rows - stage_rows) / 2, stage)
 }
 
-// The screens leave their last two rows free. A longer warning covers the rows above those.
-fn draw_warning(edit stage: Frame, warning: Str) {
-  rows = tui.wrap([span(warning, red)], stage_columns - 2)
+// The screens leave their last two rows free. Longer warnings cover the rows above those.
+fn draw_warnings(edit stage: Frame, warnings: [Text]) {
+  rows = warnings
+    .filter(warning => not warning.is_empty())
+    .flat_map(warning => tui.wrap([span(warning, red)], stage_columns - 2))
   for index, runs in rows {
     row = stage_rows - rows.size + index
     fill_row(edit stage, row, night)

@@ -1,13 +1,13 @@
 // A Session runs the view with no terminal.
 import ./legs { Effort }
-import ./plan { Plan }
+import ./plan { Plan, starting_plan }
 import ./runner { Runner }
 import ./screen_checks { in_seconds }
 
 type Game { state: App, session: ui.Session }
 
 fn Game.new(size: (Int, Int) = (80, 24)) -> Game {
-  var game = Game { state: App.new(1, none), session: ui.Session.new(size) }
+  var game = Game { state: App.new(1, none, starting_plan), session: ui.Session.new(size) }
   _ = game.screen()
   game
 }
@@ -304,7 +304,7 @@ test "the advice to add a stride is shown whole when the weaker leg leads" {
 
 test "a warning is shown with its reason" {
   var game = Game.new()
-  game.state.warning =
+  game.state.best_warning =
     `Your best isn't saved: "/home/ann/.local/state/thirteen-strides/best.json": the disk is full`
   expect game.screen().contains("is full")
 }
@@ -313,9 +313,10 @@ test "a warning of any length is shown whole, and one of two rows leaves the key
   var game = Game.new()
   if each(false, true) { _ = game.race_again(270ms) }
   for depth in 0..30 {
-    game.state.warning = `Can't read your best: "` + "/folder".repeat(depth) + `": access is denied`
+    game.state.best_warning =
+      `Can't read your best: "` + "/folder".repeat(depth) + `": access is denied`
     screen = game.screen()
-    expect screen.words().list().join("").ends_with(game.state.warning.replace(" ", ""))
+    expect screen.words().list().join("").ends_with(game.state.best_warning.replace(" ", ""))
     if depth <= 7 { expect screen.contains("Q to quit") }
   }
 }

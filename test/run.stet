@@ -51,4 +51,6 @@ fn main() {
   io.make_private_folders(".local/state/thirteen-strides")
   file_details.make_pipe(".local/state/thirteen-strides/best.json", 0o600)
   play("Can't read your best")
+  file_details.make_pipe(".local/state/thirteen-strides/plan.json", 0o600)
+  play("Can't read your plan")
 }
