@@ -32,10 +32,6 @@ pub fn draw(edit frame: Frame, planned: Plan, chosen: Hurdle) {
   ])
   centered(edit frame, 17, [span("Starting effort ", gray)] + effort_choice(planned.effort))
   centered(edit frame, 18, [span("↑ ↓ hurdle     ← → strides     D less effort     K more", gray)])
-  centered(edit frame, 21, [
-    badge(" Space ", green),
-    span(" to race     Esc for help     Q to quit", gray),
-  ])
 }
 
 fn draw_rehearsal(edit frame: Frame, planned: Plan) {

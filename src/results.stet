@@ -52,7 +52,7 @@ pub fn draw(edit frame: Frame, field: [Placing], to_beat: Lap?, planned: Plan) {
   }
 
   draw_plan(edit frame, planned, own.lap)
-  centered(edit frame, 19, [
+  centered(edit frame, 18, [
     span("Seconds, strides and leading leg. ", gray),
     span("c", clearance_color(:close)),
     span(" too close  ", gray),
@@ -62,10 +62,6 @@ pub fn draw(edit frame: Frame, field: [Placing], to_beat: Lap?, planned: Plan) {
     span(" hit  ", gray),
     span("*", amber),
     span(" off plan", gray),
-  ])
-  centered(edit frame, 21, [
-    badge(" Space ", green),
-    span(" to race again     P to plan     Esc for help     Q to quit", gray),
   ])
 }
 

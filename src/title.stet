@@ -51,21 +51,15 @@ pub fn draw(edit frame: Frame, best: Lap?) {
     span("K pushes harder for a longer stride, and D eases off."),
   ])
   write(edit frame, 15, 16, [
-    span("Start with 20 to the first hurdle and 13 between. It won't", gray),
+    span("The pacer keeps to your plan. A adds a stride, S drops one.", gray),
   ])
-  write(edit frame, 15, 17, [span("last: you choose when to go to 14 or 15.", gray)])
 
   if best is some(record) {
     counts = record.splits.map(split => "{split.strides}").join(" ")
-    centered(edit frame, 19, [
+    centered(edit frame, 18, [
       span("Personal best "),
       bold(seconds(record.time), amber),
       span("   {counts}", gray),
     ])
   }
-
-  centered(edit frame, 21, [
-    badge(" Space ", green),
-    span(" to race     P to plan     Q to quit", gray),
-  ])
 }

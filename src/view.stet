@@ -1,9 +1,11 @@
 // What each key does, and which screen is drawn.
 import extra/term_ui as ui
 import extra/tui { Frame, Key }
-import ./app { App }
+import ./app { App, Screen }
 import ./lap { Lap }
-import ./paint { fill_row, night, red, span, stage_columns, stage_rows, write }
+import ./paint {
+  badge, centered, fill_row, gray, green, night, red, span, stage_columns, stage_rows, write,
+}
 import ./panel
 import ./planner
 import ./results
@@ -11,6 +13,7 @@ import ./title
 import ./track
 
 const frame_time = 25ms
+const usual_keys_row = 21
 
 // This runs again after every key or timer, so it changes the state only inside a handler.
 // `saved_best` is called as each race starts.
@@ -79,22 +82,31 @@ fn draw(edit frame: Frame, game: App, now: Int) {
     }
   }
 
-  if game.screen is not :racing(_) {
-    draw_warnings(edit stage, [game.best_warning, game.plan_warning])
+  if keys_on(game.screen) is some(keys) {
+    draw_footer(edit stage, keys, [game.best_warning, game.plan_warning])
   }
 
   for row in 0..frame.rows { fill_row(edit frame, row, night) }
   frame.put_frame((frame.columns - stage_columns) / 2, (frame.rows - stage_rows) / 2, stage)
 }
 
-// The screens leave their last two rows free. Longer warnings cover the rows above those.
-fn draw_warnings(edit stage: Frame, warnings: [Text]) {
+// Warnings take the last rows, and push the keys up. The screens leave room for two warnings of two
+// rows each, and longer ones cover the rows above those.
+fn draw_footer(edit stage: Frame, keys: Str, warnings: [Text]) {
   rows = warnings
     .filter(warning => not warning.is_empty())
     .flat_map(warning => tui.wrap([span(warning, red)], stage_columns - 2))
-  for index, runs in rows {
-    row = stage_rows - rows.size + index
-    fill_row(edit stage, row, night)
-    write(edit stage, 1, row, runs)
-  }
+  first_warning_row = stage_rows - rows.size
+  keys_row = min(usual_keys_row, first_warning_row - 1)
+  for row in keys_row..stage_rows { fill_row(edit stage, row, night) }
+  centered(edit stage, keys_row, [badge(" Space ", green), span(" {keys}     Q to quit", gray)])
+  for index, runs in rows { write(edit stage, 1, first_warning_row + index, runs) }
+}
+
+// What follows "Space" in the footer. A race has no footer.
+table keys_on(screen: Screen) -> Str? {
+  :title         => "to race     P to plan"
+  :planning(_)   => "to race     Esc for help"
+  :results(_, _) => "to race again     P to plan     Esc for help"
+  :racing(_)     => none
 }

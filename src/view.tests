@@ -309,7 +309,7 @@ test "a warning is shown with its reason" {
   expect game.screen().contains("is full")
 }
 
-test "a warning of any length is shown whole, and one of two rows leaves the keys in view" {
+test "a warning of any length is shown whole, and leaves the keys in view" {
   var game = Game.new()
   if each(false, true) { _ = game.race_again(270ms) }
   for depth in 0..30 {
@@ -317,8 +317,19 @@ test "a warning of any length is shown whole, and one of two rows leaves the key
       `Can't read your best: "` + "/folder".repeat(depth) + `": access is denied`
     screen = game.screen()
     expect screen.words().list().join("").ends_with(game.state.best_warning.replace(" ", ""))
-    if depth <= 7 { expect screen.contains("Q to quit") }
+    expect screen.contains("Q to quit")
   }
+}
+
+test "both warnings fit below each screen, without covering any of it" {
+  var game = Game.new()
+  _ = game.race_again(270ms)
+  before = game.press(each("", "p", "\x1b"))
+  folder = "/home/ann/.local/state/thirteen-strides"
+  game.state.best_warning = "Your best isn't saved: \"{folder}/best.json\": the disk is full"
+  game.state.plan_warning = "Your plan isn't saved: \"{folder}/plan.json\": the disk is full"
+  expect game.screen().words().list().join(" ")
+    == [before.words().list().join(" "), game.state.best_warning, game.state.plan_warning].join(" ")
 }
 
 fn Game.player(self) -> Runner {
