@@ -22,6 +22,11 @@ pub fn rehearse(planned: Plan) -> Runner {
   var athlete = Runner.new()
   athlete.set_effort(planned.effort)
   while athlete.lap is none {
+    invariant athlete.legs.effort == planned.effort
+    invariant every i, split in athlete.splits {
+      split.strides == planned.counts[i] and split.clearance == :clean
+    }
+
     gap = if Hurdle.of(athlete.splits.size) is some(next) {
       beat_for(athlete, planned.counts[next]) else break
     } else {

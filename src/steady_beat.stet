@@ -1,7 +1,7 @@
 // What a runner can still make of the next hurdle, at the present effort and one steady beat.
 import ./course { hurdle_count }
 import ./hurdling { Takeoff, ideal_distance }
-import ./lap { Split }
+import ./lap { Split, split_before }
 import ./legs { Beat }
 import ./runner { Forecast, Runner }
 
@@ -53,6 +53,12 @@ pub fn beat_for(athlete: Runner, call: Size) -> Gap? {
       and recorded_after(athlete, beat, call - athlete.strides + 1) is some(split)
       and split.clearance == :clean
       and split.strides == call
+      and keeps_the_lead(athlete, split) == (call % 2 == 1)
+  }
+
+  // That's so even if the very next tap crosses the hurdle.
+  claim if result is some(beat) and recorded_after(athlete, beat, 1) is some(split) {
+    split.clearance == :clean and split.strides == call
   }
 
   // If there's none, then no beat does, however long it's held.
@@ -83,7 +89,7 @@ fn rank(gap: Gap, takeoff: Takeoff, cadence: Beat) -> Rank {
   (gap > slowest_preferred_gap, miss.abs(), (gap - cadence).abs())
 }
 
-// Taps a copy of the runner up to the next hurdle, so that nothing on the way is left out.
+// Taps a copy of the runner over the next hurdle, so that nothing on the way is left out.
 fn approach(athlete: Runner, gap: Gap) -> Forecast {
   require athlete.splits.size < hurdle_count
 
@@ -91,6 +97,7 @@ fn approach(athlete: Runner, gap: Gap) -> Forecast {
   claim recorded_after(athlete, gap, result.strides - athlete.strides + 1) is some(split)
     and split.strides == result.strides
     and split.clearance == result.takeoff.clearance()
+    and keeps_the_lead(athlete, split) == (split.strides % 2 == 1)
   claim every taps: Size {
     if recorded_after(athlete, gap, taps) is some(split) {
       split.strides == result.strides and split.clearance == result.takeoff.clearance()
@@ -102,11 +109,12 @@ fn approach(athlete: Runner, gap: Gap) -> Forecast {
 
   var ahead = athlete
   loop {
-    invariant ahead.splits.size == athlete.splits.size and ahead.strides >= athlete.strides
+    invariant ahead.splits == athlete.splits and ahead.strides >= athlete.strides
     invariant after_taps(athlete, gap, ahead.strides - athlete.strides) == ahead
 
-    if ahead.takeoff() is some(takeoff) { return Forecast { strides: ahead.strides, takeoff } }
+    (strides, jump) = (ahead.strides, ahead.takeoff())
     ahead = after_tap(ahead, gap) else panic("a runner with a hurdle to go can take a step")
+    if jump is some(takeoff) { return Forecast { strides, takeoff } }
   }
 }
 
@@ -132,6 +140,10 @@ spec fn after_taps(athlete: Runner, gap: Gap, taps: Int) -> Runner? {
 // How the next hurdle has been recorded after this many more taps, or none if it's still ahead.
 pub spec fn recorded_after(athlete: Runner, gap: Gap, taps: Int) -> Split? {
   (try after_taps(athlete, gap, taps)).splits.get(athlete.splits.size)
+}
+
+spec fn keeps_the_lead(athlete: Runner, next: Split) -> Bool {
+  next.lead == split_before(athlete.splits, athlete.splits.size).lead
 }
 
 proof fn more_taps_keep_the_record(athlete: Runner, gap: Gap, fewer: Int, more: Int) {
