@@ -1,7 +1,7 @@
 # Notes
 
 ## Open questions about the spec
-- Does "as planned at the gun" include a call that's changed in the blocks? I took it not to. The results show the plan's own counts, so pressing S before the gun and running 19 is marked as off a plan of 20.
+- Should a settled beat stay even when holding it would no longer make the call? The ticket says that it stays until I land, but rule 11 says that the beat I'm given works. I kept rule 11, so on just those footfalls it gives way to a beat that does work, or to "Can't make". After 17 taps at 260 ms and two at 350, it goes from 220 to 450. This never happens to a player who taps on the beat.
 
 ## Rules that must always hold
 1. My feet strictly alternate. An odd number of strides between hurdles keeps my leading leg, and an even number swaps it.
@@ -17,6 +17,7 @@
 11. Holding the beat that I'm given, at my present effort, takes off cleanly after exactly the call, on the leg shown. "Can't make" means that no steady beat does.
 12. Plans and calls never move my feet: the same taps and efforts run the same lap as before. Only I change the call.
 13. Tapping as the rehearsal did runs exactly its times. A rehearsal is never a personal best.
+14. The pacer, the advice and the rehearsal all follow the one beat that I'm shown.
 
 ## Other rules
 - The lap is 400 m, with ten hurdles: the first at 45 m, and the rest 35 m apart.
@@ -33,9 +34,12 @@
 - A tap's timing changes the strides after it, and not its own. A change of effort moves the marks at once.
 - Tapping slower than 3.3 a second doesn't lengthen the stride, and faster than 4 a second doesn't add speed. Once the legs are empty, effort makes no difference.
 - Of the steady beats that make the call, the one that's given is of 300 ms or less if any is, then takes off nearest the ideal spot, then is nearest the present cadence, and then is the quicker. It follows each footfall and each change of effort or call, and not the clock, so a late tap leaves the pacer full.
+- A beat that's given with three or fewer strides to go (the call less those taken) is settled, and stays until the landing over the hurdle. It's worked out afresh only on a change of effort or call, or at a footfall from which holding it would no longer take off cleanly after exactly the call. The new beat is then settled in its turn. With no beat, one is looked for at each footfall, and the first stays.
+- A key that changes nothing leaves the beat alone: K at hard, D at easy, A or S at the call's limit, or a tap that's refused.
 - The advice is "hold it" when the cadence is within 5 ms of that beat, and otherwise "tap faster" or "tap slower". In the blocks, with a cadence over 0.45 s or with no beat, it steers by the forecast instead.
 - Advice that steers by the forecast says "gathering speed" only while the present cadence would gain some. A runner whose cadence is over 0.45 s gets no steering, and is told that they're too slow or losing speed.
 - The call can be changed from "On your marks", and even to a count that's already been passed. After hurdle 10 there's no call or pacer. Neither a call nor a change of effort in a race changes the plan.
+- The results show the plan's own counts, even if the call was changed in the blocks.
 - The legs of the coming hurdles follow from the last real lead, then the call, and then the plan.
 - The plan's screen opens on hurdle 1. There the arrows don't stand in for F, J, K and D.
 - The "Good for" readout is there from the blocks, and follows each footfall and each change of effort. From the landing after the tenth hurdle, the Legs line has only its bar.
