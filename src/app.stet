@@ -3,10 +3,11 @@
 import random
 import ./course { Foot }
 import ./lap { Lap, personal_best }
+import ./legs { Effort }
 import ./plan { Hurdle, Plan, Step }
 import ./race { Placing, Race }
 import ./runner { Runner }
-import ./steady_beat { Gap, beat_for, recorded_after }
+import ./steady_beat { Gap, beat_given, recorded_after, settled_after_step }
 
 const wait_for_gun = 2400
 
@@ -15,8 +16,16 @@ const run_out = 1500
 
 // `gun` is on the caller's clock, and `last_stumble` is the time since the gun of the latest tap
 // with the wrong foot. `to_beat` is the personal best as it stood at the start. `calls` is this
-// race's own copy of the plan, with the changes that the player has called.
-pub data Heat { race: Race, calls: Plan, gun: Int, to_beat: Lap?, last_stumble: Int? = none }
+// race's own copy of the plan, with the changes that the player has called. `settled_beat` is
+// carried over from the footfall before, in the last strides to a hurdle. `call` says what's shown.
+pub data Heat {
+  race: Race,
+  calls: Plan,
+  gun: Int,
+  to_beat: Lap?,
+  last_stumble: Int? = none,
+  settled_beat: Gap? = none,
+}
 
 // The count and leg for the next hurdle. `beat` is none if no steady beat makes it cleanly.
 pub data Call { count: Size, lead: Foot, beat: Gap? }
@@ -26,7 +35,7 @@ pub fn Heat.call(self) -> Call? {
   claim (result is none) == (@race.player.splits.size == 10)
   claim if result is some(call) {
     call.count == @calls.counts[@race.player.splits.size]
-      and call.beat == beat_for(@race.player, call.count)
+      and call.beat == beat_given(@race.player, call.count, @settled_beat)
   }
 
   // Holding the beat takes off cleanly after exactly the call, on the call's leg.
@@ -40,7 +49,27 @@ pub fn Heat.call(self) -> Call? {
   player = @race.player
   hurdle = try Hurdle.of(player.splits.size)
   count = @calls.counts[hurdle]
-  Call { count, lead: @calls.leads(player.splits)[hurdle], beat: beat_for(player, count) }
+  beat = beat_given(player, count, @settled_beat)
+  Call { count, lead: @calls.leads(player.splits)[hurdle], beat }
+}
+
+fn Heat.tap(edit self, foot: Foot, time: Size) {
+  settled = if @call() is some(call) {
+    settled_after_step(@race.player, call.count, call.beat)
+  } else {
+    none
+  }
+
+  match @race.player.tap(foot, time) {
+    :stepped => @settled_beat = settled
+    :wrong_foot => @last_stumble = time
+    :too_soon | :lap_is_over => {}
+  }
+}
+
+fn Heat.set_effort(edit self, effort: Effort) {
+  if effort != @race.player.legs.effort { @settled_beat = none }
+  @race.player.set_effort(effort)
 }
 
 // The milliseconds until the next tap is due on this beat, which are negative once it's late.
@@ -149,8 +178,7 @@ pub fn App.tap(edit self, foot: Foot, now: Int) {
   }
 
   if edit @screen is :racing(heat) and now >= heat.gun {
-    time = now - heat.gun
-    if heat.race.player.tap(foot, time) is :wrong_foot { heat.last_stumble = time }
+    heat.tap(foot, now - heat.gun)
     if heat.race.player.lap is some(finished) { @best = personal_best(@best, finished) }
   }
 }
@@ -159,27 +187,25 @@ pub fn App.change_call(edit self, step: Step) {
   // It moves nobody, and leaves every hurdle but the next as it was.
   claim if old @screen is :racing(before) {
     @screen is :racing(after)
-      and after == Heat { ..before, calls: after.calls }
+      and after == Heat { ..before, calls: after.calls, settled_beat: after.settled_beat }
       and every i in 0..10 {
         i == before.race.player.splits.size or after.calls.counts[i] == before.calls.counts[i]
       }
   }
 
   if edit @screen is :racing(heat) and Hurdle.of(heat.race.player.splits.size) is some(next) {
+    count = heat.calls.counts[next]
     heat.calls.change_count(next, step)
+    if heat.calls.counts[next] != count { heat.settled_beat = none }
   }
 }
 
 pub fn App.push_harder(edit self) {
   if @screen is :planning(_) { @plan.effort = @plan.effort.harder() }
-  if edit @screen is :racing(heat) {
-    heat.race.player.set_effort(heat.race.player.legs.effort.harder())
-  }
+  if edit @screen is :racing(heat) { heat.set_effort(heat.race.player.legs.effort.harder()) }
 }
 
 pub fn App.ease_off(edit self) {
   if @screen is :planning(_) { @plan.effort = @plan.effort.easier() }
-  if edit @screen is :racing(heat) {
-    heat.race.player.set_effort(heat.race.player.legs.effort.easier())
-  }
+  if edit @screen is :racing(heat) { heat.set_effort(heat.race.player.legs.effort.easier()) }
 }

@@ -1,7 +1,7 @@
 // The lap of a runner who keeps the plan's effort, and taps exactly on each beat that's given.
 import ./plan { Hurdle, Plan }
 import ./runner { Runner }
-import ./steady_beat { after_tap, beat_for }
+import ./steady_beat { Gap, after_tap, beat_for, beat_given, settled_after_step }
 
 const run_in_gap = 250
 
@@ -19,7 +19,7 @@ pub fn rehearse(planned: Plan) -> Runner {
     result.splits.size < 10 and beat_for(result, planned.counts[result.splits.size]) is none
   }
 
-  var athlete = Runner.new()
+  var athlete = Runner.new(), settled: Gap? = none
   athlete.set_effort(planned.effort)
   while athlete.lap is none {
     invariant athlete.legs.effort == planned.effort
@@ -28,7 +28,9 @@ pub fn rehearse(planned: Plan) -> Runner {
     }
 
     gap = if Hurdle.of(athlete.splits.size) is some(next) {
-      beat_for(athlete, planned.counts[next]) else break
+      beat = beat_given(athlete, planned.counts[next], settled) else break
+      settled = settled_after_step(athlete, planned.counts[next], beat)
+      beat
     } else {
       run_in_gap
     }

@@ -12,6 +12,9 @@ const slowest_gap = 450
 const gap_step = 5
 const slowest_preferred_gap = 300
 
+// With this many strides to go, a hurdler is committed, and the beat settles.
+const committed_strides = 3
+
 // The count includes the strides that have been taken. Returns none if no beat ends clean.
 pub fn fewest_clean_strides(athlete: Runner) -> Size? {
   require athlete.splits.size < hurdle_count
@@ -79,6 +82,25 @@ pub fn beat_for(athlete: Runner, call: Size) -> Gap? {
   }
 
   (try best).1
+}
+
+// The beat that the runner is given. `settled` is what `settled_after_step` carried over from the
+// footfall before. It stays, unless the runner has strayed so far that it would miss the call.
+pub fn beat_given(athlete: Runner, call: Size, settled: Gap?) -> Gap? {
+  require athlete.splits.size < hurdle_count
+
+  if settled is some(gap) {
+    Forecast { strides, takeoff } = approach(athlete, gap)
+    if strides == call and takeoff.clearance() is :clean { return gap }
+  }
+
+  beat_for(athlete, call)
+}
+
+// The beat to carry over the runner's next step, or none if it's to be worked out afresh there.
+pub fn settled_after_step(athlete: Runner, call: Size, given: Gap?) -> Gap? {
+  is_committed = call - athlete.strides <= committed_strides
+  if is_committed and athlete.takeoff() is none { given } else { none }
 }
 
 // Of the beats that make a call, the one with the lowest rank is given, and then the quicker.
