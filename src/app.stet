@@ -7,7 +7,9 @@ import ./legs { Effort }
 import ./plan { Hurdle, Plan, Step }
 import ./race { Placing, Race }
 import ./runner { Runner }
-import ./steady_beat { Gap, beat_given, recorded_after, settled_after_step }
+import ./steady_beat {
+  Gap, beat_for, beat_given, makes_the_call, recorded_after, settled_after_step,
+}
 
 const wait_for_gun = 2400
 
@@ -38,6 +40,9 @@ pub fn Heat.call(self) -> Call? {
       and call.beat == beat_given(@race.player, call.count, @settled_beat)
   }
 
+  // There's no beat only if none would make the call.
+  claim if result is some(call) and call.beat is none { beat_for(@race.player, call.count) is none }
+
   // Holding the beat takes off cleanly after exactly the call, on the call's leg.
   claim if result is some(call) and call.beat is some(beat) {
     recorded_after(@race.player, beat, call.count - @race.player.strides + 1) is some(split)
@@ -53,7 +58,30 @@ pub fn Heat.call(self) -> Call? {
   Call { count, lead: @calls.leads(player.splits)[hurdle], beat }
 }
 
+// The beat that's shown is the one that would be worked out from here.
+spec fn Heat.has_fresh_beat(self) -> Bool {
+  if @call() is some(call) { call.beat == beat_for(@race.player, call.count) } else { true }
+}
+
 fn Heat.tap(edit self, foot: Foot, time: Size) {
+  // A tap that's refused leaves the beat alone.
+  claim if @race.player == old @race.player { @call() == (old self).call() }
+
+  // A step with three or fewer strides to go keeps the beat, if it lands short of the hurdle and
+  // the beat still makes the call. Any other step has it worked out afresh.
+  claim if @race.player != old @race.player
+      and (old self).call() is some(shown)
+      and @call() is some(call) {
+    if shown.beat is some(beat)
+        and shown.count - old @race.player.strides <= 3
+        and @race.player.splits.size == old @race.player.splits.size
+        and makes_the_call(@race.player, beat, call.count) {
+      call.beat == beat
+    } else {
+      call.beat == beat_for(@race.player, call.count)
+    }
+  }
+
   settled = if @call() is some(call) {
     settled_after_step(@race.player, call.count, call.beat)
   } else {
@@ -68,6 +96,8 @@ fn Heat.tap(edit self, foot: Foot, time: Size) {
 }
 
 fn Heat.set_effort(edit self, effort: Effort) {
+  claim if effort == old @race.player.legs.effort { self == old self } else { @has_fresh_beat() }
+
   if effort != @race.player.legs.effort { @settled_beat = none }
   @race.player.set_effort(effort)
 }
@@ -191,6 +221,11 @@ pub fn App.change_call(edit self, step: Step) {
       and every i in 0..10 {
         i == before.race.player.splits.size or after.calls.counts[i] == before.calls.counts[i]
       }
+  }
+
+  // A new call has its beat worked out afresh. At a limit, nothing changes.
+  claim if old @screen is :racing(before) and @screen is :racing(after) {
+    if after.calls == before.calls { after == before } else { after.has_fresh_beat() }
   }
 
   if edit @screen is :racing(heat) and Hurdle.of(heat.race.player.splits.size) is some(next) {

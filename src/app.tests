@@ -19,7 +19,7 @@ fn App.step(edit self, gap: Int) {
 }
 
 // Holds the beat as far as the next hurdle, and sees how that's recorded.
-fn makes_the_call(player: Runner, beat: Gap, count: Size) -> Bool {
+fn ends_clean(player: Runner, beat: Gap, count: Size) -> Bool {
   var ahead = copy player
   while ahead.splits.size == player.splits.size {
     _ = ahead.tap(ahead.footfall.foot.other(), ahead.footfall_time + beat)
@@ -41,7 +41,7 @@ fn beat_due(before: Heat, shown: Call, after: Heat, count: Size) -> (Gap?, Reaso
   if player.strides == was.strides { return (shown.beat, :untouched) }
   if count - player.strides >= 3 { return (fresh, :early) }
   beat = shown.beat else return (fresh, :looked_for)
-  if makes_the_call(player, beat, count) { (beat, :settled) } else { (fresh, :gave_way) }
+  if ends_clean(player, beat, count) { (beat, :settled) } else { (fresh, :gave_way) }
 }
 
 // Mostly taps near the beat, so that there often is one in the last strides.
@@ -69,9 +69,7 @@ fn expect_beats_due(seed: Int, effort: Effort) -> Set<Reason> {
     call = game.heat().call() else break
     (due, reason) = beat_due(before, shown, game.heat(), call.count)
     expect call.beat == due
-    if call.beat is some(beat) {
-      expect makes_the_call(game.heat().race.player, beat, call.count)
-    }
+    if call.beat is some(beat) { expect ends_clean(game.heat().race.player, beat, call.count) }
 
     reasons.add(reason)
   }

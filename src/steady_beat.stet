@@ -89,6 +89,24 @@ pub fn beat_for(athlete: Runner, call: Size) -> Gap? {
 pub fn beat_given(athlete: Runner, call: Size, settled: Gap?) -> Gap? {
   require athlete.splits.size < hurdle_count
 
+  // Settled or not, holding it really makes the call, even if the next tap crosses the hurdle.
+  claim if result is some(beat) {
+    makes_the_call(athlete, beat, call)
+      and recorded_after(athlete, beat, call - athlete.strides + 1) is some(split)
+      and keeps_the_lead(athlete, split) == (call % 2 == 1)
+  }
+
+  claim if result is some(beat) and recorded_after(athlete, beat, 1) is some(split) {
+    split.clearance == :clean and split.strides == call
+  }
+
+  // A settled beat gives way only if it has to, and then to the one that's worked out afresh.
+  claim if settled is some(beat) and makes_the_call(athlete, beat, call) {
+    result == beat
+  } else {
+    result == beat_for(athlete, call)
+  }
+
   if settled is some(gap) {
     Forecast { strides, takeoff } = approach(athlete, gap)
     if strides == call and takeoff.clearance() is :clean { return gap }
@@ -162,6 +180,35 @@ spec fn after_taps(athlete: Runner, gap: Gap, taps: Int) -> Runner? {
 // How the next hurdle has been recorded after this many more taps, or none if it's still ahead.
 pub spec fn recorded_after(athlete: Runner, gap: Gap, taps: Int) -> Split? {
   (try after_taps(athlete, gap, taps)).splits.get(athlete.splits.size)
+}
+
+// Holding this beat takes off cleanly after exactly `call` strides.
+pub spec fn makes_the_call(athlete: Runner, gap: Gap, call: Size) -> Bool {
+  recorded_after(athlete, gap, call - athlete.strides + 1) is some(split)
+    and split.clearance == :clean
+    and split.strides == call
+}
+
+// So a runner who taps on a settled beat never sees it give way.
+pub proof fn a_tap_on_the_beat_still_makes_the_call(athlete: Runner, gap: Gap, call: Size) {
+  require athlete.splits.size < hurdle_count and makes_the_call(athlete, gap, call)
+
+  claim if after_tap(athlete, gap) is some(next) and next.splits.size == athlete.splits.size {
+    makes_the_call(next, gap, call)
+  }
+
+  if after_tap(athlete, gap) is some(next) and call >= athlete.strides {
+    the_first_tap_counts_as_one(athlete, next, gap, call - athlete.strides)
+  }
+}
+
+proof fn the_first_tap_counts_as_one(athlete: Runner, next: Runner, gap: Gap, taps: Int) {
+  require after_tap(athlete, gap) == next and taps >= 0
+  decreases taps
+
+  claim after_taps(next, gap, taps) == after_taps(athlete, gap, taps + 1)
+
+  if taps > 0 { the_first_tap_counts_as_one(athlete, next, gap, taps - 1) }
 }
 
 spec fn keeps_the_lead(athlete: Runner, next: Split) -> Bool {
