@@ -4,8 +4,9 @@ import json
 import sockets { FakeSignals }
 import system { FakeDisk, FakeEnv, FakeLog, FakeStdin, FakeStdout }
 import tasks
-import unix { FakeTerminal }
+import unix { FakeTerminal, InputMode, Stream }
 import extra/tui
+import ./runner { Runner }
 import ./screen_checks { Rhythm, in_seconds }
 
 const best_folder: Path = "/home/ann/.local/state/thirteen-strides"
@@ -403,4 +404,65 @@ test "a save that failed is tried again on quitting" {
   Stdin.after(100ms, edit_plan + "\x1b")
   screen = screen_after_change(1s, () => io.remove(plan_path) catch e { panic("{e}") })
   expect screen.contains("Your plan isn't saved") and plan_file.load() == edited_plan
+}
+
+// A FakeTerminal comes straight back from Ctrl-Z. Here the game stays stopped for `time_away`.
+shared type Shell { time_away: Duration, mode: InputMode = :normal }
+
+Shell is Terminal {
+  fn is_terminal(self, _of: Stream) -> Bool { true }
+  fn size(self, _of: Stream) -> Terminal.size { :ok(80, 24) }
+  fn set_exit_sequence(self, _bytes: [u8]) {}
+  fn redirect_output(self) -> Terminal.redirect_output { :done }
+  fn restore_output(self) {}
+
+  fn set_input_mode(edit self, mode: InputMode) -> Terminal.set_input_mode {
+    if mode is :stopped { Timer.block_core(@time_away) }
+    :done(replace(edit @mode, if mode is :stopped { :normal } else { mode }))
+  }
+}
+
+// Types Ctrl-Z at `time`, and `fg` after `length`.
+fn suspend(time: Duration, length: Duration) {
+  Stdin.after(time, "\x1a")
+  Signals.after(time + length, :cont)
+}
+
+// Space is pressed at 1 s.
+const gun = 3400ms
+
+// Returns the time since the gun of each tap in a lap. Each gap is from the footfall before.
+fn tap_times(gap_before: fn(Int) -> Size) -> List<Duration> {
+  var player = Runner.new(), times = List<Duration>()
+  while player.lap is none {
+    time = player.footfall_time + gap_before(times.size + 1)
+    _ = player.tap(player.footfall.foot.other(), time)
+    times.push(1ms * time)
+  }
+
+  times
+}
+
+fn key_for_tap(index: Int) -> Str {
+  if index % 2 == 0 { "f" } else { "j" }
+}
+
+test "after Ctrl-Z on your marks, the gun still goes" with Terminal = Shell { time_away: 10s } {
+  run_as_written()
+  Stdin.after(1s, " ")
+  suspend(1100ms, 10s)
+  screen = screen_after_change(11_110ms, () => {})
+  expect screen.lines()[0].ends_with("4th      7.70") and screen.contains("GO!")
+}
+
+test "Ctrl-Z is a stop, and counts in the lap" with Terminal = Shell { time_away: 9800ms } {
+  set_time_limit(120s)
+  run_as_written()
+  Stdin.after(1s, " ")
+  taps = tap_times(tap => if tap == 9 { 10_000 } else { 260 })
+  for index, time in taps { Stdin.after(gun + time, key_for_tap(index)) }
+  suspend(gun + taps[7] + 100ms, 9800ms)
+
+  expect screen_after_change(67s, () => {}).contains("You finish 4th in 60.87")
+  expect Stdout.out.contains("3.5 m/s") and best_file.load()?.time == 6087
 }
