@@ -4,7 +4,7 @@ import json
 import sockets { FakeSignals }
 import system { FakeDisk, FakeEnv, FakeLog, FakeStdin, FakeStdout }
 import tasks
-import unix { FakeTerminal, InputMode, Stream }
+import unix { FakeProcess, FakeTerminal, InputMode, Stream }
 import extra/tui
 import ./runner { Runner }
 import ./screen_checks { Rhythm, in_seconds }
@@ -16,6 +16,7 @@ const plan_path = "/home/ann/.local/state/thirteen-strides/plan.json"
 with Env = FakeEnv { vars: Map.of_pairs([("HOME", "/home/ann")]), arguments: [] },
   Fs, Disk, FileInfo, FileControl = FakeDisk.new(),
   Log = FakeLog.new(),
+  Process = FakeProcess.new(),
   Signals = FakeSignals.new(),
   Stdin = FakeStdin { input: [], stays_open: true },
   Stdout, Console = FakeStdout.new(),
@@ -422,10 +423,29 @@ Shell is Terminal {
   }
 }
 
-// Types Ctrl-Z at `time`, and `fg` after `length`.
-fn suspend(time: Duration, length: Duration) {
-  Stdin.after(time, "\x1a")
-  Signals.after(time + length, :cont)
+// The ways for the game to stand still while time passes.
+type Absence = ctrl_z | stop_signal | computer_asleep
+
+// How much of that time the test's own clock counts. Like a real timer, it stops during sleep.
+fn Absence.awake_for(self, length: Duration) -> Duration {
+  if self is :computer_asleep { 0s } else { length }
+}
+
+// Like `screen_after_change`, but the game is away from `start`, for `length`.
+fn screen_after_absence(time: Duration, way: Absence, start: Duration, length: Duration) -> Text {
+  if way is :ctrl_z { Stdin.after(start, "\x1a") }
+  if way is not :computer_asleep { Signals.after(start + length, :cont) }
+  with Terminal = Shell { time_away: length } {
+    (screen, _) = tasks.all(
+      () => screen_after_change(time, () => {}),
+      () => {
+        _ = tasks.sleep(start)
+        if way is :stop_signal { Timer.block_core(length) }
+        if way is :computer_asleep { Process.time_asleep += length }
+      },
+    )
+    screen
+  }
 }
 
 // Space is pressed at 1 s.
@@ -447,22 +467,43 @@ fn key_for_tap(index: Int) -> Str {
   if index % 2 == 0 { "f" } else { "j" }
 }
 
-test "after Ctrl-Z on your marks, the gun still goes" with Terminal = Shell { time_away: 10s } {
+test "after Ctrl-Z on your marks, the gun still goes" {
   run_as_written()
   Stdin.after(1s, " ")
-  suspend(1100ms, 10s)
-  screen = screen_after_change(11_110ms, () => {})
+  screen = screen_after_absence(11_110ms, :ctrl_z, start: 1100ms, length: 10s)
   expect screen.lines()[0].ends_with("4th      7.70") and screen.contains("GO!")
 }
 
-test "Ctrl-Z is a stop, and counts in the lap" with Terminal = Shell { time_away: 9800ms } {
+test "however the game is suspended, that's a stop, and it counts in the lap" {
   set_time_limit(120s)
   run_as_written()
+  (way, length) = (each(Absence.all), 9800ms)
   Stdin.after(1s, " ")
   taps = tap_times(tap => if tap == 9 { 10_000 } else { 260 })
-  for index, time in taps { Stdin.after(gun + time, key_for_tap(index)) }
-  suspend(gun + taps[7] + 100ms, 9800ms)
+  for index, time in taps {
+    unseen = if index < 8 { 0s } else { length - way.awake_for(length) }
+    Stdin.after(gun + time - unseen, key_for_tap(index))
+  }
 
-  expect screen_after_change(67s, () => {}).contains("You finish 4th in 60.87")
+  screen = screen_after_absence(67s, way, start: gun + taps[7] + 100ms, length)
+  expect screen.contains("You finish 4th in 60.87")
   expect Stdout.out.contains("3.5 m/s") and best_file.load()?.time == 6087
+}
+
+// In hundredths of a second.
+type SinceMarks = Int where 1 <= it <= 400
+type TimeAway = Int where 1 <= it <= 360_000
+
+test "the clock has the time that really passed" (way: Absence, left: SinceMarks, away: TimeAway) {
+  set_time_limit(120s)
+  run_as_written()
+  (start, length) = (1s + 10ms * left, 10ms * away)
+  Stdin.after(1s, " ")
+
+  // Any key redraws the screen.
+  time = start + way.awake_for(length) + 500ms
+  Stdin.after(time, "x")
+  top = copy screen_after_absence(time + 1ms, way, start, length).lines()[0]
+  since_gun = max(start + length + 500ms - gun, 0s)
+  expect top.ends_with(" {in_seconds(since_gun.ms() / 10)}")
 }
