@@ -18,6 +18,7 @@
 12. Plans and calls never move my feet: the same taps and efforts run the same lap as before. Only I change the call.
 13. Tapping as the rehearsal did runs exactly its times. A rehearsal is never a personal best.
 14. The pacer, the advice and the rehearsal all follow the one beat that I'm shown.
+15. My lap's time is the time that really passed, however the game was suspended.
 
 ## Other rules
 - The lap is 400 m, with ten hurdles: the first at 45 m, and the rest 35 m apart.
@@ -45,7 +46,7 @@
 - The "Good for" readout is there from the blocks, and follows each footfall and each change of effort. From the landing after the tenth hurdle, the Legs line has only its bar.
 - A tap with the wrong foot, or before the gun, does nothing. There are no false starts.
 - A tap that's too early for the legs lands as soon as they allow, which is later for the long step over a hurdle. Further taps are dropped until it has.
-- There's no pause. The clock runs while the game is suspended or the window is too small, and a runner who stops has to gather speed again. A stop before the last stride counts too, so a lap's time is within 0.45 s of its last footfall.
+- There's no pause. From "On your marks" on, the clock and the rivals run while the game is suspended, the computer sleeps or the window is too small, and a runner who stops has to gather speed again. A stop before the last stride counts too, so a lap's time is within 0.45 s of its last footfall.
 - Times are rounded up to a hundredth. Equal times share a place, and equalling the personal best doesn't replace it.
 - The rivals keep their plans from race to race, but their taps are uneven, so their times vary.
 - The saved best is read again as each race starts, so a faster lap from another window becomes the time to beat. One that's saved during the race doesn't count until the next.

@@ -5,6 +5,7 @@ import cli
 import io
 import screen_io { ScreenIo }
 import terminal
+import unix { Process }
 import extra/term_ui as ui
 import ./app { App }
 import ./best_file
@@ -75,9 +76,13 @@ fn save_changed_plan(edit state: State) {
   state.app.plan_warning.clear()
 }
 
+// A race has no pause. `ui.elapsed` would stop at Ctrl-Z, and `Clock.monotonic` while the computer
+// sleeps.
+fn now_in_ms() -> Int { Process.read_clock(:since_boot) / 1_000_000 }
+
 fn show_and_save(edit state: State) {
   was_planning = state.app.screen is :planning(_)
-  view.show(edit state.app, saved_best)
+  view.show(edit state.app, now_in_ms(), saved_best)
   if was_planning and state.app.screen is not :planning(_) {
     save_changed_plan(edit state) catch e { state.app.plan_warning = "Your plan isn't saved: {e}" }
   }

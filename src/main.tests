@@ -1,6 +1,7 @@
 // These tests run the real main on a fake terminal. Time is simulated, so waiting takes no time.
 import file_details
 import json
+import sim
 import sockets { FakeSignals }
 import system { FakeDisk, FakeEnv, FakeLog, FakeStdin, FakeStdout }
 import tasks
@@ -433,6 +434,7 @@ fn Absence.awake_for(self, length: Duration) -> Duration {
 
 // Like `screen_after_change`, but the game is away from `start`, for `length`.
 fn screen_after_absence(time: Duration, way: Absence, start: Duration, length: Duration) -> Text {
+  sim.set_max_delay(0ms)  // A task that's resumed late would move a key by a few milliseconds.
   if way is :ctrl_z { Stdin.after(start, "\x1a") }
   if way is not :computer_asleep { Signals.after(start + length, :cont) }
   with Terminal = Shell { time_away: length } {
@@ -474,20 +476,31 @@ test "after Ctrl-Z on your marks, the gun still goes" {
   expect screen.lines()[0].ends_with("4th      7.70") and screen.contains("GO!")
 }
 
-test "however the game is suspended, that's a stop, and it counts in the lap" {
-  set_time_limit(120s)
-  run_as_written()
-  (way, length) = (each(Absence.all), 9800ms)
+// Taps at 260 ms, but is away for most of the 10 s before the ninth tap. Returns the screen
+// `wait` after the last tap that's made.
+fn screen_after_break(way: Absence, taps: Size, wait: Duration) -> Text {
+  (times, length) = (tap_times(tap => if tap == 9 { 10_000 } else { 260 }), 9800ms)
   Stdin.after(1s, " ")
-  taps = tap_times(tap => if tap == 9 { 10_000 } else { 260 })
-  for index, time in taps {
+  var time = 0s
+  for index, since_gun in times.first_items(taps) {
     unseen = if index < 8 { 0s } else { length - way.awake_for(length) }
-    Stdin.after(gun + time - unseen, key_for_tap(index))
+    time = gun + since_gun - unseen
+    Stdin.after(time, if index % 2 == 0 { "f" } else { "j" })
   }
 
-  screen = screen_after_absence(67s, way, start: gun + taps[7] + 100ms, length)
-  expect screen.contains("You finish 4th in 60.87")
-  expect Stdout.out.contains("3.5 m/s") and best_file.load()?.time == 6087
+  screen_after_absence(time + wait, way, start: gun + times[7] + 100ms, length)
+}
+
+test "however the game is suspended, the runner has stopped" {
+  run_as_written()
+  expect screen_after_break(each(Absence.all), taps: 9, wait: 10ms).contains("3.5 m/s")
+}
+
+test "however the game is suspended, that time counts in the lap that's saved" {
+  set_time_limit(120s)
+  run_as_written()
+  screen = screen_after_break(each(Absence.all), taps: 999, wait: 2s)
+  expect screen.contains("You finish 4th in 60.87") and best_file.load()?.time == 6087
 }
 
 // In hundredths of a second.

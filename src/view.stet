@@ -16,9 +16,8 @@ const frame_time = 25ms
 const usual_keys_row = 21
 
 // This runs again after every key or timer, so it changes the state only inside a handler.
-// `saved_best` is called as each race starts.
-pub fn show(edit game: App, saved_best: fn() -> Lap?) {
-  now = ui.elapsed().ms()
+// `now` is in milliseconds, and `saved_best` is called as each race starts.
+pub fn show(edit game: App, now: Int, saved_best: fn() -> Lap?) {
   if game.screen is :racing(_) {
     if is_pressed('f', :left) { game.tap(:left, now) }
     if is_pressed('j', :right) { game.tap(:right, now) }

@@ -15,7 +15,9 @@ fn Game.new(size: (Int, Int) = (80, 24)) -> Game {
 fn Game.screen(edit self) -> Text {
   edit state = @state
   @session
-    .render((edit provider) => with ui.View = edit provider { show(edit state, () => none) })
+    .render((edit provider) => with ui.View = edit provider {
+      show(edit state, ui.elapsed().ms(), () => none)
+    })
     .text()
 }
 
