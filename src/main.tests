@@ -520,3 +520,56 @@ test "the clock has the time that really passed" (way: Absence, left: SinceMarks
   since_gun = max(start + length + 500ms - gun, 0s)
   expect top.ends_with(" {in_seconds(since_gun.ms() / 10)}")
 }
+
+// As a player would write it, so that a save would show even if it kept the plan.
+const mistyped_plan = `{ "counts": [20, 13, 13, 13, 13, 14, 14, 15, 15, 21], "effort": "steady" }`
+const repaired_text = mistyped_plan.replace("21", "16")
+
+// Returns the screen at 2 s, in a game whose plan is mistyped until half a second in.
+fn screen_after_repair() -> Text {
+  Fs.files[plan_path] = copy mistyped_plan.bytes
+  screen = screen_after_change(2s, () => Fs.files[plan_path] = copy repaired_text.bytes)
+  expect Stdout.out.contains("Can't read your plan")
+  screen
+}
+
+test "a plan that's repaired at the title is the one that P shows, and that's then edited" {
+  run_as_written()
+  Stdin.after(1s, "p")
+  Stdin.after(2050ms, "\x1b[C\x1b")
+  screen = screen_after_repair()
+  expect shows(screen, "10 16") and not screen.contains("plan.json")
+  expect plan_file.load()?.counts == [21, 13, 13, 13, 13, 14, 14, 15, 15, 16]
+}
+
+test "a plan that's repaired is the one that's raced, from the title or an edited stand-in" {
+  run_as_written()
+  Stdin.after(100ms, each("", "p\x1b[C", "p\x1b[C\x1b"))
+  Stdin.after(1s, " ")
+  expect shows(screen_after_repair(), "20L 13L 13L 13L 13L 14R 14L 15L 15L 16R")
+  expect Fs.files[plan_path] == repaired_text
+}
+
+test "a plan that's repaired while the stand-in is being edited is kept, and the warning goes" {
+  run_as_written()
+  Stdin.after(100ms, "p\x1b[C")
+  Stdin.after(1s, "\x1b")
+  screen = screen_after_repair()
+  expect screen.contains("P to plan") and not screen.contains("plan.json")
+  expect Fs.files[plan_path] == repaired_text
+}
+
+test "quitting leaves a repaired plan as it was written, and is a success" {
+  run_as_written()
+  Fs.files[plan_path] = copy mistyped_plan.bytes
+  Stdin.after(100ms, "p\x1b[C" + each("", "\x1b", " "))
+  Stdin.after(1s, "q")
+  (code, _) = tasks.all(
+    () => main(),
+    () => {
+      _ = tasks.sleep(500ms)
+      Fs.files[plan_path] = copy repaired_text.bytes
+    },
+  )
+  expect code == 0 and Fs.files[plan_path] == repaired_text
+}
