@@ -13,7 +13,7 @@
 7. My personal best is only ever replaced by a faster lap that I finished, in this window or another.
 8. When I'm told that I'm good for a count, some steady beat really takes off cleanly after exactly that many strides, and none does after fewer.
 9. The same taps always run the same lap. Looking ahead changes nothing.
-10. A best or a plan that can't be read never keeps me from playing, and is never overwritten. Neither file's trouble affects the other.
+10. A best or a plan that can't be read never keeps me from playing, and is never overwritten. Neither file's trouble affects the other. A stand-in never overwrites my own plan.
 11. Holding the beat that I'm given, at my present effort, takes off cleanly after exactly the call, on the leg shown. "Can't make" means that no steady beat does.
 12. Plans and calls never move my feet: the same taps and efforts run the same lap as before. Only I change the call.
 13. Tapping as the rehearsal did runs exactly its times. A rehearsal is never a personal best.
@@ -57,4 +57,6 @@
 - Every warning about a best that can't be read has the file's whole path and the reason, though Stet's messages cut a path at 1,000 bytes. One that becomes unreadable while the game is open is reported when there's a new best to save.
 - A relative XDG_STATE_HOME is ignored, as an empty one is, for both reading and saving. A best that's already in such a folder is left there.
 - A plan that's unreadable or outside the limits is treated as an unreadable best is, in all of the above, and the starting plan stands in. Each file has its own warning.
-- The plan is read only as the game starts. It's saved on leaving its screen or quitting, if it differs from the one that this window last read or saved, so a window with no change never undoes another's save. A save that fails is tried again at each of those times.
+- While the starting plan stands in, the file is looked at again on opening the plan, leaving it, starting a race and quitting. If it can be read, it replaces the stand-in and any edits to that, and the warning goes. If it still can't, the warning stays.
+- If that file has gone, the warning goes, and the plan with its edits is no longer a stand-in. It's saved at the usual times, and the last save wins, even over a file that has been put back since.
+- Otherwise the plan is read only as the game starts. It's saved on leaving its screen or quitting, if it differs from the one that this window last read or saved, so a window with no change never undoes another's save. A save that fails is tried again at each of those times.

@@ -117,6 +117,10 @@ pub type App {
   pub readonly screen: Screen = :title,
   pub readonly best: Lap?,
   pub readonly plan: Plan,
+  // The plan only stands in for the player's own, which couldn't be read.
+  pub readonly has_stand_in: Bool,
+  // The plan that was last read or saved, or none if the last save failed.
+  pub kept_plan: Plan?,
   // Trouble with each saved file, which is shown between races.
   pub best_warning: Text = "",
   pub plan_warning: Text = "",
@@ -130,13 +134,37 @@ pub type App {
   }
   // Only a tap or a saved lap can change it, so giving up can't.
   claim every method except [tap, start_race] { @best == old @best }
-  // The plan changes only on its own screen, so it's the same from the gun to the results.
-  claim every method {
+  // The plan is edited only on its own screen, so it's the same from the gun to the results.
+  claim every method except [end_stand_in] {
     @plan == old @plan or (old @screen is :planning(_) and @screen is :planning(_))
   }
 
-pub fn App.new(seed: Int, best: Lap?, planned: Plan) -> App {
-  App { best, plan: planned, rng: random.new(seed) }
+pub fn App.new(seed: Int, best: Lap?, planned: Plan, has_stand_in: Bool = false) -> App {
+  App { best, plan: planned, has_stand_in, kept_plan: planned, rng: random.new(seed) }
+}
+
+// `saved` is the plan that can be read now, or none if its file has gone. A race keeps the plan
+// that it started with, so a repair that's found during one waits for the next look.
+pub fn App.end_stand_in(edit self, saved: Plan?) {
+  require @has_stand_in
+
+  // The player's own plan replaces the stand-in and its edits, and leaves nothing to save.
+  claim if saved is not none and @screen is not :racing(_) {
+    @plan == saved and @kept_plan == saved
+  } else {
+    @plan == old @plan and @kept_plan == old @kept_plan
+  }
+
+  // It never gets to pass for the player's own while that's on file.
+  claim @has_stand_in or saved is none or @plan == saved
+
+  if saved is some(own) {
+    if @screen is :racing(_) { return }
+    (@plan, @kept_plan) = (own, own)
+  }
+
+  @has_stand_in = false
+  @plan_warning.clear()
 }
 
 // `saved` is the best that's on file now, which another copy of the game may have run.

@@ -25,9 +25,8 @@ const screen_options = ui.Options { uses_mouse: false, uses_alt: false }
 
 const save_delay = 100ms
 
-// `tried` is the last best that was loaded, or that a save was tried for. `kept_plan` is the plan
-// that the game started with or last saved, or none if the last save failed.
-type State { app: App, tried: Lap?, is_unsaved: Bool = false, kept_plan: Plan? }
+// `tried` is the last best that was loaded, or that a save was tried for.
+type State { app: App, tried: Lap?, is_unsaved: Bool = false }
 
 // The game can still be played if the saved best or plan can't be read.
 fn load() -> State {
@@ -42,9 +41,10 @@ fn load() -> State {
     none
   }
 
-  var app = App.new(Random.below(1 << 62), best, saved_plan else starting_plan)
+  has_stand_in = not plan_warning.is_empty()
+  var app = App.new(Random.below(1 << 62), best, saved_plan else starting_plan, has_stand_in)
   (app.best_warning, app.plan_warning) = (best_warning, plan_warning)
-  State { app, tried: best, kept_plan: app.plan }
+  State { app, tried: best }
 }
 
 // If the file can't be read now, the race goes ahead. Saving a new best will report the trouble.
@@ -67,13 +67,25 @@ fn autosave(edit state: State) {
   }
 }
 
-// A plan that hasn't changed isn't saved, since that could undo another window's save.
-fn save_changed_plan(edit state: State) {
-  if state.app.plan == state.kept_plan { return }
-  state.kept_plan = none
-  plan_file.save(state.app.plan)
-  state.kept_plan = state.app.plan
-  state.app.plan_warning.clear()
+// Fails if there's a stand-in, and the player's own plan still can't be read.
+fn recheck_plan(edit game: App) {
+  if game.has_stand_in { game.end_stand_in(plan_file.load()) }
+}
+
+// A plan that hasn't changed isn't saved, since that could undo another window's save. Nor is a
+// stand-in, since the file could be repaired at any moment.
+fn save_changed_plan(edit game: App) {
+  recheck_plan(edit game) catch e {
+    if game.plan == game.kept_plan { return }
+    game.kept_plan = none
+    fail e
+  }
+
+  if game.has_stand_in or game.plan == game.kept_plan { return }
+  game.kept_plan = none
+  plan_file.save(game.plan)
+  game.kept_plan = game.plan
+  game.plan_warning.clear()
 }
 
 // A race has no pause. `ui.elapsed` would stop at Ctrl-Z, and `Clock.monotonic` while the computer
@@ -82,9 +94,14 @@ fn now_in_ms() -> Int { Process.read_clock(:since_boot) / 1_000_000 }
 
 fn show_and_save(edit state: State) {
   was_planning = state.app.screen is :planning(_)
-  view.show(edit state.app, now_in_ms(), saved_best)
+  view.show(edit state.app, now_in_ms(), saved_best, (edit game) => {
+    recheck_plan(edit game) catch _ {}  // Its warning is already showing.
+  })
+
   if was_planning and state.app.screen is not :planning(_) {
-    save_changed_plan(edit state) catch e { state.app.plan_warning = "Your plan isn't saved: {e}" }
+    save_changed_plan(edit state.app) catch e {
+      state.app.plan_warning = "Your plan isn't saved: {e}"
+    }
   }
 
   autosave(edit state)
@@ -100,7 +117,7 @@ fn save_at_exit(edit state: State) -> Bool {
     }
   }
 
-  save_changed_plan(edit state) catch e {
+  save_changed_plan(edit state.app) catch e {
     _ = io.report(1, "thirteen-strides: your plan isn't saved: {e}")
     is_saved = false
   }

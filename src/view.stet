@@ -16,8 +16,9 @@ const frame_time = 25ms
 const usual_keys_row = 21
 
 // This runs again after every key or timer, so it changes the state only inside a handler.
-// `now` is in milliseconds, and `saved_best` is called as each race starts.
-pub fn show(edit game: App, now: Int, saved_best: fn() -> Lap?) {
+// `now` is in milliseconds. `saved_best` is called as each race starts, and `recheck_plan` before
+// that and before the plan is opened.
+pub fn show(edit game: App, now: Int, saved_best: fn() -> Lap?, recheck_plan: fn(edit App)) {
   if game.screen is :racing(_) {
     if is_pressed('f', :left) { game.tap(:left, now) }
     if is_pressed('j', :right) { game.tap(:right, now) }
@@ -28,6 +29,7 @@ pub fn show(edit game: App, now: Int, saved_best: fn() -> Lap?) {
     if ui.every("frame", frame_time) { game.tick(now) }
     redraw_when_tap_is_due(game, now)
   } else if is_pressed(' ', :enter) {
+    recheck_plan(edit game)
     game.start_race(now, saved_best())
   } else if game.screen is :planning(_) {
     if ui.is_pressed(:up) { game.choose_hurdle(-1) }
@@ -37,6 +39,7 @@ pub fn show(edit game: App, now: Int, saved_best: fn() -> Lap?) {
     if is_letter_pressed('k') { game.push_harder() }
     if is_letter_pressed('d') { game.ease_off() }
   } else if is_letter_pressed('p') {
+    recheck_plan(edit game)
     game.show_plan()
   }
 

@@ -16,7 +16,7 @@ fn Game.screen(edit self) -> Text {
   edit state = @state
   @session
     .render((edit provider) => with ui.View = edit provider {
-      show(edit state, ui.elapsed().ms(), () => none)
+      show(edit state, ui.elapsed().ms(), () => none, (edit _game) => {})
     })
     .text()
 }
