@@ -693,3 +693,67 @@ test "the plan follows the rules for any three moves after an edit to the stand-
     [:open, :add, :race, :escape] + PlanFile.all.map(file => PlanMove.put(file))
   expect_plan_rules(:mistyped, [:open, :add, each(moves), each(moves), each(moves)])
 }
+
+// Presses Space at `start`, and taps out a whole lap at this gap.
+fn type_a_lap_at(gap: Size, start: Duration = 1s) {
+  sim.set_max_delay(0ms)
+  Stdin.after(start, " ")
+  for index, time in tap_times(_ => gap) {
+    Stdin.after(start + 2400ms + time, if index % 2 == 0 { "f" } else { "j" })
+  }
+}
+
+fn lap_at(gap: Size) -> Lap {
+  var player = Runner.new()
+  while player.lap is none {
+    _ = player.tap(player.footfall.foot.other(), player.footfall_time + gap)
+  }
+
+  player.lap else panic("it has finished")
+}
+
+fn delete_best() {
+  io.remove(best_path) catch e { panic("{e}") }
+}
+
+test "after the best is deleted at the title, there's none to beat, and any lap is saved" {
+  set_time_limit(120s)
+  run_as_written()
+  best_file.save(lap_at(260))
+  (gap, time) = each((300, 5123), (260, 5011))
+  type_a_lap_at(gap)
+  screen = screen_after_change(58s, delete_best)
+  expect screen.contains("in {in_seconds(time)}") and screen.contains("A new personal best!\n")
+  expect not screen.contains("Old best") and best_file.load()?.time == time
+}
+
+test "a best whose file is damaged at the title is still the one to beat" {
+  set_time_limit(120s)
+  run_as_written()
+  best_file.save(lap_at(260))
+  type_a_lap_at(300)
+  screen = screen_after_change(58s, () => Fs.files[best_path] = ['{'])
+  expect screen.contains("in 51.23") and screen.contains("Against your best: +1.12")
+  expect Fs.files[best_path] == "\{"
+}
+
+test "a best that's waiting to be saved is kept, and is saved as the next race starts" {
+  set_time_limit(120s)
+  run_as_written()
+  Fs.files[best_path] = ['{']
+  type_a_lap_at(260)
+  Stdin.after(58s, " ")
+  Stdin.after(58_050ms, "\x1b")
+  (title, saved) = tasks.all(
+    () => screen_after_change(59s, () => {}),
+    () => {
+      _ = tasks.sleep(57s)
+      expect Stdout.out.contains("Your best isn't saved")
+      delete_best()
+      _ = tasks.sleep(1010ms)
+      best_file.load()
+    },
+  )
+  expect saved?.time == 5011 and Stdout.out.contains("Best 50.11")
+  expect title.contains("Personal best 50.11") and not title.contains("best.json")
+}
