@@ -757,3 +757,110 @@ test "a best that's waiting to be saved is kept, and is saved as the next race s
   expect saved?.time == 5011 and Stdout.out.contains("Best 50.11")
   expect title.contains("Personal best 50.11") and not title.contains("best.json")
 }
+
+// Runs the race that's on to its finish, without drawing each step.
+fn Window.finish(edit self, gap: Size) {
+  while @state.app.screen is :racing(heat) and heat.race.player.lap is none {
+    player = heat.race.player
+    @state.app.tap(player.footfall.foot.other(), heat.gun + player.footfall_time + gap)
+  }
+
+  @press("")
+}
+
+table Pace | gap: Size | time: Int {
+  quick    | 260       | 5011
+  easy     | 300       | 5123
+}
+
+// After `run_and_hurry`, the next move comes before the game has had time to save.
+type BestMove = start | run(Pace) | run_and_hurry(Pace) | put(Saved)
+
+// NOTES.md's rules for the best, as times. `is_due` is whether a save is about to be tried.
+type BestModel {
+  on_file: Int? = none,
+  is_damaged: Bool = false,
+  best: Int? = none,
+  is_waiting: Bool = false,
+  is_due: Bool = false,
+  is_warned: Bool = false,
+}
+
+fn BestModel.put(edit self, saved: Saved) {
+  replace_file(saved)
+  (@on_file, @is_damaged) = (lap_in_file(saved)?.time, saved is :junk)
+}
+
+fn BestModel.is_beaten_by(self, time: Int) -> Bool { @best is not some(best) or time < best }
+
+fn BestModel.save(edit self) {
+  best = @best else panic("there's a best to save")
+  (@is_due, @is_waiting, @is_warned) = (false, @is_damaged, @is_damaged)
+  if not @is_damaged { @on_file = min(@on_file else best, best) }
+}
+
+fn BestModel.start(edit self) {
+  if @on_file is some(time) {
+    if @is_beaten_by(time) {
+      (@best, @is_waiting, @is_due, @is_warned) = (time, false, false, false)
+    }
+  } else if not @is_damaged {
+    if @is_waiting { @save() } else { (@best, @is_warned) = (none, false) }
+  }
+}
+
+fn BestModel.is_on_disk(self) -> Bool {
+  if @is_damaged { return Fs.files[best_path] == "shopping list" }
+  best_file.load()?.time == @on_file
+}
+
+fn expect_best_rules(first: Saved, moves: [BestMove]) {
+  var model = BestModel {}
+  model.put(first)
+  (model.best, model.is_warned) = (model.on_file, model.is_damaged)
+  var window = Window.open()
+  for move in moves {
+    if move is not :put(_) {
+      window.press("\x1b ")
+      model.start()
+      expect window.state.app.screen is :racing(heat) and heat.to_beat?.time == model.best
+    }
+
+    match move {
+      :start => {}
+      :run(pace) | :run_and_hurry(pace) => {
+        window.finish(pace.gap)
+        if model.is_beaten_by(pace.time) {
+          (model.best, model.is_waiting, model.is_due) = (pace.time, true, true)
+        }
+      }
+      :put(saved) => model.put(saved)
+    }
+
+    if move is not :run_and_hurry(_) {
+      window.session.advance(100ms)
+      window.press("")
+      if model.is_due { model.save() }
+    }
+
+    expect window.state.app.best?.time == model.best and model.is_on_disk()
+    expect window.state.app.best_warning.is_empty() != model.is_warned
+  }
+
+  if model.is_waiting { model.save() }
+  expect save_at_exit(edit window.state) != model.is_waiting and model.is_on_disk()
+}
+
+test "whenever best.json changes, the best follows the rules" (first: Saved, moves: [BestMove; 8]) {
+  set_time_limit(120s)
+  run_as_written()
+  expect_best_rules(first, moves)
+}
+
+test "the best follows the rules when its file changes, and then again, after a lap" {
+  set_time_limit(120s)
+  run_as_written()
+  lap = each(BestMove.run(:easy), :run_and_hurry(:easy))
+  (second, third) = (each(Saved.all), each(Saved.nothing, :junk))
+  expect_best_rules(each(Saved.all), [lap, :put(second), :start, :put(third), :run(:quick)])
+}
