@@ -10,7 +10,7 @@
 4. My legs only tire. Tiring never lengthens my stride, and trying harder never shortens it. Faster taps never lengthen the stride of a runner who keeps going, with no stop of over 0.45 s.
 5. Mashing or holding keys can't carry me faster than a sprinter, and my rivals run by the same rules.
 6. My results are what I ran: all ten hurdles in order, with their exact stride counts, and splits that add up to my time.
-7. My personal best is only ever replaced by a faster lap that I finished, in this window or another.
+7. Unless I delete it, my personal best is only ever replaced by a faster lap that I finished, in this window or another.
 8. When I'm told that I'm good for a count, some steady beat really takes off cleanly after exactly that many strides, and none does after fewer.
 9. The same taps always run the same lap. Looking ahead changes nothing.
 10. A best or a plan that can't be read never keeps me from playing, and is never overwritten. Neither file's trouble affects the other. A stand-in never overwrites my own plan.
@@ -50,6 +50,7 @@
 - Times are rounded up to a hundredth. Equal times share a place, and equalling the personal best doesn't replace it.
 - The rivals keep their plans from race to race, but their taps are uneven, so their times vary.
 - The saved best is read again as each race starts, so a faster lap from another window becomes the time to beat. One that's saved during the race doesn't count until the next.
+- If there's no file as a race starts, the best that had been on it is forgotten, with any warning about it. A best that's still waiting to be saved is kept instead, and saved then. A file that can't be read makes the game forget nothing, and one that's deleted during a race makes no difference until the next.
 - A saved best needn't be genuine. A made-up lap of 36.37 s or more is believed, if it's within README.md's limits.
 - A saved best that nobody could have run counts as one that can't be read. The game warns and plays on. If a new best still can't be saved at the end, it says why and exits with 1.
 - Anything at best.json but an ordinary file, or a link to one, is a best that can't be read, and that includes a link to nothing. Starting the game, starting a race and saving never wait on it.

@@ -113,9 +113,16 @@ pub type Screen =
   | racing(Heat)
   | results(field: List<Placing>, to_beat: Lap?)
 
+// What a look at the best's file found.
+pub type SavedBest = lap(Lap) | missing | unreadable
+
+// A best that the player has run is waiting to be saved until this is `done`.
+pub type Saving = done | due | failed
+
 pub type App {
   pub readonly screen: Screen = :title,
   pub readonly best: Lap?,
+  pub readonly best_saving: Saving = :done,
   pub readonly plan: Plan,
   // The plan only stands in for the player's own, which couldn't be read.
   pub readonly has_stand_in: Bool,
@@ -126,14 +133,15 @@ pub type App {
   pub plan_warning: Text = "",
   rng: random.Rng,
 }
-  // A best is never lost, and only a faster lap replaces it.
-  claim every method {
+  // A best is never lost, and only a faster lap replaces it. `start_race` has the one exception.
+  claim every method except [start_race] {
     if old @best is some(earlier) {
       @best is some(best) and (best == earlier or best.time < earlier.time)
     }
   }
-  // Only a tap or a saved lap can change it, so giving up can't.
+  // Only a tap or the file can change it, so giving up can't.
   claim every method except [tap, start_race] { @best == old @best }
+  claim every method except [tap, start_race, note_best_save] { @best_saving == old @best_saving }
   // The plan is edited only on its own screen, so it's the same from the gun to the results.
   claim every method except [end_stand_in] {
     @plan == old @plan or (old @screen is :planning(_) and @screen is :planning(_))
@@ -167,21 +175,53 @@ pub fn App.end_stand_in(edit self, saved: Plan?) {
   @plan_warning.clear()
 }
 
-// `saved` is the best that's on file now, which another copy of the game may have run.
-pub fn App.start_race(edit self, now: Int, saved: Lap?) {
+// `saved` is what's on file now. Another copy of the game may have run a lap, or the player may
+// have deleted it.
+pub fn App.start_race(edit self, now: Int, saved: SavedBest) {
   // The race is run against the faster of that lap and this game's own best.
-  claim @best == old @best or (saved is not none and @best == saved)
-  claim if saved is some(other) { @best is some(best) and best.time <= other.time }
+  claim if saved is :lap(other) {
+    @best is some(best)
+      and best.time <= other.time
+      and (best == old @best or best == other)
+      and if old @best is some(earlier) { best == earlier or best.time < earlier.time }
+  }
+
+  // Only deleting the file forgets a best, and never one that's waiting to be saved.
+  claim if saved is :unreadable { @best == old @best }
+  claim if saved is :missing {
+    if old @best_saving is :done {
+      @best is none
+    } else {
+      @best == old @best and @best_saving is :due
+    }
+  }
+
+  // A best stops waiting only if it's been beaten, and a lap from the file never starts to.
+  claim (@best_saving is :done) == (old @best_saving is :done or @best != old @best)
+
   claim @screen is :racing(heat) and heat.to_beat == @best and heat.race.player.lap is none
   claim @screen is :racing(heat)
     and heat.race.player.legs.effort == @plan.effort
     and heat.calls == @plan
 
-  if saved is some(other) { @best = personal_best(@best, other) }
+  match saved {
+    :lap(other) => if personal_best(@best, other) != @best {
+      (@best, @best_saving) = (other, :done)
+      @best_warning.clear()
+    }
+    :missing => {
+      if @best_saving is :done { @best = none } else { @best_saving = :due }
+      @best_warning.clear()
+    }
+    :unreadable => {}
+  }
+
   var contest = Race.new(edit @rng)
   contest.player.set_effort(@plan.effort)
   @screen = :racing(Heat { race: contest, calls: @plan, gun: now + wait_for_gun, to_beat: @best })
 }
+
+pub fn App.note_best_save(edit self, outcome: Saving) { @best_saving = outcome }
 
 pub fn App.show_title(edit self) { @screen = :title }
 
@@ -228,6 +268,8 @@ pub fn App.tap(edit self, foot: Foot, now: Int) {
     @best is some(best) and best.time <= own.time
   }
 
+  claim @best_saving == if @best == old @best { old @best_saving } else { :due }
+
   // The runner's step depends on the tap alone, and the calls stay as they were.
   claim if old @screen is :racing(before) and now >= before.gun {
     @screen is :racing(after)
@@ -237,7 +279,9 @@ pub fn App.tap(edit self, foot: Foot, now: Int) {
 
   if edit @screen is :racing(heat) and now >= heat.gun {
     heat.tap(foot, now - heat.gun)
-    if heat.race.player.lap is some(finished) { @best = personal_best(@best, finished) }
+    if heat.race.player.lap is some(finished) and personal_best(@best, finished) != @best {
+      (@best, @best_saving) = (finished, :due)
+    }
   }
 }
 

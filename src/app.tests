@@ -4,7 +4,7 @@ import ./steady_beat { beat_for }
 // A race whose gun is at time 0.
 fn at_the_gun(effort: Effort) -> App {
   var game = App.new(1, none, Plan { ..starting_plan, effort })
-  game.start_race(-wait_for_gun, none)
+  game.start_race(-wait_for_gun, :missing)
   game
 }
 

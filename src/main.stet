@@ -7,7 +7,7 @@ import screen_io { ScreenIo }
 import terminal
 import unix { Process }
 import extra/term_ui as ui
-import ./app { App }
+import ./app { App, SavedBest }
 import ./best_file
 import ./lap { Lap }
 import ./plan { Plan, starting_plan }
@@ -25,11 +25,8 @@ const screen_options = ui.Options { uses_mouse: false, uses_alt: false }
 
 const save_delay = 100ms
 
-// `tried` is the last best that was loaded, or that a save was tried for.
-type State { app: App, tried: Lap?, is_unsaved: Bool = false }
-
 // The game can still be played if the saved best or plan can't be read.
-fn load() -> State {
+fn load() -> App {
   var best_warning = "", plan_warning = ""
   best: Lap? = best_file.load() catch e {
     best_warning = "Can't read your best: {e}"
@@ -42,28 +39,32 @@ fn load() -> State {
   }
 
   has_stand_in = not plan_warning.is_empty()
-  var app = App.new(Random.below(1 << 62), best, saved_plan else starting_plan, has_stand_in)
-  (app.best_warning, app.plan_warning) = (best_warning, plan_warning)
-  State { app, tried: best }
+  var game = App.new(Random.below(1 << 62), best, saved_plan else starting_plan, has_stand_in)
+  (game.best_warning, game.plan_warning) = (best_warning, plan_warning)
+  game
 }
 
 // If the file can't be read now, the race goes ahead. Saving a new best will report the trouble.
-fn saved_best() -> Lap? {
-  best_file.load() catch _ { none }
+fn saved_best() -> SavedBest {
+  saved = best_file.load() catch _ { return :unreadable }
+  if saved is some(best) { :lap(best) } else { :missing }
 }
 
-fn save_best(edit state: State) {
-  best = state.app.best else return
-  (state.tried, state.is_unsaved) = (best, true)
-  best_file.save(best)
-  state.is_unsaved = false
-  state.app.best_warning.clear()
+fn save_best(edit game: App) {
+  best = game.best else return
+  best_file.save(best) catch e {
+    game.note_best_save(:failed)
+    fail e
+  }
+
+  game.note_best_save(:done)
+  game.best_warning.clear()
 }
 
-// A save that fails is tried again when the program ends.
-fn autosave(edit state: State) {
-  if state.app.best != state.tried and ui.every("save", save_delay) {
-    save_best(edit state) catch e { state.app.best_warning = "Your best isn't saved: {e}" }
+// A save that fails is tried again if a race starts with no file, and when the program ends.
+fn autosave(edit game: App, is_starting_race: Bool) {
+  if game.best_saving is :due and (is_starting_race or ui.every("save", save_delay)) {
+    save_best(edit game) catch e { game.best_warning = "Your best isn't saved: {e}" }
   }
 }
 
@@ -92,32 +93,30 @@ fn save_changed_plan(edit game: App) {
 // sleeps.
 fn now_in_ms() -> Int { Process.read_clock(:since_boot) / 1_000_000 }
 
-fn show_and_save(edit state: State) {
-  was_planning = state.app.screen is :planning(_)
-  view.show(edit state.app, now_in_ms(), saved_best, (edit game) => {
-    recheck_plan(edit game) catch _ {}  // Its warning is already showing.
+fn show_and_save(edit game: App) {
+  (was_planning, was_racing) = (game.screen is :planning(_), game.screen is :racing(_))
+  view.show(edit game, now_in_ms(), saved_best, (edit shown) => {
+    recheck_plan(edit shown) catch _ {}  // Its warning is already showing.
   })
 
-  if was_planning and state.app.screen is not :planning(_) {
-    save_changed_plan(edit state.app) catch e {
-      state.app.plan_warning = "Your plan isn't saved: {e}"
-    }
+  if was_planning and game.screen is not :planning(_) {
+    save_changed_plan(edit game) catch e { game.plan_warning = "Your plan isn't saved: {e}" }
   }
 
-  autosave(edit state)
+  autosave(edit game, is_starting_race: not was_racing and game.screen is :racing(_))
 }
 
 // Tries both files, whatever happens to the first, and returns false if either isn't saved.
-fn save_at_exit(edit state: State) -> Bool {
+fn save_at_exit(edit game: App) -> Bool {
   var is_saved = true
-  if state.is_unsaved or state.app.best != state.tried {
-    save_best(edit state) catch e {
+  if game.best_saving is not :done {
+    save_best(edit game) catch e {
       _ = io.report(1, "thirteen-strides: your best isn't saved: {e}")
       is_saved = false
     }
   }
 
-  save_changed_plan(edit state.app) catch e {
+  save_changed_plan(edit game) catch e {
     _ = io.report(1, "thirteen-strides: your plan isn't saved: {e}")
     is_saved = false
   }
@@ -126,9 +125,9 @@ fn save_at_exit(edit state: State) -> Bool {
 }
 
 // Takes over the terminal, runs the view until it ends, and then puts the terminal back.
-fn run_on_screen(edit state: State) -> ui.Ending {
+fn run_on_screen(edit game: App) -> ui.Ending {
   (ending, received) = terminal.full_screen(time_to_stop, screen => with ScreenIo = screen.io() {
-    ui.run(edit state, screen_options, (edit draft, edit provider) => with ui.View = edit provider {
+    ui.run(edit game, screen_options, (edit draft, edit provider) => with ui.View = edit provider {
       show_and_save(edit draft)
     })
   })
@@ -140,12 +139,12 @@ fn run_on_screen(edit state: State) -> ui.Ending {
 
 fn main() -> u8 {
   _ = cli.read<Options>("thirteen-strides") catch e { return cli.report(e) }
-  var state = load()
-  ending = run_on_screen(edit state) catch e {
+  var game = load()
+  ending = run_on_screen(edit game) catch e {
     return io.report(1, "thirteen-strides: can't use the terminal: {e}")
   }
 
-  if not save_at_exit(edit state) { return 1 }
+  if not save_at_exit(edit game) { return 1 }
   match ending {
     :quit => 0
     :interrupted => 130  // as a shell reports Ctrl-C

@@ -74,7 +74,7 @@ test "a best is saved as soon as it's run, and is there the next time" {
 
   Stdin.after(1s, "q")
   expect main() == 0 and Stdout.out.contains("51.65\x1b")
-  expect load().app.best?.time == 5165
+  expect load().best?.time == 5165
 }
 
 test "a best is saved even if the player quits on the line" {
@@ -104,8 +104,7 @@ test "a saved best of 0.00 s gets a warning, and isn't shown as the time to beat
   Stdin.after(1s, "q")
   expect main() == 0 and not Stdout.out.contains("Personal best")
   expect Stdout.out.contains("Can't read your best: ")
-  expect load().app.best_warning
-    == "Can't read your best: \"{best_path}\": nobody could run its lap"
+  expect load().best_warning == "Can't read your best: \"{best_path}\": nobody could run its lap"
 }
 
 test "the game starts with a warning if the saved best is damaged" {
@@ -161,7 +160,7 @@ fn replace_file(saved: Saved) {
   }
 }
 
-test "however the file changes before a race, the time to beat is the fastest that was seen" {
+test "unless the file is deleted before a race, the time to beat is the fastest that was seen" {
   run_as_written()
   (earlier, later) = (each(Saved.all), each(Saved.all))
   replace_file(earlier)
@@ -170,8 +169,8 @@ test "however the file changes before a race, the time to beat is the fastest th
 
   expect top.contains("1st")
   match [earlier, later].filter_map(saved => lap_in_file(saved)?.time).min() {
-    some(fastest) => expect top.contains("Best {in_seconds(fastest)}")
-    none => expect not top.contains("Best")
+    some(fastest) if later is not :nothing => expect top.contains("Best {in_seconds(fastest)}")
+    else => expect not top.contains("Best")
   }
 }
 
@@ -254,7 +253,7 @@ test "whatever can't be read, each warning has its whole path and why, and it's 
   put_in_place(obstacle)
   before = disk_state()
   trouble = "\"{best_path}\": {obstacle.reason}"
-  expect load().app.best_warning.starts_with("Can't read your best: {trouble}")
+  expect load().best_warning.starts_with("Can't read your best: {trouble}")
 
   var refusal = ""
   best_file.save(Rhythm.brisk.lap()) catch e { refusal = "{e}" }
@@ -293,7 +292,7 @@ test "with a relative XDG_STATE_HOME, a new best is saved under the home folder"
   type_a_lap()
   Stdin.after(55500ms, "q")
   expect main() == 0 and Fs.files.keys() == [best_path] and not io.exists("state")
-  expect load().app.best?.time == 5165
+  expect load().best?.time == 5165
 }
 
 // Opens the plan, and makes it 18 to the first hurdle at a hard effort.
@@ -305,7 +304,7 @@ test "a changed plan is saved on quitting from its screen, and is raced to the n
   Stdin.after(1s, edit_plan)
   (key, code) = each(("q", 0), ("\x03", 130))
   Stdin.after(2s, key)
-  expect main() == code and load().app.plan == edited_plan and Fs.files.keys() == [plan_path]
+  expect main() == code and load().plan == edited_plan and Fs.files.keys() == [plan_path]
 
   Stdin.after(200ms, " ")
   screen = screen_after_change(1s, () => {})
@@ -355,8 +354,8 @@ test "a plan that can't be read gets a warning, is left untouched, and fails onl
   put_in_place(obstacle, plan_path)
   before = disk_state()
   trouble = "\"{plan_path}\": {obstacle.reason}"
-  expect load().app.plan == starting_plan and load().app.best_warning == ""
-  expect load().app.plan_warning.starts_with("Can't read your plan: {trouble}")
+  expect load().plan == starting_plan and load().best_warning == ""
+  expect load().plan_warning.starts_with("Can't read your plan: {trouble}")
 
   (keys, is_edited) = each(("p", false), (edit_plan, true), (edit_plan + " ", true))
   Stdin.after(1s, keys)
@@ -396,8 +395,8 @@ test "whichever file can't be read, the other is saved, and each failure is repo
     expect Log.lines.any(line => line.contains("your {name} isn't saved")) == is_bad
   }
 
-  expect load().app.plan.counts[0] == if is_plan_bad { 20 } else { 22 }
-  expect load().app.best?.time == if is_best_bad { none } else { 5165 }
+  expect load().plan.counts[0] == if is_plan_bad { 20 } else { 22 }
+  expect load().best?.time == if is_best_bad { none } else { 5165 }
 }
 
 test "a save that failed is tried again on quitting" {
@@ -575,7 +574,7 @@ test "quitting leaves a repaired plan as it was written, and is a success" {
 }
 
 // The game with its files but no terminal, so that a test can make many moves quickly.
-type Window { state: State, session: ui.Session }
+type Window { state: App, session: ui.Session }
 
 fn Window.open() -> Window {
   var window = Window { state: load(), session: ui.Session.new((80, 24)) }
@@ -647,8 +646,8 @@ fn expect_plan_rules(first: PlanFile, moves: [PlanMove]) {
 
   var window = Window.open()
   for move in moves {
-    is_planning = window.state.app.screen is :planning(_)
-    is_racing = window.state.app.screen is :racing(_)
+    is_planning = window.state.screen is :planning(_)
+    is_racing = window.state.screen is :racing(_)
     match move {
       :open => {
         window.press("p")
@@ -672,7 +671,7 @@ fn expect_plan_rules(first: PlanFile, moves: [PlanMove]) {
     }
 
     if is_planning and move is :race | :escape { _ = model.save() }
-    game = window.state.app
+    game = window.state
     expect game.plan == model.planned and model.is_on_disk()
     expect game.plan_warning.is_empty() != model.is_warned
     if game.screen is :racing(heat) { expect heat.calls == model.planned }
@@ -760,9 +759,9 @@ test "a best that's waiting to be saved is kept, and is saved as the next race s
 
 // Runs the race that's on to its finish, without drawing each step.
 fn Window.finish(edit self, gap: Size) {
-  while @state.app.screen is :racing(heat) and heat.race.player.lap is none {
+  while @state.screen is :racing(heat) and heat.race.player.lap is none {
     player = heat.race.player
-    @state.app.tap(player.footfall.foot.other(), heat.gun + player.footfall_time + gap)
+    @state.tap(player.footfall.foot.other(), heat.gun + player.footfall_time + gap)
   }
 
   @press("")
@@ -805,8 +804,10 @@ fn BestModel.start(edit self) {
       (@best, @is_waiting, @is_due, @is_warned) = (time, false, false, false)
     }
   } else if not @is_damaged {
-    if @is_waiting { @save() } else { (@best, @is_warned) = (none, false) }
+    if @is_waiting { @is_due = true } else { (@best, @is_warned) = (none, false) }
   }
+
+  if @is_due { @save() }
 }
 
 fn BestModel.is_on_disk(self) -> Bool {
@@ -823,7 +824,7 @@ fn expect_best_rules(first: Saved, moves: [BestMove]) {
     if move is not :put(_) {
       window.press("\x1b ")
       model.start()
-      expect window.state.app.screen is :racing(heat) and heat.to_beat?.time == model.best
+      expect window.state.screen is :racing(heat) and heat.to_beat?.time == model.best
     }
 
     match move {
@@ -843,8 +844,8 @@ fn expect_best_rules(first: Saved, moves: [BestMove]) {
       if model.is_due { model.save() }
     }
 
-    expect window.state.app.best?.time == model.best and model.is_on_disk()
-    expect window.state.app.best_warning.is_empty() != model.is_warned
+    expect window.state.best?.time == model.best and model.is_on_disk()
+    expect window.state.best_warning.is_empty() != model.is_warned
   }
 
   if model.is_waiting { model.save() }

@@ -1,8 +1,7 @@
 // What each key does, and which screen is drawn.
 import extra/term_ui as ui
 import extra/tui { Frame, Key }
-import ./app { App, Screen }
-import ./lap { Lap }
+import ./app { App, SavedBest, Screen }
 import ./paint {
   badge, centered, fill_row, gray, green, night, red, span, stage_columns, stage_rows, write,
 }
@@ -18,7 +17,7 @@ const usual_keys_row = 21
 // This runs again after every key or timer, so it changes the state only inside a handler.
 // `now` is in milliseconds. `saved_best` is called as each race starts, and `recheck_plan` before
 // that and before the plan is opened.
-pub fn show(edit game: App, now: Int, saved_best: fn() -> Lap?, recheck_plan: fn(edit App)) {
+pub fn show(edit game: App, now: Int, saved_best: fn() -> SavedBest, recheck_plan: fn(edit App)) {
   if game.screen is :racing(_) {
     if is_pressed('f', :left) { game.tap(:left, now) }
     if is_pressed('j', :right) { game.tap(:right, now) }

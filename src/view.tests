@@ -1,4 +1,5 @@
 // A Session runs the view with no terminal.
+import ./lap { Lap }
 import ./legs { Effort }
 import ./plan { Plan, starting_plan }
 import ./runner { Runner }
@@ -16,7 +17,7 @@ fn Game.screen(edit self) -> Text {
   edit state = @state
   @session
     .render((edit provider) => with ui.View = edit provider {
-      show(edit state, ui.elapsed().ms(), () => none, (edit _game) => {})
+      show(edit state, ui.elapsed().ms(), () => :unreadable, (edit _game) => {})
     })
     .text()
 }
