@@ -636,6 +636,43 @@ test "18 to the first hurdle takes a hard effort" {
   expect row_of(game.press(left + "k"), 14) == "Finish 47.20"
 }
 
+test "21 to the first hurdle is rehearsed, though no multiple of 5 ms makes it" {
+  var game = Game.new()
+  expect rehearsal_on(game.press("p{right}"))
+    == "5.32 9.41 13.47 17.65 21.88 Breaks down at hurdle 6"
+  expect row_of(game.press("{down}{right}"), 14) == "Finish 47.65"
+}
+
+test "holding 238 ms clears the first hurdle after 21 strides" {
+  var game = Game.new()
+  expect game.call("p{right} ") == "Call 21 RIGHT 4.2 taps/s (238 ms)"
+  _ = game.press("", after: 2400ms)
+  game.hold_beat(22, 238ms)
+  expect game.screen().contains("Hurdle 1: clean, weaker leg after 21 strides, at 5.32")
+}
+
+test call_in_the_blocks {
+  "aaa"     => "Call 23 RIGHT 4.7 taps/s (212 ms)"
+  "daaaaa"  => "Call 25 RIGHT 4.9 taps/s (203 ms)"
+  "daaaaaa" => "Call 26 LEFT Can't make 26 cleanly"
+  "aaaaaa"  => "Call 26 LEFT Can't make 26 cleanly"
+  "kaaaaaa" => "Call 26 LEFT Can't make 26 cleanly"
+}
+
+fn call_in_the_blocks(keys: Str) -> Text {
+  var game = Game.new()
+  game.call(" {keys}")
+}
+
+test "a count is promised even if no multiple of 5 ms makes it" {
+  var game = Game.new()
+  _ = game.press("pd ")
+  _ = game.press("", after: 2400ms)
+  game.hold_beat(24, 240ms)
+  expect game.promise() == "Good for 13 strides"
+  expect game.call().starts_with("Call 13") and game.beat() == 393
+}
+
 // Returns the milliseconds of the beat that's shown.
 fn Game.beat(edit self) -> Int? { (try @call().cut('(').1).trim_suffix(" ms)").to_int() }
 
