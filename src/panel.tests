@@ -221,7 +221,7 @@ test "at every step, the readouts are of the player's own legs" {
 // The counts at which the steady beats of README.md take off cleanly for the next hurdle.
 fn clean_counts(player: Runner) -> List<Size> {
   var counts = List<Size>()
-  for gap in 200..=450 by 5 {
+  for gap in 200..=450 {
     var ahead = copy player
     while ahead.takeoff() is none {
       expect ahead.tap(ahead.footfall.foot.other(), ahead.footfall_time + gap) == :stepped

@@ -21,7 +21,7 @@ pub fn fewest_clean_strides(athlete: Runner) -> Size? {
 
   // Some beat really takes off cleanly after exactly that count. The extra tap crosses the hurdle.
   claim if result is some(count) {
-    any gap in 200..=450 by 5 {
+    any gap in 200..=450 {
       recorded_after(athlete, gap, count - athlete.strides + 1) is some(split)
         and split.clearance == :clean
         and split.strides == count
@@ -29,7 +29,7 @@ pub fn fewest_clean_strides(athlete: Runner) -> Size? {
   }
 
   // No beat does after fewer, or at all if there's no count.
-  claim every gap in 200..=450 by 5 {
+  claim every gap in 200..=450 {
     every taps: Size {
       if recorded_after(athlete, gap, taps) is some(split) and split.clearance == :clean {
         result is some(count) and count <= split.strides
@@ -52,8 +52,7 @@ pub fn beat_for(athlete: Runner, call: Size) -> Gap? {
 
   // Holding it really does that.
   claim if result is some(beat) {
-    beat % 5 == 0
-      and recorded_after(athlete, beat, call - athlete.strides + 1) is some(split)
+    recorded_after(athlete, beat, call - athlete.strides + 1) is some(split)
       and split.clearance == :clean
       and split.strides == call
       and keeps_the_lead(athlete, split) == (call % 2 == 1)
@@ -65,12 +64,17 @@ pub fn beat_for(athlete: Runner, call: Size) -> Gap? {
   }
 
   // If there's none, then no beat does, however long it's held.
-  claim every gap in 200..=450 by 5 {
+  claim every gap in 200..=450 {
     every taps: Size {
       if recorded_after(athlete, gap, taps) is some(split) and split.clearance == :clean {
         split.strides != call or result is not none
       }
     }
+  }
+
+  // It's a multiple of 5 ms wherever one of those makes the call.
+  claim every gap in 200..=450 by 5 {
+    if makes_the_call(athlete, gap, call) { result is some(beat) and beat % 5 == 0 }
   }
 
   var best: (Rank, Gap)? = none

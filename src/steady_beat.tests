@@ -27,7 +27,7 @@ data Attempt { gap: Int, count: Int, miss: Int }
 // Every steady beat that takes off cleanly, quickest first.
 fn clean_attempts(athlete: Runner) -> List<Attempt> {
   var attempts = List<Attempt>()
-  for gap in 200..=450 by 5 {
+  for gap in 200..=450 {
     var ahead = copy athlete, miss = 0
     while ahead.splits.size == athlete.splits.size {
       hurdle = 45_000 + 35_000 * ahead.splits.size
@@ -45,6 +45,7 @@ fn clean_attempts(athlete: Runner) -> List<Attempt> {
 // Applies the preferences of NOTES.md one after another.
 fn preferred(attempts: [Attempt], call: Size, cadence: Int) -> Int? {
   var left = attempts.filter(attempt => attempt.count == call)
+  if left.any(attempt => attempt.gap % 5 == 0) { left.retain(attempt => attempt.gap % 5 == 0) }
   if left.any(attempt => attempt.gap <= 300) { left.retain(attempt => attempt.gap <= 300) }
 
   least_miss = try left.map(attempt => attempt.miss).min()
