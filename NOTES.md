@@ -34,7 +34,7 @@
 - Too close or stretched costs 12% of the speed, a hit 32%, and the weaker leg 6% more. Each also costs energy. The speed comes back over the next few strides. That loss comes on top of any from stopping.
 - A tap's timing changes the strides after it, and not its own. A change of effort moves the marks at once.
 - Tapping slower than 3.3 a second doesn't lengthen the stride, and faster than 4 a second doesn't add speed. Once the legs are empty, effort makes no difference.
-- Of the steady beats that make the call, the one that's given is of 300 ms or less if any is, then takes off nearest the ideal spot, then is nearest the present cadence, and then is the quicker. It follows each footfall and each change of effort or call, and not the clock, so a late tap leaves the pacer full.
+- Of the steady beats that make the call, the one that's given is a multiple of 5 ms if any is, then is of 300 ms or less if any is, then takes off nearest the ideal spot, then is nearest the present cadence, and then is the quicker. It follows each footfall and each change of effort or call, and not the clock, so a late tap leaves the pacer full.
 - A beat that's given with three or fewer strides to go (the call less those taken) is settled, and stays until the landing over the hurdle. It's worked out afresh only on a change of effort or call, or at a footfall from which holding it would no longer take off cleanly after exactly the call. The new beat is then settled in its turn. With no beat, one is looked for at each footfall, and the first stays.
 - A key that changes nothing leaves the beat alone: K at hard, D at easy, A or S at the call's limit, or a tap that's refused.
 - The advice is "hold it" when the cadence is within 5 ms of that beat, and otherwise "tap faster" or "tap slower". In the blocks, with a cadence over 0.45 s or with no beat, it steers by the forecast instead.

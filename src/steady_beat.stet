@@ -9,7 +9,7 @@ import ./runner { Forecast, Runner }
 pub type Gap = Int where quickest_gap <= it <= slowest_gap
 const quickest_gap = 200
 const slowest_gap = 450
-const gap_step = 5
+const round_step = 5
 const slowest_preferred_gap = 300
 
 // With this many strides to go, a hurdler is committed, and the beat settles.
@@ -38,7 +38,7 @@ pub fn fewest_clean_strides(athlete: Runner) -> Size? {
   }
 
   var fewest: Size? = none
-  for gap in quickest_gap..=slowest_gap by gap_step {
+  for gap in quickest_gap..=slowest_gap {
     Forecast { strides, takeoff } = approach(athlete, gap)
     if takeoff.clearance() is :clean { fewest = min(fewest else strides, strides) }
   }
@@ -77,8 +77,27 @@ pub fn beat_for(athlete: Runner, call: Size) -> Gap? {
     if makes_the_call(athlete, gap, call) { result is some(beat) and beat % 5 == 0 }
   }
 
+  preferred_beat(athlete, call, is_round: true) else preferred_beat(athlete, call, is_round: false)
+}
+
+// Chooses among the multiples of 5 ms, or else among the rest.
+fn preferred_beat(athlete: Runner, call: Size, is_round: Bool) -> Gap? {
+  require athlete.splits.size < hurdle_count
+
+  claim if result is some(beat) { (beat % 5 == 0) == is_round }
+  claim every gap in 200..=450 {
+    every taps: Size {
+      if (gap % 5 == 0) == is_round
+          and recorded_after(athlete, gap, taps) is some(split)
+          and split.clearance == :clean {
+        split.strides != call or result is not none
+      }
+    }
+  }
+
   var best: (Rank, Gap)? = none
-  for gap in quickest_gap..=slowest_gap by gap_step {
+  for gap in quickest_gap..=slowest_gap {
+    if (gap % round_step == 0) != is_round { continue }
     Forecast { strides, takeoff } = approach(athlete, gap)
     if strides != call or takeoff.clearance() is not :clean { continue }
     choice = (rank(gap, takeoff, athlete.legs.beat), gap)

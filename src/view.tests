@@ -4,6 +4,7 @@ import ./legs { Effort }
 import ./plan { Plan, starting_plan }
 import ./runner { Runner }
 import ./screen_checks { in_seconds }
+import ./steady_beat { beat_for }
 
 type Game { state: App, session: ui.Session }
 
@@ -758,6 +759,18 @@ test "with no beat in the last strides, the first that's found stays" {
   expect game.screen().contains("Hurdle 1: clean")
 }
 
+test "a beat that isn't a multiple of 5 ms stays too, even once one of those would make the call" {
+  var game = Game.at_the_gun()
+  _ = game.press("s")
+  game.hold_beat(11, 273ms)
+  game.hold_beat(5, 360ms)
+  expect game.beat() == 263 and game.beats_after([263; 3]) == [263, 263, 263]
+  expect beat_for(game.player(), 19) == 285
+
+  game.hold_beat(1, 263ms)
+  expect game.screen().contains("Hurdle 1: clean, weaker leg after 19 strides")
+}
+
 test "K at hard leaves a settled beat alone" {
   var game = Game.new()
   _ = game.press("pk ")
@@ -809,7 +822,9 @@ fn expect_race_as_rehearsed(edits: Str) {
 }
 
 test "tapping on each beat that's given runs exactly the rehearsal's times" {
-  expect_race_as_rehearsed(each("", "k", "d", "{left}{left}k", "{down}{right}"))
+  expect_race_as_rehearsed(
+    each("", "k", "d", "{left}{left}k", "{down}{right}", "{right}{down}{right}")
+  )
 }
 
 // Plans that are far from the starting one mostly break down at once.
