@@ -594,11 +594,14 @@ test "with no beat, there's no pacer, and the advice goes by the forecast" {
   expect game.pacer() is none and game.advice() == "gathering speed..."
 }
 
-test "with a cadence over 0.45 s, the advice goes by the forecast, though there's a beat" {
+test "after a stop, the advice follows the beat for as long as there is one" {
   var game = Game.at_the_gun()
   game.hold_beat(3, 700ms)
-  _ = game.press("aa")
-  expect game.player().legs.beat > 450 and game.pacer() is not none
+  expect game.player().legs.beat > 450 and game.beat() == 290 and game.advice() == "tap faster"
+  expect game.advice("aa") == "tap faster" and game.pacer() is not none
+
+  game.hold_beat(1, 700ms)
+  expect game.call("ss") == "Call 20 LEFT Can't make 20 cleanly"
   expect game.advice() == "too slow to clear it"
 }
 
