@@ -1,8 +1,9 @@
+import arrays
 import extra/tui { Color }
 import ./hurdling { Clearance }
 import ./lap { Lap }
 import ./legs { Effort }
-import ./plan { starting_plan }
+import ./plan { Plan, starting_plan }
 import ./race { Race }
 import ./screen_checks { Rhythm, blank_stage, cells_in, in_seconds, verdict_color, words_in }
 import ./steady_beat { beat_for }
@@ -47,9 +48,9 @@ test "at any steady rhythm, doing what the advice says has the effect that it's 
 }
 
 // The panel at the moment that the runner's foot lands.
-fn panel_for(player: Runner, to_beat: Lap? = none) -> Frame {
+fn panel_for(player: Runner, to_beat: Lap? = none, calls: Plan = starting_plan) -> Frame {
   var frame = blank_stage()
-  heat = Heat { race: Race { player, rivals: [] }, calls: starting_plan, gun: 0, to_beat }
+  heat = Heat { race: Race { player, rivals: [] }, calls, gun: 0, to_beat }
   draw(edit frame, heat, player.footfall_time)
   frame
 }
@@ -115,7 +116,7 @@ test "at every step, the forecast is worded with its hurdle, count, leg and advi
     beat = beat_for(player, starting_plan.counts[player.splits.size])
     cadence = player.legs.beat
     (hint, color): (Str, Color) = match beat {
-      some(gap) if player.footfall.at > 0 and cadence <= 450 => match cadence - gap {
+      some(gap) if player.footfall.at > 0 => match cadence - gap {
         -5..=5 => ("hold it", green)
         6..=999 => ("tap faster", amber)
         else => ("tap slower", amber)
@@ -263,5 +264,33 @@ test "the promise is true after any mix of efforts and beats" (spells: List<Spel
     }
 
     expect_true_promise(player)
+  }
+}
+
+// Out of the blocks, the advice has to agree with whatever beat is on the screen.
+fn expect_advice_follows_beat(player: Runner, calls: Plan) {
+  frame = panel_for(player, calls: calls)
+  shown = words_in(frame, 3).cut('(').1 else return
+  beat = shown.cut(' ').0.to_int() else panic("a beat is a number")
+  lag = player.legs.beat - beat
+  due = if lag > 5 { "tap faster" } else if lag < -5 { "tap slower" } else { "hold it" }
+  line = words_in(frame, 19)
+  expect line.ends_with("leads {due}") or line.ends_with("(weaker) {due}")
+}
+
+test "at any cadence, and for any call, the advice follows the beat that's shown" (gap: AnyGap) {
+  set_time_limit(120s)
+  var player = Runner.new()
+  player.set_effort(each(Effort.all))
+
+  // These cadences come both before the first hurdle and after it.
+  for (taps, wait) in [(3, gap), (3, 700), (18, 260), (3, gap), (3, 700)] {
+    for _ in 0..taps {
+      _ = player.tap(player.footfall.foot.other(), player.footfall_time + wait)
+      for extra in 0..4 {
+        calls = Plan { ..starting_plan, counts: arrays.map(starting_plan.counts, n => n + extra) }
+        expect_advice_follows_beat(player, calls)
+      }
+    }
   }
 }
