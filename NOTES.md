@@ -37,8 +37,8 @@
 - Of the steady beats that make the call, the one that's given is a multiple of 5 ms if any is, then is of 300 ms or less if any is, then takes off nearest the ideal spot, then is nearest the present cadence, and then is the quicker. It follows each footfall and each change of effort or call, and not the clock, so a late tap leaves the pacer full.
 - A beat that's given with three or fewer strides to go (the call less those taken) is settled, and stays until the landing over the hurdle. It's worked out afresh only on a change of effort or call, or at a footfall from which holding it would no longer take off cleanly after exactly the call. The new beat is then settled in its turn. With no beat, one is looked for at each footfall, and the first stays.
 - A key that changes nothing leaves the beat alone: K at hard, D at easy, A or S at the call's limit, or a tap that's refused.
-- The advice is "hold it" when the cadence is within 5 ms of that beat, and otherwise "tap faster" or "tap slower". In the blocks, with a cadence over 0.45 s or with no beat, it steers by the forecast instead.
-- Advice that steers by the forecast says "gathering speed" only while the present cadence would gain some. A runner whose cadence is over 0.45 s gets no steering, and is told that they're too slow or losing speed.
+- The advice is "hold it" when the cadence is within 5 ms of that beat, and otherwise "tap faster" or "tap slower", however slow the runner is. In the blocks, or with no beat, it steers by the forecast instead.
+- Advice that steers by the forecast says "gathering speed" only while the present cadence would gain some. With no beat, a runner whose cadence is over 0.45 s gets no steering, and is told that they're too slow or losing speed.
 - The call can be changed from "On your marks", and even to a count that's already been passed. After hurdle 10 there's no call or pacer. Neither a call nor a change of effort in a race changes the plan.
 - The results show the plan's own counts, even if the call was changed in the blocks.
 - The legs of the coming hurdles follow from the last real lead, then the call, and then the plan.

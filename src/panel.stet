@@ -174,7 +174,7 @@ fn outlook(player: Runner, beat: Gap?) -> List<Run> {
       foot_color(takeoff.lead),
     ),
     span("  "),
-    if beat is some(gap) and player.footfall != blocks and not player.legs.is_stopping() {
+    if beat is some(gap) and player.footfall != blocks {
       pace_advice(player.legs.beat, gap)
     } else {
       bold(advice(takeoff, player.legs), clearance_color(takeoff.clearance()))
