@@ -1,4 +1,3 @@
-import arrays
 import extra/tui { Color }
 import ./hurdling { Clearance }
 import ./lap { Lap }
@@ -287,9 +286,10 @@ test "at any cadence, and for any call, the advice follows the beat that's shown
   for (taps, wait) in [(3, gap), (3, 700), (18, 260), (3, gap), (3, 700)] {
     for _ in 0..taps {
       _ = player.tap(player.footfall.foot.other(), player.footfall_time + wait)
-      for extra in 0..4 {
-        calls = Plan { ..starting_plan, counts: arrays.map(starting_plan.counts, n => n + extra) }
+      var calls = starting_plan
+      for _ in 0..4 {
         expect_advice_follows_beat(player, calls)
+        calls.change_count(player.splits.size, 1)
       }
     }
   }
