@@ -1,8 +1,5 @@
 # Notes
 
-## Open questions about the spec
-- If an unreadable plan.json is moved away, found to be gone, and then put back repaired, should a later edit still overwrite it? I took the stand-in to end once the file has gone, so the last save wins.
-
 ## Rules that must always hold
 1. My feet strictly alternate. An odd number of strides between hurdles keeps my leading leg, and an even number swaps it.
 2. The marks don't lie. They're laid out at my present stride, and my next foot lands on the first of them.
@@ -59,5 +56,5 @@
 - A relative XDG_STATE_HOME is ignored, as an empty one is, for both reading and saving. A best that's already in such a folder is left there.
 - A plan that's unreadable or outside the limits is treated as an unreadable best is, in all of the above, and the starting plan stands in. Each file has its own warning.
 - While the starting plan stands in, the file is looked at again on opening the plan, leaving it, starting a race and quitting. If it can be read, it replaces the stand-in and any edits to that, and the warning goes. If it still can't, the warning stays.
-- If that file has gone, the warning goes, and the plan with its edits is no longer a stand-in. It's saved at the usual times, and the last save wins.
+- Once that file is found to be gone, the warning goes, and the plan with its edits is no longer a stand-in. It's saved at the usual times, and the last save wins, even over a plan that has been put back since.
 - Otherwise the plan is read only as the game starts. It's saved on leaving its screen or quitting, if it differs from the one that this window last read or saved, so a window with no change never undoes another's save. A save that fails is tried again at each of those times.
