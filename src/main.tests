@@ -865,3 +865,156 @@ test "the best follows the rules when its file changes, and then again, after a 
   (second, third) = (each(Saved.all), each(Saved.nothing, :junk))
   expect_best_rules(each(Saved.all), [lap, :put(second), :start, :put(third), :run(:quick)])
 }
+
+// Runs the game, with `meanwhile` beside it, and returns its exit code.
+fn play(meanwhile: concurrent fn()) -> u8 {
+  sim.set_max_delay(0ms)  // A task that's resumed late would move a key by a few milliseconds.
+  tasks.all(() => main(), () => meanwhile()).0
+}
+
+fn wait(time: Duration) { _ = tasks.sleep(time) }
+
+// Waits, and returns what's on the terminal.
+fn screen_after(time: Duration, columns: Size = 80, rows: Size = 24) -> Text {
+  wait(time)
+  var pane = tui.Pane.new(columns, rows, 0)
+  _ = pane.push(copy Stdout.out)
+  pane.frame(0).text()
+}
+
+// The first is typed a second after `start`.
+fn type_each_second(keys: [Str], start: Duration = 0s) {
+  for index, typed in keys { Stdin.after(start + 1s * (index + 1), typed) }
+}
+
+fn put_plan(text: Str) { Fs.files[plan_path] = copy text.bytes }
+
+const hard_plan_text = `{ "counts": [20, 13, 13, 13, 13, 14, 14, 15, 15, 16], "effort": "hard" }`
+
+// Starts the game with a mistyped plan. `meanwhile` begins half a second in.
+fn play_with_stand_in(meanwhile: concurrent fn()) -> u8 {
+  put_plan(hard_plan_text.replace("16", "21"))
+  play(() => {
+    expect screen_after(500ms).contains("Can't read your plan")
+    meanwhile()
+  })
+}
+
+test "a repaired plan is raced at its own effort, and is left byte for byte as it was written" {
+  run_as_written()
+  type_each_second([" ", "q"])
+  code = play_with_stand_in(() => {
+    put_plan(hard_plan_text)
+    screen = screen_after(1s)
+    expect shows(screen, "20L 13L 13L 13L 13L 14R 14L 15L 15L 16R") and screen.contains("HARD")
+    expect screen.contains("(240 ms)") and screen.contains("Good for 18 strides")
+  })
+
+  expect code == 0 and Fs.files[plan_path] == hard_plan_text
+}
+
+test "a stand-in ends once its file is found to be gone, and then the last save wins" {
+  run_as_written()
+  type_each_second(["p", "\x1b", "p\x1b[C\x1b", "q"])
+  edited = `{"counts":[21,13,13,13,13,13,14,14,15,15],"effort":"steady"}`
+  code = play_with_stand_in(() => {
+    io.remove(plan_path) catch e { panic("{e}") }
+    screen = screen_after(1s)
+    expect screen.contains("< 20 >") and not screen.contains("plan.json")
+
+    put_plan(hard_plan_text)
+    expect screen_after(1s).contains("P to plan") and Fs.files[plan_path] == hard_plan_text
+    wait(1s)
+    expect Fs.files[plan_path] == edited
+  })
+
+  expect code == 0 and Fs.files[plan_path] == edited
+}
+
+test "a plan that's damaged in a new way keeps its first warning until a save is tried" {
+  run_as_written()
+  type_each_second(["p", "\x1b[C\x1b", "q"])
+  code = play_with_stand_in(() => {
+    put_plan("junk")
+    opened = screen_after(1s)
+    expect opened.contains("< 20 >") and shows(opened, "its counts must be 18 to 26")
+
+    closed = screen_after(1s)
+    expect closed.contains("Your plan isn't saved") and shows(closed, "must be JSON")
+  })
+
+  expect code == 1 and Fs.files[plan_path] == "junk"
+}
+
+test "a best that's deleted during a race is still the one to beat, until the next race" {
+  set_time_limit(120s)
+  run_as_written()
+  best_file.save(lap_at(260))
+  type_a_lap_at(300)
+  type_each_second([" ", "q"], start: gun + 55s)
+  code = play(() => {
+    wait(gun + 500ms)
+    delete_best()
+    results = screen_after(55s)
+    expect results.contains("in 51.23") and results.contains("Against your best: +1.12")
+    expect not Fs.files.has(best_path)
+
+    next_race = screen_after(1s)
+    expect next_race.contains("On your marks") and not next_race.contains("Best")
+  })
+
+  expect code == 0 and not Fs.files.has(best_path)
+}
+
+test "a faster lap that's saved during a race doesn't count in that race, and stays on file" {
+  set_time_limit(120s)
+  run_as_written()
+  type_a_lap_at(300)
+  type_each_second(["\x1b", "q"], start: gun + 55s)
+  code = play(() => {
+    wait(gun + 500ms)
+    best_file.save(lap_at(260)) catch e { panic("{e}") }
+    results = screen_after(55s)
+    expect results.contains("in 51.23") and results.contains("A new personal best!")
+    expect screen_after(1s).contains("Personal best 51.23")
+  })
+
+  expect code == 0 and best_file.load()?.time == 5011
+}
+
+fn resize_at(time: Duration, columns: Int, rows: Int) {
+  Terminal.after(time, columns, rows)
+  Signals.after(time, :winch)
+}
+
+test "the race goes on while the window is too small, and is centered in a large one" {
+  run_as_written()
+  Stdin.after(1s, " ")
+  resize_at(gun, 40, 10)
+  resize_at(gun + 5s, 100, 30)
+  Stdin.after(gun + 6s, "q")
+  _ = play(() => {
+    expect screen_after(gun + 1s, 40, 10).contains("Enlarge to 80 x 24")
+
+    // The game's name is one column into its first row.
+    screen = screen_after(4s + 5ms, 100, 30)
+    top = screen.lines()[3]
+    expect top.starts_with(" ".repeat(10 + 1) + "THIRTEEN") and top.ends_with("4th      5.00")
+    expect screen.contains("GO!")
+  })
+}
+
+test "Alt with a running key gives up the race" {
+  run_as_written()
+  Stdin.after(1s, " ")
+  for index, time in tap_times(_ => 260).first_items(8) {
+    Stdin.after(gun + time, key_for_tap(index))
+  }
+
+  Stdin.after(gun + 9 * 260ms, "\x1bf")
+  Stdin.after(gun + 4s, "q")
+  _ = play(() => {
+    expect screen_after(gun + 8 * 260ms + 100ms).contains("Next 1/10")
+    expect screen_after(260ms).contains("B  E  T  W  E  E  N")
+  })
+}
