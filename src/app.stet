@@ -1,8 +1,9 @@
-// Which screen is showing, and what the player can do there. There are no ports here, so the
-// caller gives the time, as `now`, in milliseconds on any steady clock.
+// Which screen is showing, and what the player can do there. The caller gives the time, as `now`,
+// in milliseconds on any steady clock.
 import random
+import ./best_file { KeptBest }
 import ./course { Foot }
-import ./lap { Lap, personal_best }
+import ./lap { Lap }
 import ./legs { Effort }
 import ./plan { Hurdle, Plan, Step }
 import ./race { Placing, Race }
@@ -113,41 +114,33 @@ pub type Screen =
   | racing(Heat)
   | results(field: List<Placing>, to_beat: Lap?)
 
-// What a look at the best's file found.
-pub type SavedBest = lap(Lap) | missing | unreadable
-
-// A best that the player has run is waiting to be saved until this is `done`.
-pub type Saving = done | due | failed
-
 pub type App {
   pub readonly screen: Screen = :title,
-  pub readonly best: Lap?,
-  pub readonly best_saving: Saving = :done,
+  pub readonly best: KeptBest,
   pub readonly plan: Plan,
   // The plan only stands in for the player's own, which couldn't be read.
   pub readonly has_stand_in: Bool,
   // The plan that was last read or saved, or none if the last save failed.
   pub kept_plan: Plan?,
-  // Trouble with each saved file, which is shown between races.
-  pub best_warning: Text = "",
+  // Trouble with the plan's file, which is shown between races.
   pub plan_warning: Text = "",
   rng: random.Rng,
 }
   // A best is never lost, and only a faster lap replaces it. `start_race` has the one exception.
   claim every method except [start_race] {
-    if old @best is some(earlier) {
-      @best is some(best) and (best == earlier or best.time < earlier.time)
+    if old @best.lap is some(earlier) {
+      @best.lap is some(best) and (best == earlier or best.time < earlier.time)
     }
   }
   // Only a tap or the file can change it, so giving up can't.
-  claim every method except [tap, start_race] { @best == old @best }
-  claim every method except [tap, start_race, note_best_save] { @best_saving == old @best_saving }
+  claim every method except [tap, start_race] { @best.lap == old @best.lap }
+  claim every method except [tap, start_race, save_best] { @best.saving == old @best.saving }
   // The plan is edited only on its own screen, so it's the same from the gun to the results.
   claim every method except [end_stand_in] {
     @plan == old @plan or (old @screen is :planning(_) and @screen is :planning(_))
   }
 
-pub fn App.new(seed: Int, best: Lap?, planned: Plan, has_stand_in: Bool = false) -> App {
+pub fn App.new(seed: Int, take best: KeptBest, planned: Plan, has_stand_in: Bool = false) -> App {
   App { best, plan: planned, has_stand_in, kept_plan: planned, rng: random.new(seed) }
 }
 
@@ -175,53 +168,24 @@ pub fn App.end_stand_in(edit self, saved: Plan?) {
   @plan_warning.clear()
 }
 
-// `saved` is what's on file now. Another copy of the game may have run a lap, or the player may
-// have deleted it.
-pub fn App.start_race(edit self, now: Int, saved: SavedBest) {
-  // The race is run against the faster of that lap and this game's own best.
-  claim if saved is :lap(other) {
-    @best is some(best)
-      and best.time <= other.time
-      and (best == old @best or best == other)
-      and if old @best is some(earlier) { best == earlier or best.time < earlier.time }
-  }
-
-  // Only deleting the file forgets a best, and never one that's waiting to be saved.
-  claim if saved is :unreadable { @best == old @best }
-  claim if saved is :missing {
-    if old @best_saving is :done {
-      @best is none
-    } else {
-      @best == old @best and @best_saving is :due
-    }
-  }
-
-  // A best stops waiting only if it's been beaten, and a lap from the file never starts to.
-  claim (@best_saving is :done) == (old @best_saving is :done or @best != old @best)
-
-  claim @screen is :racing(heat) and heat.to_beat == @best and heat.race.player.lap is none
+pub fn App.start_race(edit self, now: Int) {
+  // The race is run against this game's own best, or what's on file now.
+  claim last best_file.look returned found and @best.follows(old @best, found)
+  claim @screen is :racing(heat) and heat.to_beat == @best.lap and heat.race.player.lap is none
   claim @screen is :racing(heat)
     and heat.race.player.legs.effort == @plan.effort
     and heat.calls == @plan
 
-  match saved {
-    :lap(other) => if personal_best(@best, other) != @best {
-      (@best, @best_saving) = (other, :done)
-      @best_warning.clear()
-    }
-    :missing => {
-      if @best_saving is :done { @best = none } else { @best_saving = :due }
-      @best_warning.clear()
-    }
-    :unreadable => {}
-  }
+  @best.recheck()
+  @best.save_if_due()
 
   var contest = Race.new(edit @rng)
   contest.player.set_effort(@plan.effort)
-  @screen = :racing(Heat { race: contest, calls: @plan, gun: now + wait_for_gun, to_beat: @best })
+  @screen =
+    :racing(Heat { race: contest, calls: @plan, gun: now + wait_for_gun, to_beat: @best.lap })
 }
 
-pub fn App.note_best_save(edit self, outcome: Saving) { @best_saving = outcome }
+pub fn App.save_best(edit self) { @best.save_if_due() }
 
 pub fn App.show_title(edit self) { @screen = :title }
 
@@ -262,13 +226,13 @@ spec fn tapped(athlete: Runner, foot: Foot, time: Size) -> Runner {
 // A tap before the gun is ignored.
 pub fn App.tap(edit self, foot: Foot, now: Int) {
   // A new best is the lap that the player has finished, and a faster lap always becomes the best.
-  claim @best == old @best
-    or (@screen is :racing(after) and @best is not none and @best == after.race.player.lap)
+  claim @best.lap == old @best.lap
+    or (@screen is :racing(after) and @best.lap is not none and @best.lap == after.race.player.lap)
   claim if @screen is :racing(after) and now >= after.gun and after.race.player.lap is some(own) {
-    @best is some(best) and best.time <= own.time
+    @best.lap is some(best) and best.time <= own.time
   }
 
-  claim @best_saving == if @best == old @best { old @best_saving } else { :due }
+  claim @best.saving == if @best.lap == old @best.lap { old @best.saving } else { :due }
 
   // The runner's step depends on the tap alone, and the calls stay as they were.
   claim if old @screen is :racing(before) and now >= before.gun {
@@ -279,9 +243,7 @@ pub fn App.tap(edit self, foot: Foot, now: Int) {
 
   if edit @screen is :racing(heat) and now >= heat.gun {
     heat.tap(foot, now - heat.gun)
-    if heat.race.player.lap is some(finished) and personal_best(@best, finished) != @best {
-      (@best, @best_saving) = (finished, :due)
-    }
+    if heat.race.player.lap is some(finished) { @best.record(finished) }
   }
 }
 

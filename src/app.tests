@@ -1,10 +1,21 @@
+import system { FakeDisk, FakeEnv, FakeLog }
 import ./plan { starting_plan }
 import ./steady_beat { beat_for }
 
+with Env = FakeEnv { vars: Map.of_pairs([("HOME", "/home/ann")]), arguments: [] },
+  Fs, Disk, FileInfo, FileControl = FakeDisk.new(),
+  Log = FakeLog.new()
+
+// For the tests of how a warning is drawn.
+pub fn set_best_warning(edit game: App, warning: Str) {
+  game.best = best_file.with_warning(game.best, warning)
+}
+
 // A race whose gun is at time 0.
 fn at_the_gun(effort: Effort) -> App {
-  var game = App.new(1, none, Plan { ..starting_plan, effort })
-  game.start_race(-wait_for_gun, :missing)
+  run_as_written()
+  var game = App.new(1, KeptBest.open(), Plan { ..starting_plan, effort })
+  game.start_race(-wait_for_gun)
   game
 }
 

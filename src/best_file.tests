@@ -11,6 +11,9 @@ with Env = FakeEnv { vars: Map.of_pairs([("XDG_STATE_HOME", "/state")]), argumen
   Fs, Disk, FileInfo, FileControl = FakeDisk.new(),
   Log = FakeLog.new()
 
+// For the tests of how a warning is drawn.
+pub fn with_warning(best: KeptBest, warning: Str) -> KeptBest { KeptBest { ..best, warning } }
+
 fn lap_in(time: Size) -> Lap {
   splits = List.filled_by(10, i => Split {
     time: 400 * (i + 1) + 100,

@@ -7,9 +7,8 @@ import screen_io { ScreenIo }
 import terminal
 import unix { Process }
 import extra/term_ui as ui
-import ./app { App, SavedBest }
-import ./best_file
-import ./lap { Lap }
+import ./app { App }
+import ./best_file { KeptBest }
 import ./plan { Plan, starting_plan }
 import ./plan_file
 import ./view
@@ -23,16 +22,10 @@ const time_to_stop = 5s
 // Without Alt, an Esc in the middle of a run of taps is still an Esc.
 const screen_options = ui.Options { uses_mouse: false, uses_alt: false }
 
-const save_delay = 100ms
-
-// The game can still be played if the saved best or plan can't be read.
+// The game can still be played if the saved plan can't be read.
 fn load() -> App {
-  var best_warning = "", plan_warning = ""
-  best: Lap? = best_file.load() catch e {
-    best_warning = "Can't read your best: {e}"
-    none
-  }
-
+  best = KeptBest.open()
+  var plan_warning = ""
   saved_plan: Plan? = plan_file.load() catch e {
     plan_warning = "Can't read your plan: {e}"
     none
@@ -40,32 +33,8 @@ fn load() -> App {
 
   has_stand_in = not plan_warning.is_empty()
   var game = App.new(Random.below(1 << 62), best, saved_plan else starting_plan, has_stand_in)
-  (game.best_warning, game.plan_warning) = (best_warning, plan_warning)
+  game.plan_warning = plan_warning
   game
-}
-
-// If the file can't be read now, the race goes ahead. Saving a new best will report the trouble.
-fn saved_best() -> SavedBest {
-  saved = best_file.load() catch _ { return :unreadable }
-  if saved is some(best) { :lap(best) } else { :missing }
-}
-
-fn save_best(edit game: App) {
-  best = game.best else return
-  best_file.save(best) catch e {
-    game.note_best_save(:failed)
-    fail e
-  }
-
-  game.note_best_save(:done)
-  game.best_warning.clear()
-}
-
-// A save that fails is tried again if a race starts with no file, and when the program ends.
-fn autosave(edit game: App, is_starting_race: Bool) {
-  if game.best_saving is :due and (is_starting_race or ui.every("save", save_delay)) {
-    save_best(edit game) catch e { game.best_warning = "Your best isn't saved: {e}" }
-  }
 }
 
 // Fails if there's a stand-in, and the player's own plan still can't be read.
@@ -94,26 +63,22 @@ fn save_changed_plan(edit game: App) {
 fn now_in_ms() -> Int { Process.read_clock(:since_boot) / 1_000_000 }
 
 fn show_and_save(edit game: App) {
-  (was_planning, was_racing) = (game.screen is :planning(_), game.screen is :racing(_))
-  view.show(edit game, now_in_ms(), saved_best, (edit shown) => {
+  was_planning = game.screen is :planning(_)
+  view.show(edit game, now_in_ms(), (edit shown) => {
     recheck_plan(edit shown) catch _ {}  // Its warning is already showing.
   })
 
   if was_planning and game.screen is not :planning(_) {
     save_changed_plan(edit game) catch e { game.plan_warning = "Your plan isn't saved: {e}" }
   }
-
-  autosave(edit game, is_starting_race: not was_racing and game.screen is :racing(_))
 }
 
 // Tries both files, whatever happens to the first, and returns false if either isn't saved.
 fn save_at_exit(edit game: App) -> Bool {
-  var is_saved = true
-  if game.best_saving is not :done {
-    save_best(edit game) catch e {
-      _ = io.report(1, "thirteen-strides: your best isn't saved: {e}")
-      is_saved = false
-    }
+  var best = copy game.best, is_saved = true
+  best.save_if_waiting() catch e {
+    _ = io.report(1, "thirteen-strides: your best isn't saved: {e}")
+    is_saved = false
   }
 
   save_changed_plan(edit game) catch e {

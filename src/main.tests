@@ -7,6 +7,7 @@ import system { FakeDisk, FakeEnv, FakeLog, FakeStdin, FakeStdout }
 import tasks
 import unix { FakeProcess, FakeTerminal, InputMode, Stream }
 import extra/tui
+import ./lap { Lap }
 import ./runner { Runner }
 import ./screen_checks { Rhythm, in_seconds }
 
@@ -74,7 +75,7 @@ test "a best is saved as soon as it's run, and is there the next time" {
 
   Stdin.after(1s, "q")
   expect main() == 0 and Stdout.out.contains("51.65\x1b")
-  expect load().best?.time == 5165
+  expect load().best.lap?.time == 5165
 }
 
 test "a best is saved even if the player quits on the line" {
@@ -104,7 +105,7 @@ test "a saved best of 0.00 s gets a warning, and isn't shown as the time to beat
   Stdin.after(1s, "q")
   expect main() == 0 and not Stdout.out.contains("Personal best")
   expect Stdout.out.contains("Can't read your best: ")
-  expect load().best_warning == "Can't read your best: \"{best_path}\": nobody could run its lap"
+  expect load().best.warning == "Can't read your best: \"{best_path}\": nobody could run its lap"
 }
 
 test "the game starts with a warning if the saved best is damaged" {
@@ -253,7 +254,7 @@ test "whatever can't be read, each warning has its whole path and why, and it's 
   put_in_place(obstacle)
   before = disk_state()
   trouble = "\"{best_path}\": {obstacle.reason}"
-  expect load().best_warning.starts_with("Can't read your best: {trouble}")
+  expect load().best.warning.starts_with("Can't read your best: {trouble}")
 
   var refusal = ""
   best_file.save(Rhythm.brisk.lap()) catch e { refusal = "{e}" }
@@ -292,7 +293,7 @@ test "with a relative XDG_STATE_HOME, a new best is saved under the home folder"
   type_a_lap()
   Stdin.after(55500ms, "q")
   expect main() == 0 and Fs.files.keys() == [best_path] and not io.exists("state")
-  expect load().best?.time == 5165
+  expect load().best.lap?.time == 5165
 }
 
 // Opens the plan, and makes it 18 to the first hurdle at a hard effort.
@@ -354,7 +355,7 @@ test "a plan that can't be read gets a warning, is left untouched, and fails onl
   put_in_place(obstacle, plan_path)
   before = disk_state()
   trouble = "\"{plan_path}\": {obstacle.reason}"
-  expect load().plan == starting_plan and load().best_warning == ""
+  expect load().plan == starting_plan and load().best.warning == ""
   expect load().plan_warning.starts_with("Can't read your plan: {trouble}")
 
   (keys, is_edited) = each(("p", false), (edit_plan, true), (edit_plan + " ", true))
@@ -396,7 +397,7 @@ test "whichever file can't be read, the other is saved, and each failure is repo
   }
 
   expect load().plan.counts[0] == if is_plan_bad { 20 } else { 22 }
-  expect load().best?.time == if is_best_bad { none } else { 5165 }
+  expect load().best.lap?.time == if is_best_bad { none } else { 5165 }
 }
 
 test "a save that failed is tried again on quitting" {
@@ -844,8 +845,8 @@ fn expect_best_rules(first: Saved, moves: [BestMove]) {
       if model.is_due { model.save() }
     }
 
-    expect window.state.best?.time == model.best and model.is_on_disk()
-    expect window.state.best_warning.is_empty() != model.is_warned
+    expect window.state.best.lap?.time == model.best and model.is_on_disk()
+    expect window.state.best.warning.is_empty() != model.is_warned
   }
 
   if model.is_waiting { model.save() }

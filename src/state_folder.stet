@@ -7,6 +7,9 @@ import settings
 // How long to wait for another copy of the game that's saving.
 const lock_wait = 2s
 
+// Whatever a file is to keep is waiting to be saved until this is `done`.
+pub type Saving = done | due | failed
+
 pub type Damage = malformed(json.Error) | impossible_lap | broken_link
 
 // Like an io.Error, this has the file's whole path, so that the player can tell what to delete.

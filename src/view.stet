@@ -1,7 +1,7 @@
 // What each key does, and which screen is drawn.
 import extra/term_ui as ui
 import extra/tui { Frame, Key }
-import ./app { App, SavedBest, Screen }
+import ./app { App, Screen }
 import ./paint {
   badge, centered, fill_row, gray, green, night, red, span, stage_columns, stage_rows, write,
 }
@@ -12,12 +12,12 @@ import ./title
 import ./track
 
 const frame_time = 25ms
+const save_delay = 100ms
 const usual_keys_row = 21
 
 // This runs again after every key or timer, so it changes the state only inside a handler.
-// `now` is in milliseconds. `saved_best` is called as each race starts, and `recheck_plan` before
-// that and before the plan is opened.
-pub fn show(edit game: App, now: Int, saved_best: fn() -> SavedBest, recheck_plan: fn(edit App)) {
+// `now` is in milliseconds. `recheck_plan` is called before a race starts or the plan is opened.
+pub fn show(edit game: App, now: Int, recheck_plan: fn(edit App)) {
   if game.screen is :racing(_) {
     if is_pressed('f', :left) { game.tap(:left, now) }
     if is_pressed('j', :right) { game.tap(:right, now) }
@@ -29,7 +29,7 @@ pub fn show(edit game: App, now: Int, saved_best: fn() -> SavedBest, recheck_pla
     redraw_when_tap_is_due(game, now)
   } else if is_pressed(' ', :enter) {
     recheck_plan(edit game)
-    game.start_race(now, saved_best())
+    game.start_race(now)
   } else if game.screen is :planning(_) {
     if ui.is_pressed(:up) { game.choose_hurdle(-1) }
     if ui.is_pressed(:down) { game.choose_hurdle(1) }
@@ -44,6 +44,7 @@ pub fn show(edit game: App, now: Int, saved_best: fn() -> SavedBest, recheck_pla
 
   if ui.is_pressed(:escape) { game.show_title() }
   if is_letter_pressed('q') { ui.quit() }
+  if game.best.saving is :due and ui.every("save", save_delay) { game.save_best() }
   ui.canvas((edit frame) => draw(edit frame, game, now))
 }
 
@@ -74,7 +75,7 @@ fn draw(edit frame: Frame, game: App, now: Int) {
   var stage = Frame.new((stage_columns, stage_rows))
   for row in 0..stage_rows { fill_row(edit stage, row, night) }
   match game.screen {
-    :title => title.draw(edit stage, game.best)
+    :title => title.draw(edit stage, game.best.lap)
     :planning(chosen) => planner.draw(edit stage, game.plan, chosen)
     :results(field, to_beat) => results.draw(edit stage, field, to_beat, game.plan)
     :racing(heat) => {
@@ -84,7 +85,7 @@ fn draw(edit frame: Frame, game: App, now: Int) {
   }
 
   if keys_on(game.screen) is some(keys) {
-    draw_footer(edit stage, keys, [game.best_warning, game.plan_warning])
+    draw_footer(edit stage, keys, [game.best.warning, game.plan_warning])
   }
 
   for row in 0..frame.rows { fill_row(edit frame, row, night) }

@@ -1,4 +1,7 @@
 // A Session runs the view with no terminal.
+import system { FakeDisk, FakeEnv, FakeLog }
+import ./app { set_best_warning }
+import ./best_file { KeptBest }
 import ./lap { Lap }
 import ./legs { Effort }
 import ./plan { Plan, starting_plan }
@@ -6,10 +9,19 @@ import ./runner { Runner }
 import ./screen_checks { in_seconds }
 import ./steady_beat { beat_for }
 
+with Env = FakeEnv { vars: Map.of_pairs([("HOME", "/home/ann")]), arguments: [] },
+  Fs, Disk, FileInfo, FileControl = FakeDisk.new(),
+  Log = FakeLog.new()
+
 type Game { state: App, session: ui.Session }
 
 fn Game.new(size: (Int, Int) = (80, 24)) -> Game {
-  var game = Game { state: App.new(1, none, starting_plan), session: ui.Session.new(size) }
+  run_as_written()
+  var game = Game {
+    state: App.new(1, KeptBest.open(), starting_plan),
+    session: ui.Session.new(size),
+  }
+
   _ = game.screen()
   game
 }
@@ -18,7 +30,7 @@ fn Game.screen(edit self) -> Text {
   edit state = @state
   @session
     .render((edit provider) => with ui.View = edit provider {
-      show(edit state, ui.elapsed().ms(), () => :unreadable, (edit _game) => {})
+      show(edit state, ui.elapsed().ms(), (edit _game) => {})
     })
     .text()
 }
@@ -196,12 +208,12 @@ test "only a faster lap becomes the personal best" {
 
   slower = game.race_again(400ms)
   expect slower.contains("Against your best: +") and slower.lines()[4].contains("Your best")
-  expect slower.lines()[17].ends_with("51.65") and game.state.best?.time == 5165
+  expect slower.lines()[17].ends_with("51.65") and game.state.best.lap?.time == 5165
 
   faster = game.race_again(262ms)
   expect faster.contains("A new personal best! -") and faster.lines()[4].contains("Old best")
   expect faster.lines()[17].ends_with("51.65")
-    and game.state.best is some(best)
+    and game.state.best.lap is some(best)
     and best.time < 5165
 }
 
@@ -238,7 +250,8 @@ test "a player who does just what the screen says gets the counts and legs that 
   }
 
   expect screen.lines()[1].words().list().join(" ") == forecasts.join(" ")
-  expect game.state.best?.time is some(time) and screen.contains("Finished in {in_seconds(time)}")
+  expect game.state.best.lap?.time is some(time)
+    and screen.contains("Finished in {in_seconds(time)}")
 }
 
 type Move = run(steps: Steps, gap_ms: u8) | key(Pressed) | wait(u16) | resize(u8, u8)
@@ -299,7 +312,7 @@ test "a beginner who taps too slowly to clear a hurdle is told so" {
 test "the advice to add a stride is shown whole when the weaker leg leads" {
   var game = Game.at_the_gun(), line = ""
   while not (line.contains("RIGHT leads") and line.contains("quicken")) {
-    expect game.state.best is none
+    expect game.state.best.lap is none
     line = game.run(2, 320ms).lines()[19]
   }
 
@@ -308,8 +321,10 @@ test "the advice to add a stride is shown whole when the weaker leg leads" {
 
 test "a warning is shown with its reason" {
   var game = Game.new()
-  game.state.best_warning =
-    `Your best isn't saved: "/home/ann/.local/state/thirteen-strides/best.json": the disk is full`
+  set_best_warning(
+    edit game.state,
+    `Your best isn't saved: "/home/ann/.local/state/thirteen-strides/best.json": the disk is full`,
+  )
   expect game.screen().contains("is full")
 }
 
@@ -317,10 +332,12 @@ test "a warning of any length is shown whole, and leaves the keys in view" {
   var game = Game.new()
   if each(false, true) { _ = game.race_again(270ms) }
   for depth in 0..30 {
-    game.state.best_warning =
-      `Can't read your best: "` + "/folder".repeat(depth) + `": access is denied`
+    set_best_warning(
+      edit game.state,
+      `Can't read your best: "` + "/folder".repeat(depth) + `": access is denied`,
+    )
     screen = game.screen()
-    expect screen.words().list().join("").ends_with(game.state.best_warning.replace(" ", ""))
+    expect screen.words().list().join("").ends_with(game.state.best.warning.replace(" ", ""))
     expect screen.contains("Q to quit")
   }
 }
@@ -330,10 +347,13 @@ test "both warnings fit below each screen, without covering any of it" {
   _ = game.race_again(270ms)
   before = game.press(each("", "p", "\x1b"))
   folder = "/home/ann/.local/state/thirteen-strides"
-  game.state.best_warning = "Your best isn't saved: \"{folder}/best.json\": the disk is full"
+  set_best_warning(
+    edit game.state,
+    "Your best isn't saved: \"{folder}/best.json\": the disk is full",
+  )
   game.state.plan_warning = "Your plan isn't saved: \"{folder}/plan.json\": the disk is full"
   expect game.screen().words().list().join(" ")
-    == [before.words().list().join(" "), game.state.best_warning, game.state.plan_warning].join(" ")
+    == [before.words().list().join(" "), game.state.best.warning, game.state.plan_warning].join(" ")
 }
 
 fn Game.player(self) -> Runner {
@@ -618,7 +638,7 @@ test "the rehearsal follows each edit, and is never a personal best" {
   expect row_of(game.screen(), 14) == "Finish 47.20"
   expect row_of(game.press("k"), 14) == "Finish 47.63"
   expect rehearsal_on(game.press("dd")).ends_with("Breaks down at hurdle 6")
-  expect game.state.best is none and not game.press("\x1b").contains("Personal best")
+  expect game.state.best.lap is none and not game.press("\x1b").contains("Personal best")
 }
 
 test "a rehearsal that breaks down has the splits before that, and the plan can still be raced" {
