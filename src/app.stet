@@ -6,6 +6,7 @@ import ./course { Foot }
 import ./lap { Lap }
 import ./legs { Effort }
 import ./plan { Hurdle, Plan, Step }
+import ./plan_file { KeptPlan }
 import ./race { Placing, Race }
 import ./runner { Runner }
 import ./steady_beat {
@@ -117,13 +118,7 @@ pub type Screen =
 pub type App {
   pub readonly screen: Screen = :title,
   pub readonly best: KeptBest,
-  pub readonly plan: Plan,
-  // The plan only stands in for the player's own, which couldn't be read.
-  pub readonly has_stand_in: Bool,
-  // The plan that was last read or saved, or none if the last save failed.
-  pub kept_plan: Plan?,
-  // Trouble with the plan's file, which is shown between races.
-  pub plan_warning: Text = "",
+  pub readonly plan: KeptPlan,
   rng: random.Rng,
 }
   // A best is never lost, and only a faster lap replaces it. `start_race` has the one exception.
@@ -135,61 +130,58 @@ pub type App {
   // Only a tap or the file can change it, so giving up can't.
   claim every method except [tap, start_race] { @best.lap == old @best.lap }
   claim every method except [tap, start_race, save_best] { @best.saving == old @best.saving }
-  // The plan is edited only on its own screen, so it's the same from the gun to the results.
-  claim every method except [end_stand_in] {
-    @plan == old @plan or (old @screen is :planning(_) and @screen is :planning(_))
+  // The plan is edited only on its own screen. The exceptions can find a repaired one.
+  claim every method except [start_race, show_title, show_plan] {
+    @plan.current == old @plan.current or (old @screen is :planning(_) and @screen is :planning(_))
+  }
+  // It's the same from the gun to the results.
+  claim every method except [start_race] {
+    if @screen is :racing(_) | :results(_, _) { @plan.current == old @plan.current }
   }
 
-pub fn App.new(seed: Int, take best: KeptBest, planned: Plan, has_stand_in: Bool = false) -> App {
-  App { best, plan: planned, has_stand_in, kept_plan: planned, rng: random.new(seed) }
-}
-
-// `saved` is the plan that can be read now, or none if its file has gone. A race keeps the plan
-// that it started with, so a repair that's found during one waits for the next look.
-pub fn App.end_stand_in(edit self, saved: Plan?) {
-  require @has_stand_in
-
-  // The player's own plan replaces the stand-in and its edits, and leaves nothing to save.
-  claim if saved is not none and @screen is not :racing(_) {
-    @plan == saved and @kept_plan == saved
-  } else {
-    @plan == old @plan and @kept_plan == old @kept_plan
-  }
-
-  // It never gets to pass for the player's own while that's on file.
-  claim @has_stand_in or saved is none or @plan == saved
-
-  if saved is some(own) {
-    if @screen is :racing(_) { return }
-    (@plan, @kept_plan) = (own, own)
-  }
-
-  @has_stand_in = false
-  @plan_warning.clear()
+// The game at its title, with whatever is saved.
+pub fn App.open(seed: Int) -> App {
+  App { best: KeptBest.open(), plan: KeptPlan.open(), rng: random.new(seed) }
 }
 
 pub fn App.start_race(edit self, now: Int) {
   // The race is run against this game's own best, or what's on file now.
   claim last best_file.look returned found and @best.follows(old @best, found)
+  claim @plan.is_same_or_repaired(old @plan)
   claim @screen is :racing(heat) and heat.to_beat == @best.lap and heat.race.player.lap is none
   claim @screen is :racing(heat)
-    and heat.race.player.legs.effort == @plan.effort
-    and heat.calls == @plan
+    and heat.race.player.legs.effort == @plan.current.effort
+    and heat.calls == @plan.current
 
   @best.recheck()
+  if @screen is :planning(_) { @plan.save_or_warn() } else { @plan.recheck() }
   @best.save_if_due()
 
   var contest = Race.new(edit @rng)
-  contest.player.set_effort(@plan.effort)
-  @screen =
-    :racing(Heat { race: contest, calls: @plan, gun: now + wait_for_gun, to_beat: @best.lap })
+  contest.player.set_effort(@plan.current.effort)
+  @screen = :racing(Heat {
+    race: contest,
+    calls: @plan.current,
+    gun: now + wait_for_gun,
+    to_beat: @best.lap,
+  })
 }
 
 pub fn App.save_best(edit self) { @best.save_if_due() }
 
-pub fn App.show_title(edit self) { @screen = :title }
+pub fn App.show_title(edit self) {
+  claim @plan.is_same_or_repaired(old @plan)
 
-pub fn App.show_plan(edit self) { @screen = :planning(0) }
+  if @screen is :planning(_) { @plan.save_or_warn() }
+  @screen = :title
+}
+
+pub fn App.show_plan(edit self) {
+  claim @plan.is_same_or_repaired(old @plan)
+
+  @plan.recheck()
+  @screen = :planning(0)
+}
 
 // The choice stops at the first hurdle and the last.
 pub fn App.choose_hurdle(edit self, step: Step) {
@@ -270,11 +262,11 @@ pub fn App.change_call(edit self, step: Step) {
 }
 
 pub fn App.push_harder(edit self) {
-  if @screen is :planning(_) { @plan.effort = @plan.effort.harder() }
+  if @screen is :planning(_) { @plan.set_effort(@plan.current.effort.harder()) }
   if edit @screen is :racing(heat) { heat.set_effort(heat.race.player.legs.effort.harder()) }
 }
 
 pub fn App.ease_off(edit self) {
-  if @screen is :planning(_) { @plan.effort = @plan.effort.easier() }
+  if @screen is :planning(_) { @plan.set_effort(@plan.current.effort.easier()) }
   if edit @screen is :racing(heat) { heat.set_effort(heat.race.player.legs.effort.easier()) }
 }

@@ -1,5 +1,4 @@
 import system { FakeDisk, FakeEnv, FakeLog }
-import ./plan { starting_plan }
 import ./steady_beat { beat_for }
 
 with Env = FakeEnv { vars: Map.of_pairs([("HOME", "/home/ann")]), arguments: [] },
@@ -7,14 +6,16 @@ with Env = FakeEnv { vars: Map.of_pairs([("HOME", "/home/ann")]), arguments: [] 
   Log = FakeLog.new()
 
 // For the tests of how a warning is drawn.
-pub fn set_best_warning(edit game: App, warning: Str) {
-  game.best = best_file.with_warning(game.best, warning)
+pub fn set_warnings(edit game: App, for_best: Str, for_plan: Str = "") {
+  game.best = best_file.with_warning(game.best, for_best)
+  game.plan = plan_file.with_warning(game.plan, for_plan)
 }
 
 // A race whose gun is at time 0.
 fn at_the_gun(effort: Effort) -> App {
   run_as_written()
-  var game = App.new(1, KeptBest.open(), Plan { ..starting_plan, effort })
+  var game = App.open(1)
+  game.plan.set_effort(effort)
   game.start_race(-wait_for_gun)
   game
 }

@@ -78,16 +78,17 @@ pub fn KeptBest.record(edit self, finished: Lap) {
 // starts with no file.
 pub fn KeptBest.save_if_due(edit self) {
   if @saving is :due {
-    @save_if_waiting() catch e { @warning = "Your best isn't saved: {e}" }
+    @save_if_waiting() catch _ {}  // Its warning says why.
   }
 }
 
-// As the game ends, when even a save that has failed is tried again.
+// As the game ends, when even a save that has failed is tried again. A failure also sets the
+// warning.
 pub fn KeptBest.save_if_waiting(edit self) {
   if @saving is :done { return }
   best = @lap else return
   save(best) catch e {
-    @saving = :failed
+    (@saving, @warning) = (:failed, "Your best isn't saved: {e}")
     fail e
   }
 

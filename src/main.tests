@@ -7,7 +7,10 @@ import system { FakeDisk, FakeEnv, FakeLog, FakeStdin, FakeStdout }
 import tasks
 import unix { FakeProcess, FakeTerminal, InputMode, Stream }
 import extra/tui
+import ./best_file
 import ./lap { Lap }
+import ./plan { Plan, starting_plan }
+import ./plan_file
 import ./runner { Runner }
 import ./screen_checks { Rhythm, in_seconds }
 
@@ -75,7 +78,7 @@ test "a best is saved as soon as it's run, and is there the next time" {
 
   Stdin.after(1s, "q")
   expect main() == 0 and Stdout.out.contains("51.65\x1b")
-  expect load().best.lap?.time == 5165
+  expect App.open(1).best.lap?.time == 5165
 }
 
 test "a best is saved even if the player quits on the line" {
@@ -105,7 +108,8 @@ test "a saved best of 0.00 s gets a warning, and isn't shown as the time to beat
   Stdin.after(1s, "q")
   expect main() == 0 and not Stdout.out.contains("Personal best")
   expect Stdout.out.contains("Can't read your best: ")
-  expect load().best.warning == "Can't read your best: \"{best_path}\": nobody could run its lap"
+  expect App.open(1).best.warning
+    == "Can't read your best: \"{best_path}\": nobody could run its lap"
 }
 
 test "the game starts with a warning if the saved best is damaged" {
@@ -254,7 +258,7 @@ test "whatever can't be read, each warning has its whole path and why, and it's 
   put_in_place(obstacle)
   before = disk_state()
   trouble = "\"{best_path}\": {obstacle.reason}"
-  expect load().best.warning.starts_with("Can't read your best: {trouble}")
+  expect App.open(1).best.warning.starts_with("Can't read your best: {trouble}")
 
   var refusal = ""
   best_file.save(Rhythm.brisk.lap()) catch e { refusal = "{e}" }
@@ -293,7 +297,7 @@ test "with a relative XDG_STATE_HOME, a new best is saved under the home folder"
   type_a_lap()
   Stdin.after(55500ms, "q")
   expect main() == 0 and Fs.files.keys() == [best_path] and not io.exists("state")
-  expect load().best.lap?.time == 5165
+  expect App.open(1).best.lap?.time == 5165
 }
 
 // Opens the plan, and makes it 18 to the first hurdle at a hard effort.
@@ -305,7 +309,9 @@ test "a changed plan is saved on quitting from its screen, and is raced to the n
   Stdin.after(1s, edit_plan)
   (key, code) = each(("q", 0), ("\x03", 130))
   Stdin.after(2s, key)
-  expect main() == code and load().plan == edited_plan and Fs.files.keys() == [plan_path]
+  expect main() == code
+    and App.open(1).plan.current == edited_plan
+    and Fs.files.keys() == [plan_path]
 
   Stdin.after(200ms, " ")
   screen = screen_after_change(1s, () => {})
@@ -355,8 +361,8 @@ test "a plan that can't be read gets a warning, is left untouched, and fails onl
   put_in_place(obstacle, plan_path)
   before = disk_state()
   trouble = "\"{plan_path}\": {obstacle.reason}"
-  expect load().plan == starting_plan and load().best.warning == ""
-  expect load().plan_warning.starts_with("Can't read your plan: {trouble}")
+  expect App.open(1).plan.current == starting_plan and App.open(1).best.warning == ""
+  expect App.open(1).plan.warning.starts_with("Can't read your plan: {trouble}")
 
   (keys, is_edited) = each(("p", false), (edit_plan, true), (edit_plan + " ", true))
   Stdin.after(1s, keys)
@@ -396,8 +402,8 @@ test "whichever file can't be read, the other is saved, and each failure is repo
     expect Log.lines.any(line => line.contains("your {name} isn't saved")) == is_bad
   }
 
-  expect load().plan.counts[0] == if is_plan_bad { 20 } else { 22 }
-  expect load().best.lap?.time == if is_best_bad { none } else { 5165 }
+  expect App.open(1).plan.current.counts[0] == if is_plan_bad { 20 } else { 22 }
+  expect App.open(1).best.lap?.time == if is_best_bad { none } else { 5165 }
 }
 
 test "a save that failed is tried again on quitting" {
@@ -578,7 +584,7 @@ test "quitting leaves a repaired plan as it was written, and is a success" {
 type Window { state: App, session: ui.Session }
 
 fn Window.open() -> Window {
-  var window = Window { state: load(), session: ui.Session.new((80, 24)) }
+  var window = Window { state: App.open(1), session: ui.Session.new((80, 24)) }
   window.press("")
   window
 }
@@ -586,7 +592,9 @@ fn Window.open() -> Window {
 fn Window.press(edit self, keys: Str) {
   @session.send_keys(keys, uses_alt: false)
   edit state = @state
-  _ = @session.render((edit provider) => with ui.View = edit provider { show_and_save(edit state) })
+  _ = @session.render((edit provider) => with ui.View = edit provider {
+    view.show(edit state, now_in_ms())
+  })
 }
 
 // What the player can leave at plan.json.
@@ -673,12 +681,12 @@ fn expect_plan_rules(first: PlanFile, moves: [PlanMove]) {
 
     if is_planning and move is :race | :escape { _ = model.save() }
     game = window.state
-    expect game.plan == model.planned and model.is_on_disk()
-    expect game.plan_warning.is_empty() != model.is_warned
+    expect game.plan.current == model.planned and model.is_on_disk()
+    expect game.plan.warning.is_empty() != model.is_warned
     if game.screen is :racing(heat) { expect heat.calls == model.planned }
   }
 
-  expect save_at_exit(edit window.state) == model.save() and model.is_on_disk()
+  expect save_at_exit(window.state) == model.save() and model.is_on_disk()
 }
 
 test "whenever plan.json changes, the plan follows the rules" (moves: [PlanMove; 12]) {
@@ -850,7 +858,7 @@ fn expect_best_rules(first: Saved, moves: [BestMove]) {
   }
 
   if model.is_waiting { model.save() }
-  expect save_at_exit(edit window.state) != model.is_waiting and model.is_on_disk()
+  expect save_at_exit(window.state) != model.is_waiting and model.is_on_disk()
 }
 
 test "whenever best.json changes, the best follows the rules" (first: Saved, moves: [BestMove; 8]) {

@@ -1,7 +1,6 @@
 import sim
 import system { FakeDisk, FakeEnv, FakeLog }
 import tasks
-import ./plan { starting_plan }
 import ./state_folder { Damaged }
 
 const path = "/state/thirteen-strides/plan.json"
@@ -10,6 +9,9 @@ const sample = `{"counts":[20,13,13,13,13,13,14,14,15,15],"effort":"steady"}`
 with Env = FakeEnv { vars: Map.of_pairs([("XDG_STATE_HOME", "/state")]), arguments: [] },
   Fs, Disk, FileInfo, FileControl = FakeDisk.new(),
   Log = FakeLog.new()
+
+// For the tests of how a warning is drawn.
+pub fn with_warning(kept: KeptPlan, warning: Str) -> KeptPlan { KeptPlan { ..kept, warning } }
 
 fn plan_from(first: Size) -> Plan {
   var planned = starting_plan

@@ -16,8 +16,8 @@ const save_delay = 100ms
 const usual_keys_row = 21
 
 // This runs again after every key or timer, so it changes the state only inside a handler.
-// `now` is in milliseconds. `recheck_plan` is called before a race starts or the plan is opened.
-pub fn show(edit game: App, now: Int, recheck_plan: fn(edit App)) {
+// `now` is in milliseconds.
+pub fn show(edit game: App, now: Int) {
   if game.screen is :racing(_) {
     if is_pressed('f', :left) { game.tap(:left, now) }
     if is_pressed('j', :right) { game.tap(:right, now) }
@@ -28,7 +28,6 @@ pub fn show(edit game: App, now: Int, recheck_plan: fn(edit App)) {
     if ui.every("frame", frame_time) { game.tick(now) }
     redraw_when_tap_is_due(game, now)
   } else if is_pressed(' ', :enter) {
-    recheck_plan(edit game)
     game.start_race(now)
   } else if game.screen is :planning(_) {
     if ui.is_pressed(:up) { game.choose_hurdle(-1) }
@@ -38,7 +37,6 @@ pub fn show(edit game: App, now: Int, recheck_plan: fn(edit App)) {
     if is_letter_pressed('k') { game.push_harder() }
     if is_letter_pressed('d') { game.ease_off() }
   } else if is_letter_pressed('p') {
-    recheck_plan(edit game)
     game.show_plan()
   }
 
@@ -76,8 +74,8 @@ fn draw(edit frame: Frame, game: App, now: Int) {
   for row in 0..stage_rows { fill_row(edit stage, row, night) }
   match game.screen {
     :title => title.draw(edit stage, game.best.lap)
-    :planning(chosen) => planner.draw(edit stage, game.plan, chosen)
-    :results(field, to_beat) => results.draw(edit stage, field, to_beat, game.plan)
+    :planning(chosen) => planner.draw(edit stage, game.plan.current, chosen)
+    :results(field, to_beat) => results.draw(edit stage, field, to_beat, game.plan.current)
     :racing(heat) => {
       track.draw(edit stage, heat.race, now - heat.gun)
       panel.draw(edit stage, heat, now - heat.gun)
@@ -85,7 +83,7 @@ fn draw(edit frame: Frame, game: App, now: Int) {
   }
 
   if keys_on(game.screen) is some(keys) {
-    draw_footer(edit stage, keys, [game.best.warning, game.plan_warning])
+    draw_footer(edit stage, keys, [game.best.warning, game.plan.warning])
   }
 
   for row in 0..frame.rows { fill_row(edit frame, row, night) }

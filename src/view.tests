@@ -1,10 +1,9 @@
 // A Session runs the view with no terminal.
 import system { FakeDisk, FakeEnv, FakeLog }
-import ./app { set_best_warning }
-import ./best_file { KeptBest }
+import ./app { set_warnings }
 import ./lap { Lap }
 import ./legs { Effort }
-import ./plan { Plan, starting_plan }
+import ./plan { Plan }
 import ./runner { Runner }
 import ./screen_checks { in_seconds }
 import ./steady_beat { beat_for }
@@ -17,10 +16,7 @@ type Game { state: App, session: ui.Session }
 
 fn Game.new(size: (Int, Int) = (80, 24)) -> Game {
   run_as_written()
-  var game = Game {
-    state: App.new(1, KeptBest.open(), starting_plan),
-    session: ui.Session.new(size),
-  }
+  var game = Game { state: App.open(1), session: ui.Session.new(size) }
 
   _ = game.screen()
   game
@@ -29,9 +25,7 @@ fn Game.new(size: (Int, Int) = (80, 24)) -> Game {
 fn Game.screen(edit self) -> Text {
   edit state = @state
   @session
-    .render((edit provider) => with ui.View = edit provider {
-      show(edit state, ui.elapsed().ms(), (edit _game) => {})
-    })
+    .render((edit provider) => with ui.View = edit provider { show(edit state, ui.elapsed().ms()) })
     .text()
 }
 
@@ -321,7 +315,7 @@ test "the advice to add a stride is shown whole when the weaker leg leads" {
 
 test "a warning is shown with its reason" {
   var game = Game.new()
-  set_best_warning(
+  set_warnings(
     edit game.state,
     `Your best isn't saved: "/home/ann/.local/state/thirteen-strides/best.json": the disk is full`,
   )
@@ -332,7 +326,7 @@ test "a warning of any length is shown whole, and leaves the keys in view" {
   var game = Game.new()
   if each(false, true) { _ = game.race_again(270ms) }
   for depth in 0..30 {
-    set_best_warning(
+    set_warnings(
       edit game.state,
       `Can't read your best: "` + "/folder".repeat(depth) + `": access is denied`,
     )
@@ -347,13 +341,13 @@ test "both warnings fit below each screen, without covering any of it" {
   _ = game.race_again(270ms)
   before = game.press(each("", "p", "\x1b"))
   folder = "/home/ann/.local/state/thirteen-strides"
-  set_best_warning(
+  set_warnings(
     edit game.state,
     "Your best isn't saved: \"{folder}/best.json\": the disk is full",
+    "Your plan isn't saved: \"{folder}/plan.json\": the disk is full",
   )
-  game.state.plan_warning = "Your plan isn't saved: \"{folder}/plan.json\": the disk is full"
   expect game.screen().words().list().join(" ")
-    == [before.words().list().join(" "), game.state.best.warning, game.state.plan_warning].join(" ")
+    == [before.words().list().join(" "), game.state.best.warning, game.state.plan.warning].join(" ")
 }
 
 fn Game.player(self) -> Runner {
@@ -485,7 +479,7 @@ test "the chosen hurdle, the counts and the effort all stop at their limits" {
   expect row_of(game.press(right.repeat(9)), 4).starts_with("1 < 26 >")
   expect row_of(game.press(down.repeat(10) + left.repeat(4)), 13).starts_with("10 < 12 >")
   expect row_of(game.press(up + right.repeat(6)), 12).starts_with("9 < 20 >")
-  expect game.state.plan
+  expect game.state.plan.current
     == Plan { counts: [26, 13, 13, 13, 13, 13, 14, 14, 20, 12], effort: :steady }
   expect game.press("kK").contains("HARD") and game.press("d").contains("STEADY")
 
@@ -644,7 +638,7 @@ test "the rehearsal follows each edit, and is never a personal best" {
 test "a rehearsal that breaks down has the splits before that, and the plan can still be raced" {
   var game = Game.new()
   screen = game.press("p{down.repeat(6)}{left}{down}{left}{down}{left}{left}{down}{left}{left}")
-  expect game.state.plan.counts == [20, 13, 13, 13, 13, 13, 13, 13, 13, 13]
+  expect game.state.plan.current.counts == [20, 13, 13, 13, 13, 13, 13, 13, 13, 13]
   expect rehearsal_on(screen) == "5.47 9.29 13.17 17.16 21.24 25.44 29.67 Breaks down at hurdle 8"
   expect row_of(game.press(" "), 1) == "20L 13L 13L 13L 13L 13L 13L 13L 13L 13L"
 }
