@@ -1,4 +1,5 @@
 import system { FakeDisk, FakeEnv, FakeLog }
+import ./helpers/running { step_after, tap_after }
 import ./steady_beat { beat_for }
 
 with Env = FakeEnv { vars: Map.of_pairs([("HOME", "/home/ann")]), arguments: [] },
@@ -25,18 +26,15 @@ fn App.heat(self) -> Heat {
   heat
 }
 
-fn App.step(edit self, gap: Int) {
-  player = @heat().race.player
-  @tap(player.footfall.foot.other(), player.footfall_time + gap)
+fn App.step(edit self, gap: Size) {
+  tap = tap_after(@heat().race.player, gap)
+  @tap(tap.foot, tap.time)
 }
 
 // Holds the beat as far as the next hurdle, and sees how that's recorded.
 fn ends_clean(player: Runner, beat: Gap, count: Size) -> Bool {
   var ahead = copy player
-  while ahead.splits.size == player.splits.size {
-    _ = ahead.tap(ahead.footfall.foot.other(), ahead.footfall_time + beat)
-  }
-
+  while ahead.splits.size == player.splits.size { step_after(edit ahead, beat) }
   split = ahead.splits[player.splits.size]
   split.strides == count and split.clearance is :clean
 }

@@ -8,11 +8,13 @@ import tasks
 import unix { FakeProcess, FakeTerminal, InputMode, Stream }
 import extra/tui
 import ./best_file
+import ./helpers/running {
+  Rhythm, Tap, key_for, lap_on_beat, tap_after, taps_after_gaps, taps_at_interval,
+}
+import ./helpers/screen_checks { in_seconds }
 import ./lap { Lap }
 import ./plan { Plan, starting_plan }
 import ./plan_file
-import ./runner { Runner }
-import ./screen_checks { Rhythm, in_seconds }
 
 const best_folder: Path = "/home/ann/.local/state/thirteen-strides"
 const best_path = "/home/ann/.local/state/thirteen-strides/best.json"
@@ -54,18 +56,27 @@ test "it says so if there's no terminal" {
   expect main() == 1 and Log.lines.any(line => line.contains("can't use the terminal"))
 }
 
-// Starts a race and taps for 52 s, which is long enough to finish but not to reach the results.
-fn type_a_lap() {
+// When the gun goes, in a race that `type_race` starts.
+const gun = 3400ms
+
+// Presses Space a second from now, and then types each tap at its time.
+fn type_race(taps: [Tap]) {
   Stdin.after(1s, " ")
-  for step in 1..=193 {
-    Stdin.after(3400ms + 270ms * step, if step % 2 == 1 { "f" } else { "j" })
-  }
+  for tap in taps { Stdin.after(gun + 1ms * tap.time, key_for(tap.foot)) }
+}
+
+// Runs 51.65. It taps for 52 s, which is long enough to finish but not to reach the results.
+fn type_lap_at_270_ms_intervals() { type_race(taps_at_interval(193, 270)) }
+
+fn type_lap_on_beat(beat: Size) {
+  sim.set_max_delay(0ms)
+  type_race(taps_after_gaps(_ => beat))
 }
 
 test "a best is saved as soon as it's run, and is there the next time" {
   set_time_limit(120s)
   run_as_written()
-  type_a_lap()
+  type_lap_at_270_ms_intervals()
   Stdin.after(55500ms, "q")
   (code, was_saved) = tasks.all(
     () => main(),
@@ -84,8 +95,8 @@ test "a best is saved as soon as it's run, and is there the next time" {
 test "a best is saved even if the player quits on the line" {
   set_time_limit(120s)
   run_as_written()
-  type_a_lap()
-  Stdin.after(3400ms + 270ms * 192 + 1ms, each("q", "\x03"))
+  type_lap_at_270_ms_intervals()
+  Stdin.after(gun + 270ms * 192 + 1ms, each("q", "\x03"))
   _ = main()
   expect best_file.load()?.time == 5165
 }
@@ -94,7 +105,7 @@ test "the player is told if a best can't be saved" {
   set_time_limit(120s)
   run_as_written()
   Fs.free_bytes = 0
-  type_a_lap()
+  type_lap_at_270_ms_intervals()
   Stdin.after(60s, "q")
   expect main() == 1 and Stdout.out.contains("Your best isn't saved")
   expect Log.lines.any(line => line.contains("your best isn't saved"))
@@ -141,7 +152,7 @@ fn screen_after_change(time: Duration, change: concurrent fn()) -> Text {
 test "a lap that's slower than one from another window isn't called a personal best" {
   set_time_limit(120s)
   run_as_written()
-  type_a_lap()
+  type_lap_at_270_ms_intervals()
   faster = Rhythm.brisk.lap()
   screen = screen_after_change(58s, () => best_file.save(faster) catch e { panic("{e}") })
   expect faster.time < 5165 and screen.contains("in 51.65")
@@ -196,7 +207,7 @@ test "with a named pipe for a best, a lap can be run, and quitting says why it i
   set_time_limit(120s)
   run_as_written()
   put_in_place(:pipe)
-  type_a_lap()
+  type_lap_at_270_ms_intervals()
   Stdin.after(58s, "q")
   expect main() == 1 and Stdout.out.contains("A new personal best!")
   expect Log.lines.any(line => line.contains("isn't saved: \"{best_path}\": it's a pipe"))
@@ -294,7 +305,7 @@ test "with a relative XDG_STATE_HOME, a new best is saved under the home folder"
   set_time_limit(120s)
   run_as_written()
   Env.vars["XDG_STATE_HOME"] = "state"
-  type_a_lap()
+  type_lap_at_270_ms_intervals()
   Stdin.after(55500ms, "q")
   expect main() == 0 and Fs.files.keys() == [best_path] and not io.exists("state")
   expect App.open(1).best.lap?.time == 5165
@@ -392,7 +403,7 @@ test "whichever file can't be read, the other is saved, and each failure is repo
   if is_plan_bad { write_count_of_11() }
   if is_best_bad { put_in_place(:junk) }
   Stdin.after(500ms, "p\x1b[C")
-  type_a_lap()
+  type_lap_at_270_ms_intervals()
   Stdin.after(58s, "p\x1b[C")
   screen = screen_after_change(59s, () => {})
   expect screen.contains("< 22 >") and Stdout.out.contains("A new personal best!")
@@ -456,25 +467,6 @@ fn screen_after_absence(time: Duration, way: Absence, start: Duration, length: D
   }
 }
 
-// Space is pressed at 1 s.
-const gun = 3400ms
-
-// Returns the time since the gun of each tap in a lap. Each gap is from the footfall before.
-fn tap_times(gap_before: fn(Int) -> Size) -> List<Duration> {
-  var player = Runner.new(), times = List<Duration>()
-  while player.lap is none {
-    time = player.footfall_time + gap_before(times.size + 1)
-    _ = player.tap(player.footfall.foot.other(), time)
-    times.push(1ms * time)
-  }
-
-  times
-}
-
-fn key_for_tap(index: Int) -> Str {
-  if index % 2 == 0 { "f" } else { "j" }
-}
-
 test "after Ctrl-Z on your marks, the gun still goes" {
   run_as_written()
   Stdin.after(1s, " ")
@@ -485,16 +477,13 @@ test "after Ctrl-Z on your marks, the gun still goes" {
 // Taps at 260 ms, but is away for most of the 10 s before the ninth tap. Returns the screen
 // `wait` after the last tap that's made.
 fn screen_after_break(way: Absence, taps: Size, wait: Duration) -> Text {
-  (times, length) = (tap_times(tap => if tap == 9 { 10_000 } else { 260 }), 9800ms)
-  Stdin.after(1s, " ")
-  var time = 0s
-  for index, since_gun in times.first_items(taps) {
-    unseen = if index < 8 { 0s } else { length - way.awake_for(length) }
-    time = gun + since_gun - unseen
-    Stdin.after(time, if index % 2 == 0 { "f" } else { "j" })
-  }
+  (lap_taps, length) = (taps_after_gaps(number => if number == 9 { 10_000 } else { 260 }), 9800ms)
+  var typed = copy lap_taps.first_items(taps)
+  for edit tap in typed[8..] { tap.time -= (length - way.awake_for(length)).ms() }
+  type_race(typed)
 
-  screen_after_absence(time + wait, way, start: gun + times[7] + 100ms, length)
+  (eighth, last) = (gun + 1ms * typed[7].time, gun + 1ms * typed[typed.size - 1].time)
+  screen_after_absence(last + wait, way, start: eighth + 100ms, length)
 }
 
 test "however the game is suspended, the runner has stopped" {
@@ -702,24 +691,6 @@ test "the plan follows the rules for any three moves after an edit to the stand-
   expect_plan_rules(:mistyped, [:open, :add, each(moves), each(moves), each(moves)])
 }
 
-// Presses Space at `start`, and taps out a whole lap at this gap.
-fn type_a_lap_at(gap: Size, start: Duration = 1s) {
-  sim.set_max_delay(0ms)
-  Stdin.after(start, " ")
-  for index, time in tap_times(_ => gap) {
-    Stdin.after(start + 2400ms + time, if index % 2 == 0 { "f" } else { "j" })
-  }
-}
-
-fn lap_at(gap: Size) -> Lap {
-  var player = Runner.new()
-  while player.lap is none {
-    _ = player.tap(player.footfall.foot.other(), player.footfall_time + gap)
-  }
-
-  player.lap else panic("it has finished")
-}
-
 fn delete_best() {
   io.remove(best_path) catch e { panic("{e}") }
 }
@@ -727,9 +698,9 @@ fn delete_best() {
 test "after the best is deleted at the title, there's none to beat, and any lap is saved" {
   set_time_limit(120s)
   run_as_written()
-  best_file.save(lap_at(260))
+  best_file.save(lap_on_beat(260))
   (gap, time) = each((300, 5123), (260, 5011))
-  type_a_lap_at(gap)
+  type_lap_on_beat(gap)
   screen = screen_after_change(58s, delete_best)
   expect screen.contains("in {in_seconds(time)}") and screen.contains("A new personal best!\n")
   expect not screen.contains("Old best") and best_file.load()?.time == time
@@ -738,8 +709,8 @@ test "after the best is deleted at the title, there's none to beat, and any lap 
 test "a best whose file is damaged at the title is still the one to beat" {
   set_time_limit(120s)
   run_as_written()
-  best_file.save(lap_at(260))
-  type_a_lap_at(300)
+  best_file.save(lap_on_beat(260))
+  type_lap_on_beat(300)
   screen = screen_after_change(58s, () => Fs.files[best_path] = ['{'])
   expect screen.contains("in 51.23") and screen.contains("Against your best: +1.12")
   expect Fs.files[best_path] == "\{"
@@ -749,7 +720,7 @@ test "a best that's waiting to be saved is kept, and is saved as the next race s
   set_time_limit(120s)
   run_as_written()
   Fs.files[best_path] = ['{']
-  type_a_lap_at(260)
+  type_lap_on_beat(260)
   Stdin.after(58s, " ")
   Stdin.after(58_050ms, "\x1b")
   (title, saved) = tasks.all(
@@ -769,8 +740,8 @@ test "a best that's waiting to be saved is kept, and is saved as the next race s
 // Runs the race that's on to its finish, without drawing each step.
 fn Window.finish(edit self, gap: Size) {
   while @state.screen is :racing(heat) and heat.race.player.lap is none {
-    player = heat.race.player
-    @state.tap(player.footfall.foot.other(), heat.gun + player.footfall_time + gap)
+    tap = tap_after(heat.race.player, gap)
+    @state.tap(tap.foot, heat.gun + tap.time)
   }
 
   @press("")
@@ -958,8 +929,8 @@ test "a plan that's damaged in a new way keeps its first warning until a save is
 test "a best that's deleted during a race is still the one to beat, until the next race" {
   set_time_limit(120s)
   run_as_written()
-  best_file.save(lap_at(260))
-  type_a_lap_at(300)
+  best_file.save(lap_on_beat(260))
+  type_lap_on_beat(300)
   type_each_second([" ", "q"], start: gun + 55s)
   code = play(() => {
     wait(gun + 500ms)
@@ -978,11 +949,11 @@ test "a best that's deleted during a race is still the one to beat, until the ne
 test "a faster lap that's saved during a race doesn't count in that race, and stays on file" {
   set_time_limit(120s)
   run_as_written()
-  type_a_lap_at(300)
+  type_lap_on_beat(300)
   type_each_second(["\x1b", "q"], start: gun + 55s)
   code = play(() => {
     wait(gun + 500ms)
-    best_file.save(lap_at(260)) catch e { panic("{e}") }
+    best_file.save(lap_on_beat(260)) catch e { panic("{e}") }
     results = screen_after(55s)
     expect results.contains("in 51.23") and results.contains("A new personal best!")
     expect screen_after(1s).contains("Personal best 51.23")
@@ -1015,11 +986,7 @@ test "the race goes on while the window is too small, and is centered in a large
 
 test "Alt with a running key gives up the race" {
   run_as_written()
-  Stdin.after(1s, " ")
-  for index, time in tap_times(_ => 260).first_items(8) {
-    Stdin.after(gun + time, key_for_tap(index))
-  }
-
+  type_race(taps_after_gaps(_ => 260).first_items(8))
   Stdin.after(gun + 9 * 260ms, "\x1bf")
   Stdin.after(gun + 4s, "q")
   _ = play(() => {

@@ -1,10 +1,11 @@
 import extra/tui { Color }
+import ./helpers/running { AnyGap, Rhythm, Spell, hold_beat, step_after }
+import ./helpers/screen_checks { blank_stage, cells_in, in_seconds, verdict_color, words_in }
 import ./hurdling { Clearance }
 import ./lap { Lap }
 import ./legs { Effort }
 import ./plan { Plan, starting_plan }
 import ./race { Race }
-import ./screen_checks { Rhythm, blank_stage, cells_in, in_seconds, verdict_color, words_in }
 import ./steady_beat { beat_for }
 
 test "a runner who can't stretch any further is told to add a stride" {
@@ -60,7 +61,7 @@ test "at any rhythm, nothing on the panel runs off the stage" {
   var player = Runner.new()
   player.set_effort(each(Effort.all))
   while player.lap is none {
-    _ = player.tap(player.footfall.foot.other(), player.footfall_time + gap)
+    step_after(edit player, gap)
 
     // A frame that's wider than the stage keeps what would have been cut off.
     var frame = Frame.new((120, 24))
@@ -223,10 +224,7 @@ fn clean_counts(player: Runner) -> List<Size> {
   var counts = List<Size>()
   for gap in 200..=450 {
     var ahead = copy player
-    while ahead.takeoff() is none {
-      expect ahead.tap(ahead.footfall.foot.other(), ahead.footfall_time + gap) == :stepped
-    }
-
+    while ahead.takeoff() is none { step_after(edit ahead, gap) }
     if ahead.takeoff()?.clearance() == :clean { counts.push(ahead.strides) }
   }
 
@@ -249,19 +247,12 @@ test "at every step, the promise is the smallest count that a steady beat takes 
   for player in each(Rhythm.all).steps() { expect_true_promise(player) }
 }
 
-data Spell { effort: Effort, gap: AnyGap, taps: Taps }
-type AnyGap = Int where 1 <= it <= 700
-type Taps = Int where 0 <= it <= 40
-
 test "the promise is true after any mix of efforts and beats" (spells: List<Spell>) {
   var player = Runner.new()
   for spell in spells {
     player.set_effort(spell.effort)
     expect_true_promise(player)
-    for _ in 0..spell.taps {
-      _ = player.tap(player.footfall.foot.other(), player.footfall_time + spell.gap)
-    }
-
+    hold_beat(edit player, spell.taps, spell.gap)
     expect_true_promise(player)
   }
 }
@@ -285,7 +276,7 @@ test "at any cadence, and for any call, the advice follows the beat that's shown
   // These cadences come both before the first hurdle and after it.
   for (taps, wait) in [(3, gap), (3, 700), (18, 260), (3, gap), (3, 700)] {
     for _ in 0..taps {
-      _ = player.tap(player.footfall.foot.other(), player.footfall_time + wait)
+      step_after(edit player, wait)
       var calls = starting_plan
       for _ in 0..4 {
         expect_advice_follows_beat(player, calls)

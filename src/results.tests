@@ -1,7 +1,8 @@
 import random
+import ./helpers/running { Rhythm }
+import ./helpers/screen_checks { blank_stage, cells_in, in_seconds, verdict_color, words_in }
 import ./plan { starting_plan }
 import ./race { Race }
-import ./screen_checks { Rhythm, blank_stage, cells_in, in_seconds, verdict_color, words_in }
 
 fn field_with(rhythm: Rhythm) -> List<Placing> {
   var rng = random.new(1), contest = Race.new(edit rng)

@@ -1,14 +1,17 @@
-type Gap = Int where 1 <= it <= 1500
+import ./helpers/running { step_after }
+
+// The milliseconds from one tap to the next.
+type Interval = Int where 1 <= it <= 1500
 
 fn Runner.step_at(edit self, now: Size) -> TapResult { @tap(@footfall.foot.other(), now) }
 
-// Runs a whole lap, repeating these gaps between taps.
-fn lap_with(gaps: [Gap], effort: Effort = :steady) -> Lap {
+// Runs a whole lap, repeating these intervals.
+fn lap_at_intervals(intervals: [Interval], effort: Effort = :steady) -> Lap {
   var runner = Runner.new(), now = 0
   runner.set_effort(effort)
   loop {
-    for gap in gaps {
-      now += gap
+    for interval in intervals {
+      now += interval
       _ = runner.step_at(now)
       if runner.lap is some(finished) { return finished }
     }
@@ -31,15 +34,15 @@ test "of taps that arrive together, one waits for the foot to land and the rest 
 }
 
 test "a steady beat needs more strides as the legs tire" {
-  finished = lap_with([270])
+  finished = lap_at_intervals([270])
   expect finished.splits[1..4].sum(split => split.strides) + 3
     <= finished.splits[7..].sum(split => split.strides)
   expect 4900 < finished.time < 5200
 }
 
 test "mashing the keys is slower than running to a beat" {
-  mashed = lap_with([each(1, 20, 60, 100, 150, 200)], each(Effort.all))
-  expect mashed.time > lap_with([270]).time
+  mashed = lap_at_intervals([each(1, 20, 60, 100, 150, 200)], each(Effort.all))
+  expect mashed.time > lap_at_intervals([270]).time
 }
 
 test "the clock stops at the line, and not where the foot lands" {
@@ -57,21 +60,25 @@ test "the clock stops at the line, and not where the foot lands" {
 }
 
 test "any rhythm finishes, with splits in order and no freak time" (
-  first: Gap,
-  rest: List<Gap>,
+  first: Interval,
+  rest: List<Interval>,
   effort: Effort,
 ) {
-  finished = lap_with([first] + rest, effort)
+  finished = lap_at_intervals([first] + rest, effort)
   times = finished.splits.map(split => split.time) + [finished.time]
   for i in 1..times.size { expect times[i] > times[i - 1] }
   expect finished.time > 4400
 }
 
-test "the forecast is what the marks show" (gaps: List<Gap>, effort: Effort, head_start: u8) {
+test "the forecast is what the marks show" (
+  intervals: List<Interval>,
+  effort: Effort,
+  head_start: u8,
+) {
   var runner = Runner.new(), now = 0
   runner.set_effort(effort)
-  for gap in List<Gap>.filled(head_start, 270) + gaps {
-    now += gap
+  for interval in List<Interval>.filled(head_start, 270) + intervals {
+    now += interval
     _ = runner.step_at(now)
   }
 
@@ -115,9 +122,9 @@ test "a masher's short stride doesn't shorten the time over a hurdle" {
 test "the time over a hurdle never makes a runner with a steady beat lose a tap" {
   var runner = Runner.new(), now = 0
   runner.set_effort(each(Effort.all))
-  gap = each(240..=320)
+  interval = each(240..=320)
   while runner.lap is none {
-    now += gap
+    now += interval
     expect runner.step_at(now) == :stepped
   }
 }
@@ -133,7 +140,7 @@ fn fastest_lap_found(energy_step: Int, beat_step: Int) -> Lap {
         for gap in [1, 250, 275, 300, 450] {
           var runner = leader
           runner.set_effort(effort)
-          _ = runner.step_at(runner.footfall_time + gap)
+          step_after(edit runner, gap)
           kind = (runner.legs.energy / energy_step, runner.legs.beat / beat_step)
           edit best = reached[runner.footfall.at / 500].get_or_insert(kind, runner)
           if runner.handicap() < best.handicap() { best = runner }
@@ -157,7 +164,7 @@ test "a search for the best tapping beats the rivals, but not the flat 400 m rec
 
 test "a wait before the last stride counts toward the lap's time" {
   var runner = Runner.new()
-  while runner.marks().size > 1 { _ = runner.step_at(runner.footfall_time + 262) }
+  while runner.marks().size > 1 { step_after(edit runner, 262) }
 
   now = runner.footfall_time + 20_000
   expect runner.step_at(now) == :stepped

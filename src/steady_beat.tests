@@ -1,7 +1,5 @@
+import ./helpers/running { Rhythm, Spell, hold_beat, step_after }
 import ./legs { Effort }
-import ./screen_checks { Rhythm }
-
-fn Runner.step(edit self, gap: Size) { _ = @tap(@footfall.foot.other(), @footfall_time + gap) }
 
 test beat_after {
   0, 0, :steady, 20    => 255
@@ -17,7 +15,7 @@ test beat_after {
 
 fn beat_after(taps: Int, gap: Size, effort: Effort, call: Size) -> Gap? {
   var athlete = Runner.new()
-  for _ in 0..taps { athlete.step(gap) }
+  hold_beat(edit athlete, taps, gap)
   athlete.set_effort(effort)
   beat_for(athlete, call)
 }
@@ -32,7 +30,7 @@ fn clean_attempts(athlete: Runner) -> List<Attempt> {
     while ahead.splits.size == athlete.splits.size {
       hurdle = 45_000 + 35_000 * ahead.splits.size
       miss = (hurdle - ahead.footfall.at - 1200 - ahead.legs.speed() / 10).abs()
-      ahead.step(gap)
+      step_after(edit ahead, gap)
     }
 
     split = ahead.splits[athlete.splits.size]
@@ -70,15 +68,11 @@ test "at every step, the beat for each call is the preferred one of those that m
   for athlete in each(Rhythm.all).steps() { expect_preferred_beats(athlete) }
 }
 
-data Spell { effort: Effort, gap: AnyGap, taps: Taps }
-type AnyGap = Int where 1 <= it <= 700
-type Taps = Int where 0 <= it <= 40
-
 test "the beat is the preferred one after any mix of efforts and beats" (spells: List<Spell>) {
   var athlete = Runner.new()
   for spell in spells {
     athlete.set_effort(spell.effort)
-    for _ in 0..spell.taps { athlete.step(spell.gap) }
+    hold_beat(edit athlete, spell.taps, spell.gap)
     expect_preferred_beats(athlete)
   }
 }

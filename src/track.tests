@@ -1,6 +1,7 @@
 import random
+import ./helpers/running { Rhythm }
+import ./helpers/screen_checks { blank_stage, cells_in, verdict_color, words_in }
 import ./rivals { Rival }
-import ./screen_checks { Rhythm, blank_stage, cells_in, verdict_color, words_in }
 
 fn track_at(contest: Race, now: Int) -> Frame {
   var frame = blank_stage()

@@ -1,11 +1,12 @@
 // A Session runs the view with no terminal.
 import system { FakeDisk, FakeEnv, FakeLog }
 import ./app { set_warnings }
+import ./helpers/running { key_for, taps_at_interval }
+import ./helpers/screen_checks { in_seconds }
 import ./lap { Lap }
 import ./legs { Effort }
 import ./plan { Plan }
 import ./runner { Runner }
-import ./screen_checks { in_seconds }
 import ./steady_beat { beat_for }
 
 with Env = FakeEnv { vars: Map.of_pairs([("HOME", "/home/ann")]), arguments: [] },
@@ -43,10 +44,11 @@ fn Game.at_the_gun() -> Game {
   game
 }
 
-// Alternates the keys, starting with the left foot, and returns the last screen.
-fn Game.run(edit self, steps: Int, gap: Duration) -> Text {
-  for step in 0..steps {
-    _ = @press(if step % 2 == 0 { "f" } else { "j" }, after: gap)
+// Makes each tap `interval` after the one before, starting with the left foot, and returns the last
+// screen.
+fn Game.tap_at_interval(edit self, taps: Size, interval: Duration) -> Text {
+  for tap in taps_at_interval(taps, interval.ms()) {
+    _ = @press(key_for(tap.foot), after: interval)
   }
 
   @screen()
@@ -103,16 +105,16 @@ test "a runner who's left in the blocks is shown to be last" {
 
 test "the forecast names the count and the leg that the hurdle is then taken with" {
   var game = Game.at_the_gun()
-  expect game.run(18, 262ms).contains("20 strides   LEFT leads   tap faster")
+  expect game.tap_at_interval(18, 262ms).contains("20 strides   LEFT leads   tap faster")
   expect game.press("ss").contains("20 strides   LEFT leads   on the mark")
-  expect game.run(3, 262ms).contains("Hurdle 1: clean after 20 strides, at 5.53")
+  expect game.tap_at_interval(3, 262ms).contains("Hurdle 1: clean after 20 strides, at 5.53")
 }
 
 test "when the call can't be made, the advice says which way to steer" {
   var close = Game.at_the_gun(), far = Game.at_the_gun()
   _ = (close.press("ss"), far.press("ss"))
-  expect close.run(18, 270ms).contains("too close: tap faster")
-  expect far.run(18, 280ms).contains("too far: tap slower")
+  expect close.tap_at_interval(18, 270ms).contains("too close: tap faster")
+  expect far.tap_at_interval(18, 280ms).contains("too far: tap slower")
 }
 
 test "Esc gives up the race" {
@@ -135,9 +137,14 @@ fn marks_on(screen: Str) -> List<(Int, Char)> {
   marks
 }
 
+fn key_for_first_mark(screen: Str) -> Str {
+  (_, letter) = marks_on(screen).first() else panic("there's no mark to step on")
+  if letter == 'L' { "f" } else { "j" }
+}
+
 test "the marks on the track alternate, a present stride apart, up to the counted takeoff" {
   var game = Game.at_the_gun()
-  _ = game.run(21, 262ms)
+  _ = game.tap_at_interval(21, 262ms)
   _ = game.press("j", after: 262ms)
   screen = game.press(each("d", "", "k"))
   :racing(heat) = game.state.screen else panic("the race is on")
@@ -159,17 +166,17 @@ test "a rival who's out of sight is shown at the edge" {
   expect game.press("", after: 10s).lines()[4].ends_with(" m >")
 }
 
-// Taps at a steady beat until the finish, and returns the lap.
-fn Game.finish(edit self, gap: Duration) -> Lap {
+// Taps in that way until the finish, and returns the lap.
+fn Game.finish_at_interval(edit self, interval: Duration) -> Lap {
   loop {
-    _ = @run(2, gap)
+    _ = @tap_at_interval(2, interval)
     if @state.screen is :racing(heat) and heat.race.player.lap is some(finished) { return finished }
   }
 }
 
 test "the results follow the finish, with each split and stride count beside the rivals'" {
   var game = Game.at_the_gun()
-  finished = game.finish(270ms)
+  finished = game.finish_at_interval(270ms)
   expect game.press(" fj").contains("Finished in 51.65")
 
   screen = game.press("", after: 1500ms)
@@ -187,24 +194,24 @@ test "the results follow the finish, with each split and stride count beside the
 }
 
 // Starts another race, runs it, and returns the results.
-fn Game.race_again(edit self, gap: Duration) -> Text {
+fn Game.race_at_interval(edit self, interval: Duration) -> Text {
   _ = @press("\x1b")
   _ = @press(" ")
   _ = @press("", after: 2400ms)
-  _ = @finish(gap)
+  _ = @finish_at_interval(interval)
   @press("", after: 1500ms)
 }
 
 test "only a faster lap becomes the personal best" {
   var game = Game.new()
-  expect game.race_again(270ms).contains("A new personal best!\n")
-  expect game.race_again(270ms).contains("Against your best: +0.00")
+  expect game.race_at_interval(270ms).contains("A new personal best!\n")
+  expect game.race_at_interval(270ms).contains("Against your best: +0.00")
 
-  slower = game.race_again(400ms)
+  slower = game.race_at_interval(400ms)
   expect slower.contains("Against your best: +") and slower.lines()[4].contains("Your best")
   expect slower.lines()[17].ends_with("51.65") and game.state.best.lap?.time == 5165
 
-  faster = game.race_again(262ms)
+  faster = game.race_at_interval(262ms)
   expect faster.contains("A new personal best! -") and faster.lines()[4].contains("Old best")
   expect faster.lines()[17].ends_with("51.65")
     and game.state.best.lap is some(best)
@@ -213,27 +220,26 @@ test "only a faster lap becomes the personal best" {
 
 test "each hurdle is compared with the best, and giving up leaves the best alone" {
   var game = Game.new()
-  _ = game.race_again(270ms)
+  _ = game.race_at_interval(270ms)
   _ = game.press(" ")
   _ = game.press("", after: 2400ms)
-  screen = game.run(21, 262ms)
+  screen = game.tap_at_interval(21, 262ms)
   expect screen.contains("Best 51.65") and screen.contains("at 5.53  -0.14")
   expect game.press("\x1b").contains("Personal best 51.65   20 15 15 14 16 15 15 15 16 18")
 }
 
 test "a player who does just what the screen says gets the counts and legs that it forecast" {
   set_time_limit(120s)
-  var game = Game.at_the_gun(), screen = game.screen(), gap = 270ms, forecasts = List<Text>()
+  var game = Game.at_the_gun(), screen = game.screen(), interval = 270ms, forecasts = List<Text>()
   while not screen.contains("Finished in") {
     outlook = copy screen.lines()[19]
     if outlook.contains("tap faster") or outlook.contains("quicken") {
-      gap = max(gap - 10ms, 250ms)
+      interval = max(interval - 10ms, 250ms)
     } else if outlook.contains("tap slower") {
-      gap = min(gap + 10ms, 310ms)
+      interval = min(interval + 10ms, 310ms)
     }
 
-    (_, letter) = marks_on(screen).first() else panic("there's no mark to step on")
-    screen = game.press(if letter == 'L' { "f" } else { "j" }, after: gap)
+    screen = game.press(key_for_first_mark(screen), after: interval)
     expect not screen.contains("Other foot!")
 
     // As in "Next 2/10  13 strides   LEFT leads".
@@ -248,7 +254,7 @@ test "a player who does just what the screen says gets the counts and legs that 
     and screen.contains("Finished in {in_seconds(time)}")
 }
 
-type Move = run(steps: Steps, gap_ms: u8) | key(Pressed) | wait(u16) | resize(u8, u8)
+type Move = run(steps: Steps, interval: u8) | key(Pressed) | wait(u16) | resize(u8, u8)
 type Steps = Int where 0 <= it <= 60
 
 table Pressed | bytes: Str {
@@ -270,7 +276,7 @@ test "no mix of taps, waits and window sizes breaks the screen" (moves: List<Mov
   var game = Game.at_the_gun()
   for move in moves.first_items(12) {
     match move {
-      :run(steps, gap_ms) => _ = game.run(steps, 2ms * Int(gap_ms))
+      :run(steps, interval) => _ = game.tap_at_interval(steps, 2ms * Int(interval))
       :key(key) => _ = game.press(key.bytes)
       :wait(ms) => _ = game.press("", after: 1ms * Int(ms))
       :resize(columns, rows) => game.session.resize((columns, rows))
@@ -283,16 +289,16 @@ test "no mix of taps, waits and window sizes breaks the screen" (moves: List<Mov
 
 test "a runner who wanders off for a day can still finish" {
   var game = Game.at_the_gun()
-  _ = game.run(40, 270ms)
+  _ = game.tap_at_interval(40, 270ms)
   expect game.press("", after: 24h).contains("86410.80")
-  _ = game.finish(1s)
+  _ = game.finish_at_interval(1s)
   expect game.press("", after: 1500ms).contains("You finish 4th")
 }
 
 test "a player who stops on the line is told that there's a stride to go" {
   var game = Game.at_the_gun(), screen = game.screen()
   while not screen.contains("No more hurdles") or marks_on(screen).size > 1 {
-    screen = game.press(if marks_on(screen)[0].1 == 'L' { "f" } else { "j" }, after: 270ms)
+    screen = game.press(key_for_first_mark(screen), after: 270ms)
   }
 
   expect game.press("", after: 5s).contains("1 stride to go")
@@ -300,14 +306,14 @@ test "a player who stops on the line is told that there's a stride to go" {
 
 test "a beginner who taps too slowly to clear a hurdle is told so" {
   var game = Game.at_the_gun()
-  expect game.run(20, 600ms).lines()[19].ends_with("too slow to clear it")
+  expect game.tap_at_interval(20, 600ms).lines()[19].ends_with("too slow to clear it")
 }
 
 test "the advice to add a stride is shown whole when the weaker leg leads" {
   var game = Game.at_the_gun(), line = ""
   while not (line.contains("RIGHT leads") and line.contains("quicken")) {
     expect game.state.best.lap is none
-    line = game.run(2, 320ms).lines()[19]
+    line = game.tap_at_interval(2, 320ms).lines()[19]
   }
 
   expect line.ends_with("add a stride")
@@ -324,7 +330,7 @@ test "a warning is shown with its reason" {
 
 test "a warning of any length is shown whole, and leaves the keys in view" {
   var game = Game.new()
-  if each(false, true) { _ = game.race_again(270ms) }
+  if each(false, true) { _ = game.race_at_interval(270ms) }
   for depth in 0..30 {
     set_warnings(
       edit game.state,
@@ -338,7 +344,7 @@ test "a warning of any length is shown whole, and leaves the keys in view" {
 
 test "both warnings fit below each screen, without covering any of it" {
   var game = Game.new()
-  _ = game.race_again(270ms)
+  _ = game.race_at_interval(270ms)
   before = game.press(each("", "p", "\x1b"))
   folder = "/home/ann/.local/state/thirteen-strides"
   set_warnings(
@@ -359,7 +365,7 @@ fn Game.player(self) -> Runner {
 fn Game.hold_beat(edit self, taps: Int, gap: Duration) {
   for _ in 0..taps {
     before = @player()
-    _ = @press(if before.footfall.foot is :right { "f" } else { "j" }, after: gap)
+    _ = @press(key_for(before.footfall.foot.other()), after: gap)
     @session.advance(Duration.from_ms(@player().footfall_time - before.footfall_time) - gap)
   }
 }
@@ -451,7 +457,7 @@ fn plan_on(screen: Str) -> Text {
 
 test "P opens the plan from the title and the results, which both say so, but not from a race" {
   var game = Game.new()
-  screen = if each(false, true) { game.race_again(270ms) } else { game.screen() }
+  screen = if each(false, true) { game.race_at_interval(270ms) } else { game.screen() }
   expect screen.contains("P to plan") and game.press(each("p", "P")).contains("Your plan")
   expect game.press("\x1b").contains("B  E  T  W  E  E  N")
   expect game.press("p" + each(" ", "\r")).contains("On your marks")
@@ -860,7 +866,7 @@ fn plan_in_results(screen: Str) -> Text {
 
 test "the results mark where the plan wasn't run, whatever was called, beside all five laps" {
   var game = Game.new()
-  _ = game.race_again(270ms)
+  _ = game.race_at_interval(270ms)
   _ = game.press(" s")
   _ = game.press("", after: 2400ms)
   game.hold_beat(40, 260ms)
@@ -877,7 +883,7 @@ test "the results mark where the plan wasn't run, whatever was called, beside al
 test "the results are of the plan as it was edited" {
   var game = Game.new()
   _ = game.press("p{down}{down}{right}")
-  screen = game.race_again(260ms)
+  screen = game.race_at_interval(260ms)
   expect plan_in_results(screen).starts_with("20 13 14 13*")
     and screen.contains("On plan at 3 of 10")
 }
