@@ -1,10 +1,8 @@
-import system { FakeDisk, FakeEnv, FakeLog }
+import ./helpers/machine
 import ./helpers/running { step_after, tap_after }
 import ./steady_beat { beat_for }
 
-with Env = FakeEnv { vars: Map.of_pairs([("HOME", "/home/ann")]), arguments: [] },
-  Fs, Disk, FileInfo, FileControl = FakeDisk.new(),
-  Log = FakeLog.new()
+with machine
 
 // For the tests of how a warning is drawn.
 pub fn set_warnings(edit game: App, for_best: Str, for_plan: Str = "") {

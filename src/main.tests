@@ -2,15 +2,13 @@
 import file_details
 import json
 import sim
-import sockets { FakeSignals }
-import system { FakeDisk, FakeEnv, FakeLog, FakeStdin, FakeStdout }
 import tasks
-import unix { FakeProcess, FakeTerminal, InputMode, Stream }
+import unix { InputMode, Stream }
 import extra/tui
 import ./best_file
-import ./helpers/running {
-  Rhythm, Tap, key_for, lap_on_beat, tap_after, taps_after_gaps, taps_at_interval,
-}
+import ./helpers/headless { Game }
+import ./helpers/machine
+import ./helpers/running { Rhythm, Tap, key_for, lap_on_beat, taps_after_gaps, taps_at_interval }
 import ./helpers/screen_checks { in_seconds }
 import ./lap { Lap }
 import ./plan { Plan, starting_plan }
@@ -20,14 +18,7 @@ const best_folder: Path = "/home/ann/.local/state/thirteen-strides"
 const best_path = "/home/ann/.local/state/thirteen-strides/best.json"
 const plan_path = "/home/ann/.local/state/thirteen-strides/plan.json"
 
-with Env = FakeEnv { vars: Map.of_pairs([("HOME", "/home/ann")]), arguments: [] },
-  Fs, Disk, FileInfo, FileControl = FakeDisk.new(),
-  Log = FakeLog.new(),
-  Process = FakeProcess.new(),
-  Signals = FakeSignals.new(),
-  Stdin = FakeStdin { input: [], stays_open: true },
-  Stdout, Console = FakeStdout.new(),
-  Terminal = FakeTerminal.new()
+with machine
 
 test "q quits, and the terminal is put back" {
   // If the q were lost, the program would rightly keep running.
@@ -569,23 +560,6 @@ test "quitting leaves a repaired plan as it was written, and is a success" {
   expect code == 0 and Fs.files[plan_path] == repaired_text
 }
 
-// The game with its files but no terminal, so that a test can make many moves quickly.
-type Window { state: App, session: ui.Session }
-
-fn Window.open() -> Window {
-  var window = Window { state: App.open(1), session: ui.Session.new((80, 24)) }
-  window.press("")
-  window
-}
-
-fn Window.press(edit self, keys: Str) {
-  @session.send_keys(keys, uses_alt: false)
-  edit state = @state
-  _ = @session.render((edit provider) => with ui.View = edit provider {
-    view.show(edit state, now_in_ms())
-  })
-}
-
 // What the player can leave at plan.json.
 table PlanFile | text: Str?    | planned: Plan? {
   deleted      | none          | none
@@ -642,26 +616,26 @@ fn expect_plan_rules(first: PlanFile, moves: [PlanMove]) {
     is_warned: is_bad,
   }
 
-  var window = Window.open()
+  var game = Game.new()
   for move in moves {
-    is_planning = window.state.screen is :planning(_)
-    is_racing = window.state.screen is :racing(_)
+    is_planning = game.state.screen is :planning(_)
+    is_racing = game.state.screen is :racing(_)
     match move {
       :open => {
-        window.press("p")
+        _ = game.press("p")
         if not is_planning and not is_racing { model.look() }
       }
       :add | :subtract => {
-        window.press(if move is :add { "\x1b[C" } else { "\x1b[D" })
+        _ = game.press(if move is :add { "\x1b[C" } else { "\x1b[D" })
         if is_planning {
           model.planned.change_count(0, if move is :add { 1 } else { -1 })
         }
       }
       :race => {
-        window.press(" ")
+        _ = game.press(" ")
         if not is_racing { model.look() }
       }
-      :escape => window.press("\x1b")
+      :escape => _ = game.press("\x1b")
       :put(file) => {
         file.put()
         (model.file, model.saved) = (file, none)
@@ -669,13 +643,12 @@ fn expect_plan_rules(first: PlanFile, moves: [PlanMove]) {
     }
 
     if is_planning and move is :race | :escape { _ = model.save() }
-    game = window.state
-    expect game.plan.current == model.planned and model.is_on_disk()
-    expect game.plan.warning.is_empty() != model.is_warned
-    if game.screen is :racing(heat) { expect heat.calls == model.planned }
+    expect game.state.plan.current == model.planned and model.is_on_disk()
+    expect game.state.plan.warning.is_empty() != model.is_warned
+    if game.state.screen is :racing(heat) { expect heat.calls == model.planned }
   }
 
-  expect save_at_exit(window.state) == model.save() and model.is_on_disk()
+  expect save_at_exit(game.state) == model.save() and model.is_on_disk()
 }
 
 test "whenever plan.json changes, the plan follows the rules" (moves: [PlanMove; 12]) {
@@ -737,16 +710,6 @@ test "a best that's waiting to be saved is kept, and is saved as the next race s
   expect title.contains("Personal best 50.11") and not title.contains("best.json")
 }
 
-// Runs the race that's on to its finish, without drawing each step.
-fn Window.finish(edit self, gap: Size) {
-  while @state.screen is :racing(heat) and heat.race.player.lap is none {
-    tap = tap_after(heat.race.player, gap)
-    @state.tap(tap.foot, heat.gun + tap.time)
-  }
-
-  @press("")
-}
-
 table Pace | gap: Size | time: Int {
   quick    | 260       | 5011
   easy     | 300       | 5123
@@ -799,18 +762,18 @@ fn expect_best_rules(first: Saved, moves: [BestMove]) {
   var model = BestModel {}
   model.put(first)
   (model.best, model.is_warned) = (model.on_file, model.is_damaged)
-  var window = Window.open()
+  var game = Game.new()
   for move in moves {
     if move is not :put(_) {
-      window.press("\x1b ")
+      _ = game.press("\x1b ")
       model.start()
-      expect window.state.screen is :racing(heat) and heat.to_beat?.time == model.best
+      expect game.state.screen is :racing(heat) and heat.to_beat?.time == model.best
     }
 
     match move {
       :start => {}
       :run(pace) | :run_and_hurry(pace) => {
-        window.finish(pace.gap)
+        game.finish_at_once(pace.gap)
         if model.is_beaten_by(pace.time) {
           (model.best, model.is_waiting, model.is_due) = (pace.time, true, true)
         }
@@ -819,17 +782,16 @@ fn expect_best_rules(first: Saved, moves: [BestMove]) {
     }
 
     if move is not :run_and_hurry(_) {
-      window.session.advance(100ms)
-      window.press("")
+      _ = game.press("", after: 100ms)
       if model.is_due { model.save() }
     }
 
-    expect window.state.best.lap?.time == model.best and model.is_on_disk()
-    expect window.state.best.warning.is_empty() != model.is_warned
+    expect game.state.best.lap?.time == model.best and model.is_on_disk()
+    expect game.state.best.warning.is_empty() != model.is_warned
   }
 
   if model.is_waiting { model.save() }
-  expect save_at_exit(window.state) != model.is_waiting and model.is_on_disk()
+  expect save_at_exit(game.state) != model.is_waiting and model.is_on_disk()
 }
 
 test "whenever best.json changes, the best follows the rules" (first: Saved, moves: [BestMove; 8]) {

@@ -102,7 +102,7 @@ test "at every step, the gauge points at the takeoff, among the zones for its sp
 test "at every step, the forecast is worded with its hurdle, count, leg and advice" {
   for player in each(Rhythm.all).steps() {
     frame = panel_for(player)
-    line = words_in(frame, 19)
+    line = words_in(frame.text(), 19)
     next = player.forecast() else {
       // On the run-in, it counts the strides that are left, right up to the last one.
       to_go = (400_000 - player.footfall.at).ceil_div(player.legs.stride())
@@ -170,11 +170,12 @@ test "each hurdle is reported as it was run, and compared with the same hurdle o
     leg = if split.lead is :right { ", weaker leg" } else { "" }
     report = "Hurdle {number}: {verdict_words(split.clearance)}{leg}"
       + " after {split.strides} strides, at {in_seconds(split.time)}"
-    expect words_in(panel_for(player), 18) == report
+    expect words_in(panel_for(player).text(), 18) == report
 
     behind = split.time - best.splits[number - 1].time
     sign = if behind < 0 { "-" } else { "+" }
-    expect words_in(panel_for(player, best), 18) == "{report} {sign}{in_seconds(behind.abs())}"
+    expect words_in(panel_for(player, best).text(), 18)
+      == "{report} {sign}{in_seconds(behind.abs())}"
   }
 }
 
@@ -182,7 +183,7 @@ test "the top rows have the clock, each hurdle as it was run, and the rest as pl
   for player in each(Rhythm.all).steps() {
     frame = panel_for(player)
     time = player.lap?.time else player.footfall_time / 10
-    expect words_in(frame, 0).ends_with(" 1st {in_seconds(time)}")
+    expect words_in(frame.text(), 0).ends_with(" 1st {in_seconds(time)}")
 
     var counts = player.splits.map(split => "{split.strides}{split.lead.name[..1].upper_ascii()}")
     var labels = List<Text>.filled(counts.size, "ran")
@@ -193,7 +194,8 @@ test "the top rows have the clock, each hurdle as it was run, and the rest as pl
       counts.push("{count}{if is_left { "L" } else { "R" }}")
     }
 
-    expect words_in(frame, 1) == counts.join(" ") and words_in(frame, 2) == labels.join(" ")
+    expect words_in(frame.text(), 1) == counts.join(" ")
+      and words_in(frame.text(), 2) == labels.join(" ")
 
     cells = cells_in(frame, 1)
     for i, split in player.splits {
@@ -207,15 +209,15 @@ test "the readouts give the stride, cadence, speed, effort and energy" {
   var frame = blank_stage()
   write(edit frame, 0, 0, stride_line(body))
   write(edit frame, 0, 1, energy_line(body))
-  expect words_in(frame, 0) == "Stride 2.22 m 4.0 taps/s 8.9 m/s Effort easy steady HARD"
-  expect words_in(frame, 1) == "Legs {"■".repeat(12)}{"·".repeat(18)}"
+  expect words_in(frame.text(), 0) == "Stride 2.22 m 4.0 taps/s 8.9 m/s Effort easy steady HARD"
+  expect words_in(frame.text(), 1) == "Legs {"■".repeat(12)}{"·".repeat(18)}"
 }
 
 test "at every step, the readouts are of the player's own legs" {
   for player in Rhythm.uneven.steps() {
     frame = panel_for(player)
-    expect words_in(frame, 21).starts_with("Stride {meters(player.legs.stride())}")
-    expect words_in(frame, 22).count("■") == (30 * player.legs.energy).ceil_div(10_000)
+    expect words_in(frame.text(), 21).starts_with("Stride {meters(player.legs.stride())}")
+    expect words_in(frame.text(), 22).count("■") == (30 * player.legs.energy).ceil_div(10_000)
   }
 }
 
@@ -240,7 +242,7 @@ fn expect_true_promise(player: Runner) {
     "No clean takeoff at this effort"
   }
 
-  expect words_in(panel_for(player), 22).words().list()[2..].join(" ") == due
+  expect words_in(panel_for(player).text(), 22).words().list()[2..].join(" ") == due
 }
 
 test "at every step, the promise is the smallest count that a steady beat takes off cleanly at" {
@@ -260,11 +262,11 @@ test "the promise is true after any mix of efforts and beats" (spells: List<Spel
 // Out of the blocks, the advice has to agree with whatever beat is on the screen.
 fn expect_advice_follows_beat(player: Runner, calls: Plan) {
   frame = panel_for(player, calls: calls)
-  shown = words_in(frame, 3).cut('(').1 else return
+  shown = words_in(frame.text(), 3).cut('(').1 else return
   beat = shown.cut(' ').0.to_int() else panic("a beat is a number")
   lag = player.legs.beat - beat
   due = if lag > 5 { "tap faster" } else if lag < -5 { "tap slower" } else { "hold it" }
-  line = words_in(frame, 19)
+  line = words_in(frame.text(), 19)
   expect line.ends_with("leads {due}") or line.ends_with("(weaker) {due}")
 }
 

@@ -39,12 +39,12 @@ test "every time, count, leg and fault in the table is the one that was run" {
   laps = field.map(placing => placing.lap) + [best]
 
   headings = field.map(placing => "{placing.place} {placing.rival?.title else "YOU"}")
-  expect words_in(frame, 4).starts_with(headings.join(" "))
+  expect words_in(frame.text(), 4).starts_with(headings.join(" "))
   for hurdle in 0..10 {
     entries = laps.map(finished => entry(finished, hurdle))
     count = starting_plan.counts[hurdle]
     mark = if own.splits[hurdle].strides == count { "" } else { "*" }
-    expect words_in(frame, 6 + hurdle) == "{hurdle + 1} {count}{mark} {entries.join(" ")}"
+    expect words_in(frame.text(), 6 + hurdle) == "{hurdle + 1} {count}{mark} {entries.join(" ")}"
 
     cells = cells_in(frame, 6 + hurdle)
     for position, finished in laps {
@@ -57,8 +57,9 @@ test "every time, count, leg and fault in the table is the one that was run" {
     "{in_seconds(finished.time - finished.splits[9].time)} {finished.run_in}"
   })
 
-  expect words_in(frame, 16) == "Run-in {run_ins.join(" ")}"
-  expect words_in(frame, 17) == "Finish {laps.map(finished => in_seconds(finished.time)).join(" ")}"
+  expect words_in(frame.text(), 16) == "Run-in {run_ins.join(" ")}"
+  expect words_in(frame.text(), 17)
+    == "Finish {laps.map(finished => in_seconds(finished.time)).join(" ")}"
 }
 
 test "the headline has the player's place and time, and the margin to the best" {
@@ -72,6 +73,6 @@ test "the headline has the player's place and time, and the margin to the best" 
   )
   best = Lap { ..finished, time: finished.time + ahead }
   frame = results_for([Placing { place, rival: none, lap: finished }], best)
-  expect words_in(frame, 1) == "{headline} in {in_seconds(finished.time)}"
-  expect words_in(frame, 2) == verdict
+  expect words_in(frame.text(), 1) == "{headline} in {in_seconds(finished.time)}"
+  expect words_in(frame.text(), 2) == verdict
 }

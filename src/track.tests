@@ -61,7 +61,7 @@ test "at every step, the marks up to the hurdle are numbered, and the takeoff ha
     expect cells_in(frame, 16)[column].style.color == verdict_color(next.takeoff.clearance())
     if player.legs.stride() >= 1500 and column < 79 {
       numbers = List.filled_by(next.strides - player.strides, i => "{player.strides + i + 1}")
-      expect words_in(frame, 17) == numbers.join(" ")
+      expect words_in(frame.text(), 17) == numbers.join(" ")
       expect cells_in(frame, 17)[column - 1].glyph == ' '
         and cells_in(frame, 17)[column].glyph != ' '
     }
@@ -108,7 +108,7 @@ test "each rival is drawn in their own lane, where they are, among their own hur
       gap = (at - player.footfall.at).abs() / 1000
 
       // The start and finish lines cross the row that has the name.
-      label = words_in(frame, 4 + 2 * lane)
+      label = words_in(frame.text(), 4 + 2 * lane)
       if column < 0 { expect label.starts_with("< {name} {gap} m") }
       if column >= 80 { expect label.ends_with("{name} {gap} m >") }
       if 0 <= column < 80 {
@@ -135,7 +135,7 @@ test "a rival who's just out of sight doesn't cover their own label, in any pose
     camera = Camera { at: rival_pose(performance, now).at() - 500 * (column - 11) }
     var frame = blank_stage()
     draw_rival(edit frame, camera, 0, performance, now)
-    expect words_in(frame, 4).contains(label)
+    expect words_in(frame.text(), 4).contains(label)
   }
 }
 

@@ -1,58 +1,12 @@
-// A Session runs the view with no terminal.
-import system { FakeDisk, FakeEnv, FakeLog }
 import ./app { set_warnings }
-import ./helpers/running { key_for, taps_at_interval }
-import ./helpers/screen_checks { in_seconds }
-import ./lap { Lap }
+import ./helpers/headless { Game, down, left, right, up }
+import ./helpers/machine
+import ./helpers/screen_checks { in_seconds, words_in }
 import ./legs { Effort }
 import ./plan { Plan }
-import ./runner { Runner }
 import ./steady_beat { beat_for }
 
-with Env = FakeEnv { vars: Map.of_pairs([("HOME", "/home/ann")]), arguments: [] },
-  Fs, Disk, FileInfo, FileControl = FakeDisk.new(),
-  Log = FakeLog.new()
-
-type Game { state: App, session: ui.Session }
-
-fn Game.new(size: (Int, Int) = (80, 24)) -> Game {
-  run_as_written()
-  var game = Game { state: App.open(1), session: ui.Session.new(size) }
-
-  _ = game.screen()
-  game
-}
-
-fn Game.screen(edit self) -> Text {
-  edit state = @state
-  @session
-    .render((edit provider) => with ui.View = edit provider { show(edit state, ui.elapsed().ms()) })
-    .text()
-}
-
-// Waits, types the keys, and returns the screen.
-fn Game.press(edit self, keys: Str, after: Duration = 0s) -> Text {
-  @session.advance(after)
-  @session.send_keys(keys, uses_alt: false)
-  @screen()
-}
-
-fn Game.at_the_gun() -> Game {
-  var game = Game.new()
-  _ = game.press(" ")
-  _ = game.press("", after: 2400ms)
-  game
-}
-
-// Makes each tap `interval` after the one before, starting with the left foot, and returns the last
-// screen.
-fn Game.tap_at_interval(edit self, taps: Size, interval: Duration) -> Text {
-  for tap in taps_at_interval(taps, interval.ms()) {
-    _ = @press(key_for(tap.foot), after: interval)
-  }
-
-  @screen()
-}
+with machine
 
 fn Game.strides(self) -> Int? {
   if @state.screen is :racing(heat) { heat.race.player.strides } else { none }
@@ -166,14 +120,6 @@ test "a rival who's out of sight is shown at the edge" {
   expect game.press("", after: 10s).lines()[4].ends_with(" m >")
 }
 
-// Taps in that way until the finish, and returns the lap.
-fn Game.finish_at_interval(edit self, interval: Duration) -> Lap {
-  loop {
-    _ = @tap_at_interval(2, interval)
-    if @state.screen is :racing(heat) and heat.race.player.lap is some(finished) { return finished }
-  }
-}
-
 test "the results follow the finish, with each split and stride count beside the rivals'" {
   var game = Game.at_the_gun()
   finished = game.finish_at_interval(270ms)
@@ -191,15 +137,6 @@ test "the results follow the finish, with each split and stride count beside the
   // The player's fingers may still be running.
   expect game.press("fjfjdk") == screen
   expect game.press(" ").contains("On your marks") and game.strides() == 0
-}
-
-// Starts another race, runs it, and returns the results.
-fn Game.race_at_interval(edit self, interval: Duration) -> Text {
-  _ = @press("\x1b")
-  _ = @press(" ")
-  _ = @press("", after: 2400ms)
-  _ = @finish_at_interval(interval)
-  @press("", after: 1500ms)
 }
 
 test "only a faster lap becomes the personal best" {
@@ -221,8 +158,7 @@ test "only a faster lap becomes the personal best" {
 test "each hurdle is compared with the best, and giving up leaves the best alone" {
   var game = Game.new()
   _ = game.race_at_interval(270ms)
-  _ = game.press(" ")
-  _ = game.press("", after: 2400ms)
+  game.start_race()
   screen = game.tap_at_interval(21, 262ms)
   expect screen.contains("Best 51.65") and screen.contains("at 5.53  -0.14")
   expect game.press("\x1b").contains("Personal best 51.65   20 15 15 14 16 15 15 15 16 18")
@@ -356,20 +292,6 @@ test "both warnings fit below each screen, without covering any of it" {
     == [before.words().list().join(" "), game.state.best.warning, game.state.plan.warning].join(" ")
 }
 
-fn Game.player(self) -> Runner {
-  :racing(heat) = @state.screen else panic("the race is on")
-  heat.race.player
-}
-
-// Makes each tap `gap` after the footfall before it, which may have come later than its own tap.
-fn Game.hold_beat(edit self, taps: Int, gap: Duration) {
-  for _ in 0..taps {
-    before = @player()
-    _ = @press(key_for(before.footfall.foot.other()), after: gap)
-    @session.advance(Duration.from_ms(@player().footfall_time - before.footfall_time) - gap)
-  }
-}
-
 // Types the keys, and returns what the Legs line says after its bar.
 fn Game.promise(edit self, keys: Str = "") -> Text {
   @press(keys).lines()[22].words().list()[2..].join(" ")
@@ -436,14 +358,6 @@ test "from the last hurdle on, the Legs line has its bar and no promise" {
   }
 }
 
-const up = "\x1b[A"
-const down = "\x1b[B"
-const right = "\x1b[C"
-const left = "\x1b[D"
-
-// Returns a row's text, with one space between its words.
-fn row_of(screen: Str, row: Size) -> Text { screen.lines()[row].words().list().join(" ") }
-
 // Returns the plan screen's counts and legs, as in "20L 13L 14R".
 fn plan_on(screen: Str) -> Text {
   rows = screen.lines()[4..14].map(line => line.replace("<", "").replace(">", ""))
@@ -468,23 +382,23 @@ test "the starting plan leads with the left at every hurdle but the seventh" {
   var game = Game.new()
   screen = game.press("p")
   expect plan_on(screen) == "20L 13L 13L 13L 13L 13L 14R 14L 15L 15L"
-  expect row_of(screen, 16) == "The weaker leg leads at 1 hurdle" and screen.contains("STEADY")
+  expect words_in(screen, 16) == "The weaker leg leads at 1 hurdle" and screen.contains("STEADY")
 }
 
 test "an even count to hurdle 2 puts eight hurdles on the weaker leg" {
   var game = Game.new()
   screen = game.press("p{down}{right}")
   expect plan_on(screen) == "20L 14R 13R 13R 13R 13R 14L 14R 15R 15R"
-  expect row_of(screen, 16) == "The weaker leg leads at 8 hurdles"
-  expect row_of(screen, 5).starts_with("2 < 14 >") and screen.count("<") == 1
+  expect words_in(screen, 16) == "The weaker leg leads at 8 hurdles"
+  expect words_in(screen, 5).starts_with("2 < 14 >") and screen.count("<") == 1
 }
 
 test "the chosen hurdle, the counts and the effort all stop at their limits" {
   var game = Game.new()
-  expect row_of(game.press("p{up}" + left.repeat(3)), 4).starts_with("1 < 18 >")
-  expect row_of(game.press(right.repeat(9)), 4).starts_with("1 < 26 >")
-  expect row_of(game.press(down.repeat(10) + left.repeat(4)), 13).starts_with("10 < 12 >")
-  expect row_of(game.press(up + right.repeat(6)), 12).starts_with("9 < 20 >")
+  expect words_in(game.press("p{up}" + left.repeat(3)), 4).starts_with("1 < 18 >")
+  expect words_in(game.press(right.repeat(9)), 4).starts_with("1 < 26 >")
+  expect words_in(game.press(down.repeat(10) + left.repeat(4)), 13).starts_with("10 < 12 >")
+  expect words_in(game.press(up + right.repeat(6)), 12).starts_with("9 < 20 >")
   expect game.state.plan.current
     == Plan { counts: [26, 13, 13, 13, 13, 13, 14, 14, 20, 12], effort: :steady }
   expect game.press("kK").contains("HARD") and game.press("d").contains("STEADY")
@@ -501,7 +415,7 @@ test "a race starts at the plan's effort, and a change of effort there leaves th
 
 // Types the keys, and returns the call's row without its pacer or its keys.
 fn Game.call(edit self, keys: Str = "") -> Text {
-  row_of(@press(keys), 3).trim_suffix("A more S fewer").cut('[').0.trim()
+  words_in(@press(keys), 3).trim_suffix("A more S fewer").cut('[').0.trim()
 }
 
 test "in the blocks, S changes the call as far as its limit, for this race only" {
@@ -520,7 +434,7 @@ test "adding a stride swaps the call's leg and those after it, and the beat foll
   expect game.screen().contains("Hurdle 1: clean") and game.player().legs.beat == 272
   expect game.call() == "Call 13 LEFT 3.7 taps/s (270 ms)"
   expect game.call("a") == "Call 14 RIGHT 4.3 taps/s (235 ms)"
-  expect row_of(game.screen(), 1) == "20L 14R 13R 13R 13R 13R 14L 14R 15R 15R"
+  expect words_in(game.screen(), 1) == "20L 14R 13R 13R 13R 13R 14L 14R 15R 15R"
   expect game.call("A".repeat(7)).starts_with("Call 20 RIGHT")
   expect game.call("s".repeat(9)).starts_with("Call 12 RIGHT")
 }
@@ -548,7 +462,7 @@ test "the coming legs follow from the last real lead" {
   var game = Game.at_the_gun()
   game.hold_beat(20, 280ms)
   expect game.call().starts_with("Call 13 RIGHT")
-  expect row_of(game.screen(), 1) == "19R 13R 13R 13R 13R 13R 14L 14R 15R 15R"
+  expect words_in(game.screen(), 1) == "19R 13R 13R 13R 13R 13R 14L 14R 15R 15R"
 }
 
 test "calls never move the feet, and there are none after the last hurdle" {
@@ -569,7 +483,7 @@ test "calls never move the feet, and there are none after the last hurdle" {
 
 // Waits, and returns how many of the pacer's 20 cells are filled, or none if there's no pacer.
 fn Game.pacer(edit self, after: Duration = 0s) -> Int? {
-  row = row_of(@press("", after), 3)
+  row = words_in(@press("", after), 3)
   cells = try row.cut('[').1
   expect cells.count("█") + cells.count("·") == 20
   cells.count("█")
@@ -635,8 +549,8 @@ test "the rehearsal follows each edit, and is never a personal best" {
   var game = Game.new()
   expect rehearsal_on(game.press("p"))
     == "5.47 9.29 13.17 17.16 21.24 25.44 29.38 33.79 37.82 42.26 47.20"
-  expect row_of(game.screen(), 14) == "Finish 47.20"
-  expect row_of(game.press("k"), 14) == "Finish 47.63"
+  expect words_in(game.screen(), 14) == "Finish 47.20"
+  expect words_in(game.press("k"), 14) == "Finish 47.63"
   expect rehearsal_on(game.press("dd")).ends_with("Breaks down at hurdle 6")
   expect game.state.best.lap is none and not game.press("\x1b").contains("Personal best")
 }
@@ -646,7 +560,7 @@ test "a rehearsal that breaks down has the splits before that, and the plan can 
   screen = game.press("p{down.repeat(6)}{left}{down}{left}{down}{left}{left}{down}{left}{left}")
   expect game.state.plan.current.counts == [20, 13, 13, 13, 13, 13, 13, 13, 13, 13]
   expect rehearsal_on(screen) == "5.47 9.29 13.17 17.16 21.24 25.44 29.67 Breaks down at hurdle 8"
-  expect row_of(game.press(" "), 1) == "20L 13L 13L 13L 13L 13L 13L 13L 13L 13L"
+  expect words_in(game.press(" "), 1) == "20L 13L 13L 13L 13L 13L 13L 13L 13L 13L"
 }
 
 test "with 14 to hurdle 2, the rehearsal breaks down at hurdle 6" {
@@ -657,14 +571,14 @@ test "with 14 to hurdle 2, the rehearsal breaks down at hurdle 6" {
 test "18 to the first hurdle takes a hard effort" {
   var game = Game.new()
   expect rehearsal_on(game.press("p{left}{left}")) == "Breaks down at hurdle 1"
-  expect row_of(game.press(left + "k"), 14) == "Finish 47.20"
+  expect words_in(game.press(left + "k"), 14) == "Finish 47.20"
 }
 
 test "21 to the first hurdle is rehearsed, though no multiple of 5 ms makes it" {
   var game = Game.new()
   expect rehearsal_on(game.press("p{right}"))
     == "5.32 9.41 13.47 17.65 21.88 Breaks down at hurdle 6"
-  expect row_of(game.press("{down}{right}"), 14) == "Finish 47.65"
+  expect words_in(game.press("{down}{right}"), 14) == "Finish 47.65"
 }
 
 test "holding 238 ms clears the first hurdle after 21 strides" {
@@ -690,8 +604,7 @@ fn call_in_the_blocks(keys: Str) -> Text {
 
 test "a count is promised even if no multiple of 5 ms makes it" {
   var game = Game.new()
-  _ = game.press("pd ")
-  _ = game.press("", after: 2400ms)
+  game.start_race("pd ")
   game.hold_beat(24, 240ms)
   expect game.promise() == "Good for 13 strides"
   expect game.call().starts_with("Call 13") and game.beat() == 393
@@ -796,8 +709,7 @@ test "a beat that isn't a multiple of 5 ms stays too, even once one of those wou
 
 test "K at hard leaves a settled beat alone" {
   var game = Game.new()
-  _ = game.press("pk ")
-  _ = game.press("", after: 2400ms)
+  game.start_race("pk ")
   game.hold_beat(16, 240ms)
   expect game.beats_after([240; 4]) == [245, 245, 245, 245]
   expect game.call("k").ends_with("(245 ms)")
@@ -822,14 +734,13 @@ test "a settled beat that would now miss the call gives way to one that makes it
 fn expect_race_as_rehearsed(edits: Str) {
   var game = Game.new()
   screen = game.press("p{edits}")
-  _ = game.press(" ")
-  _ = game.press("", after: 2400ms)
+  game.start_race()
   while game.beat() is some(beat) { game.hold_beat(1, Duration.from_ms(beat)) }
 
   // Every hurdle was clean, with the count and leg that the plan showed.
   splits = copy game.player().splits
   expect splits.all(split => split.clearance is :clean)
-  expect row_of(game.screen(), 1) == plan_on(screen)
+  expect words_in(game.screen(), 1) == plan_on(screen)
 
   var times = splits.map(split => in_seconds(split.time))
   if splits.size < 10 {
@@ -867,17 +778,16 @@ fn plan_in_results(screen: Str) -> Text {
 test "the results mark where the plan wasn't run, whatever was called, beside all five laps" {
   var game = Game.new()
   _ = game.race_at_interval(270ms)
-  _ = game.press(" s")
-  _ = game.press("", after: 2400ms)
+  game.start_race(" s")
   game.hold_beat(40, 260ms)
   _ = game.press("a")
   while game.player().lap is none { game.hold_beat(1, 260ms) }
 
   screen = game.press("", after: 1500ms)
-  expect screen.contains("in 50.11") and row_of(screen, 3) == "On plan at 2 of 10"
+  expect screen.contains("in 50.11") and words_in(screen, 3) == "On plan at 2 of 10"
   expect plan_in_results(screen) == "20 13 13* 13* 13* 13* 14* 14* 15* 15*"
-  expect row_of(screen, 4) == "1 Okafor 2 Lindqvist 3 YOU 4 Baptiste Old best"
-  expect row_of(screen, 15).ends_with("5.22 18Ls")
+  expect words_in(screen, 4) == "1 Okafor 2 Lindqvist 3 YOU 4 Baptiste Old best"
+  expect words_in(screen, 15).ends_with("5.22 18Ls")
 }
 
 test "the results are of the plan as it was edited" {

@@ -21,8 +21,8 @@ pub fn cells_in(frame: Frame, row: Size) -> List<Cell> {
 }
 
 // Returns a row's text, with one space between its words.
-pub fn words_in(frame: Frame, row: Size) -> Text {
-  (frame.text().lines().get(row) else "").words().list().join(" ")
+pub fn words_in(screen: Str, row: Size) -> Text {
+  (screen.lines().get(row) else "").words().list().join(" ")
 }
 
 // As in "47.30". The game's own wording isn't used, so that a slip in it shows.

@@ -1,0 +1,1 @@
+// The fake machine that tests run on is in machine.fakes, which needs a module beside it.
