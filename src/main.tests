@@ -4,21 +4,23 @@ import json
 import sim
 import tasks
 import unix { InputMode, Stream }
-import extra/tui
 import ./best_file
 import ./helpers/headless { Game }
-import ./helpers/machine
+import ./helpers/machine {
+  best_path, game_folder, gun, plan_path, play, put_file, screen_after, screen_after_change,
+  screen_at, type_each_second, type_lap_at_270_ms_intervals, type_lap_on_beat, type_race, wait,
+}
 import ./helpers/running { Rhythm, Tap, key_for, lap_on_beat, taps_after_gaps, taps_at_interval }
-import ./helpers/screen_checks { in_seconds }
+import ./helpers/screen_checks { in_seconds, shows }
 import ./lap { Lap }
 import ./plan { Plan, starting_plan }
 import ./plan_file
 
-const best_folder: Path = "/home/ann/.local/state/thirteen-strides"
-const best_path = "/home/ann/.local/state/thirteen-strides/best.json"
-const plan_path = "/home/ann/.local/state/thirteen-strides/plan.json"
-
 with machine
+
+// These let the tests in other files reach main. The first returns the exit code.
+pub fn run_game() -> u8 { main() }
+pub fn saves_all_at_exit(game: App) -> Bool { save_at_exit(game) }
 
 test "q quits, and the terminal is put back" {
   // If the q were lost, the program would rightly keep running.
@@ -47,35 +49,16 @@ test "it says so if there's no terminal" {
   expect main() == 1 and Log.lines.any(line => line.contains("can't use the terminal"))
 }
 
-// When the gun goes, in a race that `type_race` starts.
-const gun = 3400ms
-
-// Presses Space a second from now, and then types each tap at its time.
-fn type_race(taps: [Tap]) {
-  Stdin.after(1s, " ")
-  for tap in taps { Stdin.after(gun + 1ms * tap.time, key_for(tap.foot)) }
-}
-
-// Runs 51.65. It taps for 52 s, which is long enough to finish but not to reach the results.
-fn type_lap_at_270_ms_intervals() { type_race(taps_at_interval(193, 270)) }
-
-fn type_lap_on_beat(beat: Size) {
-  sim.set_max_delay(0ms)
-  type_race(taps_after_gaps(_ => beat))
-}
-
 test "a best is saved as soon as it's run, and is there the next time" {
   set_time_limit(120s)
   run_as_written()
   type_lap_at_270_ms_intervals()
   Stdin.after(55500ms, "q")
-  (code, was_saved) = tasks.all(
-    () => main(),
-    () => {
-      _ = tasks.sleep(55400ms)
-      Fs.files.has(best_path)
-    },
-  )
+  (code, was_saved) = play(() => {
+    wait(55400ms)
+    Fs.files.has(best_path)
+  })
+
   expect code == 0 and was_saved
 
   Stdin.after(1s, "q")
@@ -116,28 +99,10 @@ test "a saved best of 0.00 s gets a warning, and isn't shown as the time to beat
 
 test "the game starts with a warning if the saved best is damaged" {
   run_as_written()
-  Fs.files[best_path] = copy "shopping list".bytes
+  put_file(best_path, "shopping list")
   Stdin.after(1s, "q")
   expect main() == 0 and Stdout.out.contains("Can't read your best")
   expect Fs.files[best_path] == "shopping list"
-}
-
-// Runs the game, makes `change` half a second in, and returns the screen at `time`.
-fn screen_after_change(time: Duration, change: concurrent fn()) -> Text {
-  Stdin.after(time + 100ms, "q")
-  (_, output) = tasks.all(
-    () => main(),
-    () => {
-      _ = tasks.sleep(500ms)
-      change()
-      _ = tasks.sleep(time - 500ms)
-      copy Stdout.out
-    },
-  )
-
-  var pane = tui.Pane.new(80, 24, 0)
-  _ = pane.push(output)
-  pane.frame(0).text()
 }
 
 test "a lap that's slower than one from another window isn't called a personal best" {
@@ -145,7 +110,7 @@ test "a lap that's slower than one from another window isn't called a personal b
   run_as_written()
   type_lap_at_270_ms_intervals()
   faster = Rhythm.brisk.lap()
-  screen = screen_after_change(58s, () => best_file.save(faster) catch e { panic("{e}") })
+  screen = screen_after_change(58s, () => best_file.save(faster))
   expect faster.time < 5165 and screen.contains("in 51.65")
   expect screen.contains("Against your best: +")
 }
@@ -160,11 +125,9 @@ table lap_in_file(saved: Saved) -> Lap? {
 }
 
 fn replace_file(saved: Saved) {
-  io.remove(best_path) catch e { panic("{e}") }
-  if saved is :junk { Fs.files[best_path] = copy "shopping list".bytes }
-  if lap_in_file(saved) is some(best) {
-    best_file.save(best) catch e { panic("{e}") }
-  }
+  io.remove(best_path)
+  if saved is :junk { put_file(best_path, "shopping list") }
+  if lap_in_file(saved) is some(best) { best_file.save(best) }
 }
 
 test "unless the file is deleted before a race, the time to beat is the fastest that was seen" {
@@ -181,15 +144,10 @@ test "unless the file is deleted before a race, the time to beat is the fastest 
   }
 }
 
-// A warning may wrap anywhere, so this leaves out all spaces and line breaks.
-fn shows(screen: Str, text: Str) -> Bool {
-  screen.words().list().join("").contains(text.replace(" ", ""))
-}
-
 test "with a named pipe for a best, the title has a warning with its whole path" {
   run_as_written()
   put_in_place(:pipe)
-  screen = screen_after_change(1s, () => {})
+  screen = screen_at(1s)
   expect screen.contains("to race")
   expect shows(screen, "Can't read your best: \"{best_path}\": it's a pipe")
 }
@@ -207,8 +165,8 @@ test "with a named pipe for a best, a lap can be run, and quitting says why it i
 
 test "the warning about a damaged best has its whole path, and the reason" {
   run_as_written()
-  Fs.files[best_path] = copy "junk".bytes
-  screen = screen_after_change(1s, () => {})
+  put_file(best_path, "junk")
+  screen = screen_at(1s)
   expect shows(screen, "\"{best_path}\": must be JSON, but has a syntax error at byte 0")
 }
 
@@ -227,8 +185,8 @@ table Obstacle   | reason: Str {
 }
 
 fn put_in_place(obstacle: Obstacle, file: Path = best_path) {
-  other: Path = "{best_folder}/other"
-  io.make_private_folders(best_folder)
+  other: Path = "{game_folder}/other"
+  io.make_private_folders(game_folder)
   match obstacle {
     :pipe => file_details.make_pipe(file, 0o600)
     :folder => io.make_folders(file)
@@ -251,7 +209,7 @@ fn put_in_place(obstacle: Obstacle, file: Path = best_path) {
 
 // Whatever a save could change: the names in the folder, what each is, and every file's contents.
 fn disk_state() -> Text {
-  entries = io.list(best_folder).map(entry => (entry.name, entry.stat.kind, entry.stat.inode))
+  entries = io.list(game_folder).map(entry => (entry.name, entry.stat.kind, entry.stat.inode))
   "{entries} {Fs.files}"
 }
 
@@ -273,16 +231,14 @@ test "whatever can't be read, and whenever it appears, a race starts" {
   if is_there_first { put_in_place(obstacle) }
   Stdin.after(1s, " ")
   screen = screen_after_change(1100ms, () => {
-    if not is_there_first {
-      put_in_place(obstacle) catch e { panic("{e}") }
-    }
+    if not is_there_first { put_in_place(obstacle) }
   })
 
   expect screen.contains("On your marks")
 }
 
 test "a best is read and saved through a link to an ordinary file" {
-  other: Path = "{best_folder}/other"
+  other: Path = "{game_folder}/other"
   best_file.save(Rhythm.steady.lap())
   io.rename(best_path, other)
   file_details.make_symlink(other, best_path)
@@ -316,7 +272,7 @@ test "a changed plan is saved on quitting from its screen, and is raced to the n
     and Fs.files.keys() == [plan_path]
 
   Stdin.after(200ms, " ")
-  screen = screen_after_change(1s, () => {})
+  screen = screen_at(1s)
   expect screen.contains("Call 18") and screen.contains("HARD")
 }
 
@@ -333,17 +289,15 @@ test "a plan is saved on leaving its screen, and not before, and a later save th
   Stdin.after(100ms, edit_plan)
   Stdin.after(1s, each("\x1b", " ", "\r", " \x1bp"))
   Stdin.after(3s, "q")
-  (code, seen) = tasks.all(
-    () => main(),
-    () => {
-      _ = tasks.sleep(900ms)
-      before = plan_file.load()
-      _ = tasks.sleep(1s)
-      after = plan_file.load()
-      plan_file.save(starting_plan)
-      (before, after)
-    },
-  )
+  (code, seen) = play(() => {
+    wait(900ms)
+    before = plan_file.load()
+    wait(1s)
+    after = plan_file.load()
+    plan_file.save(starting_plan)
+    (before, after)
+  })
+
   expect code == 0 and seen == (none, edited_plan) and plan_file.load() == starting_plan
 }
 
@@ -352,7 +306,7 @@ test "a window saves over another's plan only if its own has changed" {
   (keys, is_changed) = each(("p", false), ("pkd", false), (" ksa", false), ("pk", true))
   Stdin.after(1s, keys)
   Stdin.after(1500ms, "\x1b")
-  _ = screen_after_change(2s, () => plan_file.save(edited_plan) catch e { panic("{e}") })
+  _ = screen_after_change(2s, () => plan_file.save(edited_plan))
   expect plan_file.load()
     == if is_changed { Plan { ..starting_plan, effort: :hard } } else { edited_plan }
 }
@@ -374,7 +328,7 @@ test "a plan that can't be read gets a warning, is left untouched, and fails onl
 }
 
 fn write_count_of_11() {
-  io.make_private_folders(best_folder)
+  io.make_private_folders(game_folder)
   io.save(plan_path, json.encode(starting_plan).replace("15]", "11]"))
 }
 
@@ -382,7 +336,7 @@ test "a plan outside the limits and a damaged best each get their own warning" {
   run_as_written()
   write_count_of_11()
   put_in_place(:junk)
-  screen = screen_after_change(1s, () => {})
+  screen = screen_at(1s)
   expect shows(screen, "Can't read your best: \"{best_path}\": must be JSON")
   expect shows(screen, "Can't read your plan: \"{plan_path}\": its counts must be 18 to 26")
 }
@@ -396,7 +350,7 @@ test "whichever file can't be read, the other is saved, and each failure is repo
   Stdin.after(500ms, "p\x1b[C")
   type_lap_at_270_ms_intervals()
   Stdin.after(58s, "p\x1b[C")
-  screen = screen_after_change(59s, () => {})
+  screen = screen_at(59s)
   expect screen.contains("< 22 >") and Stdout.out.contains("A new personal best!")
 
   for (name, is_bad) in [("plan", is_plan_bad), ("best", is_best_bad)] {
@@ -412,7 +366,7 @@ test "a save that failed is tried again on quitting" {
   run_as_written()
   write_count_of_11()
   Stdin.after(100ms, edit_plan + "\x1b")
-  screen = screen_after_change(1s, () => io.remove(plan_path) catch e { panic("{e}") })
+  screen = screen_after_change(1s, () => io.remove(plan_path))
   expect screen.contains("Your plan isn't saved") and plan_file.load() == edited_plan
 }
 
@@ -440,16 +394,16 @@ fn Absence.awake_for(self, length: Duration) -> Duration {
   if self is :computer_asleep { 0s } else { length }
 }
 
-// Like `screen_after_change`, but the game is away from `start`, for `length`.
+// Like `screen_at`, but the game is away from `start`, for `length`.
 fn screen_after_absence(time: Duration, way: Absence, start: Duration, length: Duration) -> Text {
   sim.set_max_delay(0ms)  // A task that's resumed late would move a key by a few milliseconds.
   if way is :ctrl_z { Stdin.after(start, "\x1a") }
   if way is not :computer_asleep { Signals.after(start + length, :cont) }
   with Terminal = Shell { time_away: length } {
     (screen, _) = tasks.all(
-      () => screen_after_change(time, () => {}),
+      () => screen_at(time),
       () => {
-        _ = tasks.sleep(start)
+        wait(start)
         if way is :stop_signal { Timer.block_core(length) }
         if way is :computer_asleep { Process.time_asleep += length }
       },
@@ -466,26 +420,26 @@ test "after Ctrl-Z on your marks, the gun still goes" {
 }
 
 // Taps at 260 ms, but is away for most of the 10 s before the ninth tap. Returns the screen
-// `wait` after the last tap that's made.
-fn screen_after_break(way: Absence, taps: Size, wait: Duration) -> Text {
+// `delay` after the last tap that's made.
+fn screen_after_break(way: Absence, taps: Size, delay: Duration) -> Text {
   (lap_taps, length) = (taps_after_gaps(number => if number == 9 { 10_000 } else { 260 }), 9800ms)
   var typed = copy lap_taps.first_items(taps)
   for edit tap in typed[8..] { tap.time -= (length - way.awake_for(length)).ms() }
   type_race(typed)
 
   (eighth, last) = (gun + 1ms * typed[7].time, gun + 1ms * typed[typed.size - 1].time)
-  screen_after_absence(last + wait, way, start: eighth + 100ms, length)
+  screen_after_absence(last + delay, way, start: eighth + 100ms, length)
 }
 
 test "however the game is suspended, the runner has stopped" {
   run_as_written()
-  expect screen_after_break(each(Absence.all), taps: 9, wait: 10ms).contains("3.5 m/s")
+  expect screen_after_break(each(Absence.all), taps: 9, delay: 10ms).contains("3.5 m/s")
 }
 
 test "however the game is suspended, that time counts in the lap that's saved" {
   set_time_limit(120s)
   run_as_written()
-  screen = screen_after_break(each(Absence.all), taps: 999, wait: 2s)
+  screen = screen_after_break(each(Absence.all), taps: 999, delay: 2s)
   expect screen.contains("You finish 4th in 60.87") and best_file.load()?.time == 6087
 }
 
@@ -513,8 +467,8 @@ const repaired_text = mistyped_plan.replace("21", "16")
 
 // Returns the screen at 2 s, in a game whose plan is mistyped until half a second in.
 fn screen_after_repair() -> Text {
-  Fs.files[plan_path] = copy mistyped_plan.bytes
-  screen = screen_after_change(2s, () => Fs.files[plan_path] = copy repaired_text.bytes)
+  put_file(plan_path, mistyped_plan)
+  screen = screen_after_change(2s, () => put_file(plan_path, repaired_text))
   expect Stdout.out.contains("Can't read your plan")
   screen
 }
@@ -547,16 +501,14 @@ test "a plan that's repaired while the stand-in is being edited is kept, and the
 
 test "quitting leaves a repaired plan as it was written, and is a success" {
   run_as_written()
-  Fs.files[plan_path] = copy mistyped_plan.bytes
+  put_file(plan_path, mistyped_plan)
   Stdin.after(100ms, "p\x1b[C" + each("", "\x1b", " "))
   Stdin.after(1s, "q")
-  (code, _) = tasks.all(
-    () => main(),
-    () => {
-      _ = tasks.sleep(500ms)
-      Fs.files[plan_path] = copy repaired_text.bytes
-    },
-  )
+  (code, _) = play(() => {
+    wait(500ms)
+    put_file(plan_path, repaired_text)
+  })
+
   expect code == 0 and Fs.files[plan_path] == repaired_text
 }
 
@@ -569,7 +521,7 @@ table PlanFile | text: Str?    | planned: Plan? {
 
 fn PlanFile.put(self) {
   io.remove(plan_path)
-  if @text is some(text) { Fs.files[plan_path] = copy text.bytes }
+  if @text is some(text) { put_file(plan_path, text) }
 }
 
 type PlanMove = open | add | subtract | race | escape | put(PlanFile)
@@ -664,17 +616,13 @@ test "the plan follows the rules for any three moves after an edit to the stand-
   expect_plan_rules(:mistyped, [:open, :add, each(moves), each(moves), each(moves)])
 }
 
-fn delete_best() {
-  io.remove(best_path) catch e { panic("{e}") }
-}
-
 test "after the best is deleted at the title, there's none to beat, and any lap is saved" {
   set_time_limit(120s)
   run_as_written()
   best_file.save(lap_on_beat(260))
   (gap, time) = each((300, 5123), (260, 5011))
   type_lap_on_beat(gap)
-  screen = screen_after_change(58s, delete_best)
+  screen = screen_after_change(58s, () => io.remove(best_path))
   expect screen.contains("in {in_seconds(time)}") and screen.contains("A new personal best!\n")
   expect not screen.contains("Old best") and best_file.load()?.time == time
 }
@@ -684,7 +632,7 @@ test "a best whose file is damaged at the title is still the one to beat" {
   run_as_written()
   best_file.save(lap_on_beat(260))
   type_lap_on_beat(300)
-  screen = screen_after_change(58s, () => Fs.files[best_path] = ['{'])
+  screen = screen_after_change(58s, () => put_file(best_path, "\{"))
   expect screen.contains("in 51.23") and screen.contains("Against your best: +1.12")
   expect Fs.files[best_path] == "\{"
 }
@@ -692,17 +640,17 @@ test "a best whose file is damaged at the title is still the one to beat" {
 test "a best that's waiting to be saved is kept, and is saved as the next race starts" {
   set_time_limit(120s)
   run_as_written()
-  Fs.files[best_path] = ['{']
+  put_file(best_path, "\{")
   type_lap_on_beat(260)
   Stdin.after(58s, " ")
   Stdin.after(58_050ms, "\x1b")
   (title, saved) = tasks.all(
-    () => screen_after_change(59s, () => {}),
+    () => screen_at(59s),
     () => {
-      _ = tasks.sleep(57s)
+      wait(57s)
       expect Stdout.out.contains("Your best isn't saved")
-      delete_best()
-      _ = tasks.sleep(1010ms)
+      io.remove(best_path)
+      wait(1010ms)
       best_file.load()
     },
   )
@@ -808,45 +756,24 @@ test "the best follows the rules when its file changes, and then again, after a 
   expect_best_rules(each(Saved.all), [lap, :put(second), :start, :put(third), :run(:quick)])
 }
 
-// Runs the game, with `meanwhile` beside it, and returns its exit code.
-fn play(meanwhile: concurrent fn()) -> u8 {
-  sim.set_max_delay(0ms)  // A task that's resumed late would move a key by a few milliseconds.
-  tasks.all(() => main(), () => meanwhile()).0
-}
-
-fn wait(time: Duration) { _ = tasks.sleep(time) }
-
-// Waits, and returns what's on the terminal.
-fn screen_after(time: Duration, columns: Size = 80, rows: Size = 24) -> Text {
-  wait(time)
-  var pane = tui.Pane.new(columns, rows, 0)
-  _ = pane.push(copy Stdout.out)
-  pane.frame(0).text()
-}
-
-// The first is typed a second after `start`.
-fn type_each_second(keys: [Str], start: Duration = 0s) {
-  for index, typed in keys { Stdin.after(start + 1s * (index + 1), typed) }
-}
-
-fn put_plan(text: Str) { Fs.files[plan_path] = copy text.bytes }
-
 const hard_plan_text = `{ "counts": [20, 13, 13, 13, 13, 14, 14, 15, 15, 16], "effort": "hard" }`
 
 // Starts the game with a mistyped plan. `meanwhile` begins half a second in.
-fn play_with_stand_in(meanwhile: concurrent fn()) -> u8 {
-  put_plan(hard_plan_text.replace("16", "21"))
-  play(() => {
+fn play_with_stand_in<E>(meanwhile: concurrent fn() fails E) -> u8 {
+  put_file(plan_path, hard_plan_text.replace("16", "21"))
+  (code, _) = play(() => {
     expect screen_after(500ms).contains("Can't read your plan")
     meanwhile()
   })
+
+  code
 }
 
 test "a repaired plan is raced at its own effort, and is left byte for byte as it was written" {
   run_as_written()
   type_each_second([" ", "q"])
   code = play_with_stand_in(() => {
-    put_plan(hard_plan_text)
+    put_file(plan_path, hard_plan_text)
     screen = screen_after(1s)
     expect shows(screen, "20L 13L 13L 13L 13L 14R 14L 15L 15L 16R") and screen.contains("HARD")
     expect screen.contains("(240 ms)") and screen.contains("Good for 18 strides")
@@ -860,11 +787,11 @@ test "a stand-in ends once its file is found to be gone, and then the last save 
   type_each_second(["p", "\x1b", "p\x1b[C\x1b", "q"])
   edited = `{"counts":[21,13,13,13,13,13,14,14,15,15],"effort":"steady"}`
   code = play_with_stand_in(() => {
-    io.remove(plan_path) catch e { panic("{e}") }
+    io.remove(plan_path)
     screen = screen_after(1s)
     expect screen.contains("< 20 >") and not screen.contains("plan.json")
 
-    put_plan(hard_plan_text)
+    put_file(plan_path, hard_plan_text)
     expect screen_after(1s).contains("P to plan") and Fs.files[plan_path] == hard_plan_text
     wait(1s)
     expect Fs.files[plan_path] == edited
@@ -877,7 +804,7 @@ test "a plan that's damaged in a new way keeps its first warning until a save is
   run_as_written()
   type_each_second(["p", "\x1b[C\x1b", "q"])
   code = play_with_stand_in(() => {
-    put_plan("junk")
+    put_file(plan_path, "junk")
     opened = screen_after(1s)
     expect opened.contains("< 20 >") and shows(opened, "its counts must be 18 to 26")
 
@@ -894,9 +821,9 @@ test "a best that's deleted during a race is still the one to beat, until the ne
   best_file.save(lap_on_beat(260))
   type_lap_on_beat(300)
   type_each_second([" ", "q"], start: gun + 55s)
-  code = play(() => {
+  (code, _) = play(() => {
     wait(gun + 500ms)
-    delete_best()
+    io.remove(best_path)
     results = screen_after(55s)
     expect results.contains("in 51.23") and results.contains("Against your best: +1.12")
     expect not Fs.files.has(best_path)
@@ -913,9 +840,9 @@ test "a faster lap that's saved during a race doesn't count in that race, and st
   run_as_written()
   type_lap_on_beat(300)
   type_each_second(["\x1b", "q"], start: gun + 55s)
-  code = play(() => {
+  (code, _) = play(() => {
     wait(gun + 500ms)
-    best_file.save(lap_on_beat(260)) catch e { panic("{e}") }
+    best_file.save(lap_on_beat(260))
     results = screen_after(55s)
     expect results.contains("in 51.23") and results.contains("A new personal best!")
     expect screen_after(1s).contains("Personal best 51.23")
@@ -931,6 +858,7 @@ fn resize_at(time: Duration, columns: Int, rows: Int) {
 
 test "the race goes on while the window is too small, and is centered in a large one" {
   run_as_written()
+  sim.set_max_delay(0ms)
   Stdin.after(1s, " ")
   resize_at(gun, 40, 10)
   resize_at(gun + 5s, 100, 30)

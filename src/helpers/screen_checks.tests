@@ -25,6 +25,11 @@ pub fn words_in(screen: Str, row: Size) -> Text {
   (screen.lines().get(row) else "").words().list().join(" ")
 }
 
+// A warning may wrap anywhere, so this leaves out all spaces and line breaks.
+pub fn shows(screen: Str, text: Str) -> Bool {
+  screen.words().list().join("").contains(text.replace(" ", ""))
+}
+
 // As in "47.30". The game's own wording isn't used, so that a slip in it shows.
 pub fn in_seconds(hundredths: Int) -> Text { (F64(hundredths) / 100.0).to_fixed(2) }
 
