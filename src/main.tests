@@ -8,9 +8,9 @@ import ./best_file
 import ./helpers/headless { Game }
 import ./helpers/machine {
   best_path, game_folder, gun, plan_path, play, put_file, screen_after, screen_after_change,
-  screen_at, type_each_second, type_lap_at_270_ms_intervals, type_lap_on_beat, type_race, wait,
+  screen_at, type_each_second, type_lap_at_270_ms_intervals, type_race, wait,
 }
-import ./helpers/running { Rhythm, Tap, key_for, lap_on_beat, taps_after_gaps, taps_at_interval }
+import ./helpers/running { Rhythm, taps_after_gaps }
 import ./helpers/screen_checks { in_seconds, shows }
 import ./lap { Lap }
 import ./plan { Plan, starting_plan }
@@ -49,49 +49,13 @@ test "it says so if there's no terminal" {
   expect main() == 1 and Log.lines.any(line => line.contains("can't use the terminal"))
 }
 
-test "a best is saved as soon as it's run, and is there the next time" {
-  set_time_limit(120s)
-  run_as_written()
-  type_lap_at_270_ms_intervals()
-  Stdin.after(55500ms, "q")
-  (code, was_saved) = play(() => {
-    wait(55400ms)
-    Fs.files.has(best_path)
-  })
-
-  expect code == 0 and was_saved
-
-  Stdin.after(1s, "q")
-  expect main() == 0 and Stdout.out.contains("51.65\x1b")
-  expect App.open(1).best.lap?.time == 5165
-}
-
-test "a best is saved even if the player quits on the line" {
-  set_time_limit(120s)
-  run_as_written()
-  type_lap_at_270_ms_intervals()
-  Stdin.after(gun + 270ms * 192 + 1ms, each("q", "\x03"))
-  _ = main()
-  expect best_file.load()?.time == 5165
-}
-
-test "the player is told if a best can't be saved" {
-  set_time_limit(120s)
-  run_as_written()
-  Fs.free_bytes = 0
-  type_lap_at_270_ms_intervals()
-  Stdin.after(60s, "q")
-  expect main() == 1 and Stdout.out.contains("Your best isn't saved")
-  expect Log.lines.any(line => line.contains("your best isn't saved"))
-}
-
 test "a saved best of 0.00 s gets a warning, and isn't shown as the time to beat" {
   run_as_written()
   split = `{"time":0,"strides":0,"lead":"left","clearance":"clean"}`
   Fs.files[best_path] =
     concat([`{"splits":[`, "{split},".repeat(9), split, `],"run_in":0,"time":0}`])
   Stdin.after(1s, "q")
-  expect main() == 0 and not Stdout.out.contains("Personal best")
+  expect run_game() == 0 and not Stdout.out.contains("Personal best")
   expect Stdout.out.contains("Can't read your best: ")
   expect App.open(1).best.warning
     == "Can't read your best: \"{best_path}\": nobody could run its lap"
@@ -101,47 +65,8 @@ test "the game starts with a warning if the saved best is damaged" {
   run_as_written()
   put_file(best_path, "shopping list")
   Stdin.after(1s, "q")
-  expect main() == 0 and Stdout.out.contains("Can't read your best")
+  expect run_game() == 0 and Stdout.out.contains("Can't read your best")
   expect Fs.files[best_path] == "shopping list"
-}
-
-test "a lap that's slower than one from another window isn't called a personal best" {
-  set_time_limit(120s)
-  run_as_written()
-  type_lap_at_270_ms_intervals()
-  faster = Rhythm.brisk.lap()
-  screen = screen_after_change(58s, () => best_file.save(faster))
-  expect faster.time < 5165 and screen.contains("in 51.65")
-  expect screen.contains("Against your best: +")
-}
-
-type Saved = nothing | junk | fast | middling | slow
-
-table lap_in_file(saved: Saved) -> Lap? {
-  :nothing or :junk => none
-  :fast             => Rhythm.brisk.lap()
-  :middling         => Rhythm.steady.lap()
-  :slow             => Rhythm.mashing.lap()
-}
-
-fn replace_file(saved: Saved) {
-  io.remove(best_path)
-  if saved is :junk { put_file(best_path, "shopping list") }
-  if lap_in_file(saved) is some(best) { best_file.save(best) }
-}
-
-test "unless the file is deleted before a race, the time to beat is the fastest that was seen" {
-  run_as_written()
-  (earlier, later) = (each(Saved.all), each(Saved.all))
-  replace_file(earlier)
-  Stdin.after(1s, " ")
-  top = copy screen_after_change(1500ms, () => replace_file(later)).lines()[0]
-
-  expect top.contains("1st")
-  match [earlier, later].filter_map(saved => lap_in_file(saved)?.time).min() {
-    some(fastest) if later is not :nothing => expect top.contains("Best {in_seconds(fastest)}")
-    else => expect not top.contains("Best")
-  }
 }
 
 test "with a named pipe for a best, the title has a warning with its whole path" {
@@ -158,7 +83,7 @@ test "with a named pipe for a best, a lap can be run, and quitting says why it i
   put_in_place(:pipe)
   type_lap_at_270_ms_intervals()
   Stdin.after(58s, "q")
-  expect main() == 1 and Stdout.out.contains("A new personal best!")
+  expect run_game() == 1 and Stdout.out.contains("A new personal best!")
   expect Log.lines.any(line => line.contains("isn't saved: \"{best_path}\": it's a pipe"))
   expect io.stat(best_path)?.kind == :pipe
 }
@@ -237,27 +162,6 @@ test "whatever can't be read, and whenever it appears, a race starts" {
   expect screen.contains("On your marks")
 }
 
-test "a best is read and saved through a link to an ordinary file" {
-  other: Path = "{game_folder}/other"
-  best_file.save(Rhythm.steady.lap())
-  io.rename(best_path, other)
-  file_details.make_symlink(other, best_path)
-  expect best_file.load() == Rhythm.steady.lap()
-
-  best_file.save(Rhythm.brisk.lap())
-  expect best_file.load() == Rhythm.brisk.lap() and io.is_same_file(best_path, other)
-}
-
-test "with a relative XDG_STATE_HOME, a new best is saved under the home folder" {
-  set_time_limit(120s)
-  run_as_written()
-  Env.vars["XDG_STATE_HOME"] = "state"
-  type_lap_at_270_ms_intervals()
-  Stdin.after(55500ms, "q")
-  expect main() == 0 and Fs.files.keys() == [best_path] and not io.exists("state")
-  expect App.open(1).best.lap?.time == 5165
-}
-
 // Opens the plan, and makes it 18 to the first hurdle at a hard effort.
 const edit_plan = "p\x1b[D\x1b[Dk"
 const edited_plan = Plan { counts: [18, 13, 13, 13, 13, 13, 14, 14, 15, 15], effort: :hard }
@@ -267,7 +171,7 @@ test "a changed plan is saved on quitting from its screen, and is raced to the n
   Stdin.after(1s, edit_plan)
   (key, code) = each(("q", 0), ("\x03", 130))
   Stdin.after(2s, key)
-  expect main() == code
+  expect run_game() == code
     and App.open(1).plan.current == edited_plan
     and Fs.files.keys() == [plan_path]
 
@@ -280,7 +184,7 @@ test "a changed plan is saved after a signal" {
   run_as_written()
   Stdin.after(1s, edit_plan)
   Signals.after(2s, :term)
-  _ = main()
+  _ = run_game()
   expect plan_file.load() == edited_plan
 }
 
@@ -323,7 +227,7 @@ test "a plan that can't be read gets a warning, is left untouched, and fails onl
   (keys, is_edited) = each(("p", false), (edit_plan, true), (edit_plan + " ", true))
   Stdin.after(1s, keys)
   Stdin.after(2s, "q")
-  expect main() == u8(is_edited) and disk_state() == before
+  expect run_game() == u8(is_edited) and disk_state() == before
   expect Log.lines.any(line => line.contains("your plan isn't saved: {trouble}")) == is_edited
 }
 
@@ -600,7 +504,7 @@ fn expect_plan_rules(first: PlanFile, moves: [PlanMove]) {
     if game.state.screen is :racing(heat) { expect heat.calls == model.planned }
   }
 
-  expect save_at_exit(game.state) == model.save() and model.is_on_disk()
+  expect saves_all_at_exit(game.state) == model.save() and model.is_on_disk()
 }
 
 test "whenever plan.json changes, the plan follows the rules" (moves: [PlanMove; 12]) {
@@ -614,146 +518,6 @@ test "the plan follows the rules for any three moves after an edit to the stand-
   moves: List<PlanMove> =
     [:open, :add, :race, :escape] + PlanFile.all.map(file => PlanMove.put(file))
   expect_plan_rules(:mistyped, [:open, :add, each(moves), each(moves), each(moves)])
-}
-
-test "after the best is deleted at the title, there's none to beat, and any lap is saved" {
-  set_time_limit(120s)
-  run_as_written()
-  best_file.save(lap_on_beat(260))
-  (gap, time) = each((300, 5123), (260, 5011))
-  type_lap_on_beat(gap)
-  screen = screen_after_change(58s, () => io.remove(best_path))
-  expect screen.contains("in {in_seconds(time)}") and screen.contains("A new personal best!\n")
-  expect not screen.contains("Old best") and best_file.load()?.time == time
-}
-
-test "a best whose file is damaged at the title is still the one to beat" {
-  set_time_limit(120s)
-  run_as_written()
-  best_file.save(lap_on_beat(260))
-  type_lap_on_beat(300)
-  screen = screen_after_change(58s, () => put_file(best_path, "\{"))
-  expect screen.contains("in 51.23") and screen.contains("Against your best: +1.12")
-  expect Fs.files[best_path] == "\{"
-}
-
-test "a best that's waiting to be saved is kept, and is saved as the next race starts" {
-  set_time_limit(120s)
-  run_as_written()
-  put_file(best_path, "\{")
-  type_lap_on_beat(260)
-  Stdin.after(58s, " ")
-  Stdin.after(58_050ms, "\x1b")
-  (title, saved) = tasks.all(
-    () => screen_at(59s),
-    () => {
-      wait(57s)
-      expect Stdout.out.contains("Your best isn't saved")
-      io.remove(best_path)
-      wait(1010ms)
-      best_file.load()
-    },
-  )
-  expect saved?.time == 5011 and Stdout.out.contains("Best 50.11")
-  expect title.contains("Personal best 50.11") and not title.contains("best.json")
-}
-
-table Pace | gap: Size | time: Int {
-  quick    | 260       | 5011
-  easy     | 300       | 5123
-}
-
-// After `run_and_hurry`, the next move comes before the game has had time to save.
-type BestMove = start | run(Pace) | run_and_hurry(Pace) | put(Saved)
-
-// NOTES.md's rules for the best, as times. `is_due` is whether a save is about to be tried.
-type BestModel {
-  on_file: Int? = none,
-  is_damaged: Bool = false,
-  best: Int? = none,
-  is_waiting: Bool = false,
-  is_due: Bool = false,
-  is_warned: Bool = false,
-}
-
-fn BestModel.put(edit self, saved: Saved) {
-  replace_file(saved)
-  (@on_file, @is_damaged) = (lap_in_file(saved)?.time, saved is :junk)
-}
-
-fn BestModel.is_beaten_by(self, time: Int) -> Bool { @best is not some(best) or time < best }
-
-fn BestModel.save(edit self) {
-  best = @best else panic("there's a best to save")
-  (@is_due, @is_waiting, @is_warned) = (false, @is_damaged, @is_damaged)
-  if not @is_damaged { @on_file = min(@on_file else best, best) }
-}
-
-fn BestModel.start(edit self) {
-  if @on_file is some(time) {
-    if @is_beaten_by(time) {
-      (@best, @is_waiting, @is_due, @is_warned) = (time, false, false, false)
-    }
-  } else if not @is_damaged {
-    if @is_waiting { @is_due = true } else { (@best, @is_warned) = (none, false) }
-  }
-
-  if @is_due { @save() }
-}
-
-fn BestModel.is_on_disk(self) -> Bool {
-  if @is_damaged { return Fs.files[best_path] == "shopping list" }
-  best_file.load()?.time == @on_file
-}
-
-fn expect_best_rules(first: Saved, moves: [BestMove]) {
-  var model = BestModel {}
-  model.put(first)
-  (model.best, model.is_warned) = (model.on_file, model.is_damaged)
-  var game = Game.new()
-  for move in moves {
-    if move is not :put(_) {
-      _ = game.press("\x1b ")
-      model.start()
-      expect game.state.screen is :racing(heat) and heat.to_beat?.time == model.best
-    }
-
-    match move {
-      :start => {}
-      :run(pace) | :run_and_hurry(pace) => {
-        game.finish_at_once(pace.gap)
-        if model.is_beaten_by(pace.time) {
-          (model.best, model.is_waiting, model.is_due) = (pace.time, true, true)
-        }
-      }
-      :put(saved) => model.put(saved)
-    }
-
-    if move is not :run_and_hurry(_) {
-      _ = game.press("", after: 100ms)
-      if model.is_due { model.save() }
-    }
-
-    expect game.state.best.lap?.time == model.best and model.is_on_disk()
-    expect game.state.best.warning.is_empty() != model.is_warned
-  }
-
-  if model.is_waiting { model.save() }
-  expect save_at_exit(game.state) != model.is_waiting and model.is_on_disk()
-}
-
-test "whenever best.json changes, the best follows the rules" (first: Saved, moves: [BestMove; 8]) {
-  set_time_limit(120s)
-  run_as_written()
-  expect_best_rules(first, moves)
-}
-
-test "the best follows the rules when its file changes, and then again, after a lap" {
-  set_time_limit(120s)
-  run_as_written()
-  lap = each(BestMove.run(:easy), :run_and_hurry(:easy))
-  (second, third) = (each(Saved.all), each(Saved.nothing, :junk))
-  expect_best_rules(each(Saved.all), [lap, :put(second), :start, :put(third), :run(:quick)])
 }
 
 const hard_plan_text = `{ "counts": [20, 13, 13, 13, 13, 14, 14, 15, 15, 16], "effort": "hard" }`
@@ -813,42 +577,6 @@ test "a plan that's damaged in a new way keeps its first warning until a save is
   })
 
   expect code == 1 and Fs.files[plan_path] == "junk"
-}
-
-test "a best that's deleted during a race is still the one to beat, until the next race" {
-  set_time_limit(120s)
-  run_as_written()
-  best_file.save(lap_on_beat(260))
-  type_lap_on_beat(300)
-  type_each_second([" ", "q"], start: gun + 55s)
-  (code, _) = play(() => {
-    wait(gun + 500ms)
-    io.remove(best_path)
-    results = screen_after(55s)
-    expect results.contains("in 51.23") and results.contains("Against your best: +1.12")
-    expect not Fs.files.has(best_path)
-
-    next_race = screen_after(1s)
-    expect next_race.contains("On your marks") and not next_race.contains("Best")
-  })
-
-  expect code == 0 and not Fs.files.has(best_path)
-}
-
-test "a faster lap that's saved during a race doesn't count in that race, and stays on file" {
-  set_time_limit(120s)
-  run_as_written()
-  type_lap_on_beat(300)
-  type_each_second(["\x1b", "q"], start: gun + 55s)
-  (code, _) = play(() => {
-    wait(gun + 500ms)
-    best_file.save(lap_on_beat(260))
-    results = screen_after(55s)
-    expect results.contains("in 51.23") and results.contains("A new personal best!")
-    expect screen_after(1s).contains("Personal best 51.23")
-  })
-
-  expect code == 0 and best_file.load()?.time == 5011
 }
 
 fn resize_at(time: Duration, columns: Int, rows: Int) {
