@@ -4,13 +4,8 @@ import ./helpers/machine
 import ./helpers/screen_checks { in_seconds, words_in }
 import ./legs { Effort }
 import ./plan { Plan }
-import ./steady_beat { beat_for }
 
 with machine
-
-fn Game.strides(self) -> Int? {
-  if @state.screen is :racing(heat) { heat.race.player.strides } else { none }
-}
 
 test "Space calls the runners to their marks, and taps before the gun do nothing" {
   var game = Game.new()
@@ -292,72 +287,6 @@ test "both warnings fit below each screen, without covering any of it" {
     == [before.words().list().join(" "), game.state.best.warning, game.state.plan.warning].join(" ")
 }
 
-// Types the keys, and returns what the Legs line says after its bar.
-fn Game.promise(edit self, keys: Str = "") -> Text {
-  @press(keys).lines()[22].words().list()[2..].join(" ")
-}
-
-test "in the blocks, the promised count is to the first hurdle, and follows the effort" {
-  var game = Game.new()
-  expect game.promise(" ") == "Good for 19 strides"
-  expect game.promise("d") == "Good for 20 strides"
-  expect game.promise("kk") == "Good for 18 strides"
-}
-
-test "after a hit, the promised count can be made, and easing off changes it at once" {
-  var game = Game.at_the_gun()
-  game.hold_beat(21, 270ms)
-  expect game.screen().contains("Hurdle 1: HIT after 20 strides")
-  expect game.promise() == "Good for 14 strides"
-  expect game.promise("d") == "Good for 15 strides"
-  expect game.promise("k") == "Good for 14 strides"
-
-  game.hold_beat(15, 300ms)
-  expect game.screen().contains("Hurdle 2: clean, weaker leg after 14 strides")
-}
-
-test "the promised count allows for a hit with the weaker leg" {
-  var game = Game.at_the_gun()
-  game.hold_beat(34, 280ms)
-  expect game.screen().contains("Hurdle 2: HIT, weaker leg")
-  expect game.promise() == "Good for 15 strides"
-}
-
-test "a count that reaches the hurdle, but never cleanly, isn't promised" {
-  var game = Game.at_the_gun()
-  game.hold_beat(21, 260ms)
-  expect game.screen().contains("Hurdle 1: clean")
-  expect game.promise() == "Good for 13 strides"
-  expect game.promise("k") == "Good for 12 strides"
-}
-
-test promise_at_260_ms {
-  32 => "Good for 13 strides"
-  33 => "No clean takeoff at this effort"
-  34 => "No clean takeoff at this effort"
-  35 => "Good for 13 strides"
-  37 => "Good for 13 strides"
-  38 => "Good for 14 strides"
-}
-
-fn promise_at_260_ms(taps: Int) -> Text {
-  var game = Game.at_the_gun()
-  game.hold_beat(taps, 260ms)
-  expect game.screen().contains("Hurdle 2: stretched") == (taps >= 35)
-  game.promise()
-}
-
-test "from the last hurdle on, the Legs line has its bar and no promise" {
-  var game = Game.at_the_gun()
-  while game.player().splits.size < 10 { game.hold_beat(1, 280ms) }
-  loop {
-    line = copy game.screen().lines()[22]
-    expect line.count("■") + line.count("·") == 30 and game.promise() == ""
-    if game.player().lap is not none { break }
-    game.hold_beat(1, 280ms)
-  }
-}
-
 // Returns the plan screen's counts and legs, as in "20L 13L 14R".
 fn plan_on(screen: Str) -> Text {
   rows = screen.lines()[4..14].map(line => line.replace("<", "").replace(">", ""))
@@ -413,132 +342,6 @@ test "a race starts at the plan's effort, and a change of effort there leaves th
   expect game.press("\x1b ").contains("HARD")
 }
 
-// Types the keys, and returns the call's row without its pacer or its keys.
-fn Game.call(edit self, keys: Str = "") -> Text {
-  words_in(@press(keys), 3).trim_suffix("A more S fewer").cut('[').0.trim()
-}
-
-test "in the blocks, S changes the call as far as its limit, for this race only" {
-  var game = Game.new()
-  expect game.call(" ") == "Call 20 LEFT 3.9 taps/s (255 ms)"
-  expect game.call("s") == "Call 19 RIGHT 3.4 taps/s (290 ms)"
-  expect game.call("S") == "Call 18 LEFT Can't make 18 cleanly"
-  expect game.call("s") == "Call 18 LEFT Can't make 18 cleanly"
-  expect game.call("a".repeat(9)).starts_with("Call 26 LEFT")
-  expect game.call("\x1b ") == "Call 20 LEFT 3.9 taps/s (255 ms)"
-}
-
-test "adding a stride swaps the call's leg and those after it, and the beat follows" {
-  var game = Game.at_the_gun()
-  game.hold_beat(21, 260ms)
-  expect game.screen().contains("Hurdle 1: clean") and game.player().legs.beat == 272
-  expect game.call() == "Call 13 LEFT 3.7 taps/s (270 ms)"
-  expect game.call("a") == "Call 14 RIGHT 4.3 taps/s (235 ms)"
-  expect words_in(game.screen(), 1) == "20L 14R 13R 13R 13R 13R 14L 14R 15R 15R"
-  expect game.call("A".repeat(7)).starts_with("Call 20 RIGHT")
-  expect game.call("s".repeat(9)).starts_with("Call 12 RIGHT")
-}
-
-test "a change of effort changes the beat, and not the call" {
-  var game = Game.at_the_gun()
-  game.hold_beat(21, 260ms)
-  expect game.call("k") == "Call 13 LEFT 4.1 taps/s (245 ms)"
-}
-
-test "after a hit, the call stays until it's changed to one that can be made" {
-  var game = Game.at_the_gun()
-  game.hold_beat(21, 270ms)
-  expect game.screen().contains("Hurdle 1: HIT")
-  expect game.call() == "Call 13 LEFT Can't make 13 cleanly"
-  expect game.call("a") == "Call 14 RIGHT 3.3 taps/s (300 ms)"
-  expect game.call("a") == "Call 15 LEFT 4.0 taps/s (250 ms)"
-
-  game.hold_beat(16, 250ms)
-  expect game.screen().contains("Hurdle 2: clean after 15 strides, at 9.75")
-  expect game.call().starts_with("Call 13 LEFT")
-}
-
-test "the coming legs follow from the last real lead" {
-  var game = Game.at_the_gun()
-  game.hold_beat(20, 280ms)
-  expect game.call().starts_with("Call 13 RIGHT")
-  expect words_in(game.screen(), 1) == "19R 13R 13R 13R 13R 13R 14L 14R 15R 15R"
-}
-
-test "calls never move the feet, and there are none after the last hurdle" {
-  var game = Game.at_the_gun()
-  keys = each([""], ["a", "", "s", "ss", "", "aaa", "s"])
-  var taps = 0
-  while game.player().lap is none {
-    has_call = not game.call(keys[taps % keys.size]).is_empty()
-    expect has_call == (game.player().splits.size < 10)
-    game.hold_beat(1, 260ms)
-    taps += 1
-  }
-
-  expect game.player().lap?.time == 5011
-  expect game.player().splits.map(split => split.strides)
-    == [20, 13, 14, 15, 16, 14, 16, 17, 16, 17]
-}
-
-// Waits, and returns how many of the pacer's 20 cells are filled, or none if there's no pacer.
-fn Game.pacer(edit self, after: Duration = 0s) -> Int? {
-  row = words_in(@press("", after), 3)
-  cells = try row.cut('[').1
-  expect cells.count("█") + cells.count("·") == 20
-  cells.count("█")
-}
-
-test "the pacer fills from the gun, and is full from the moment that the tap is due" {
-  var game = Game.new()
-  _ = game.press(" ")
-  expect game.pacer() == 0 and game.pacer(after: 2400ms) == 0
-  expect game.pacer(after: 128ms) == 10 and game.pacer(after: 126ms) == 19
-  expect game.session.next_timeout() == 1ms
-  expect game.pacer(after: 1ms) == 20 and game.pacer(after: 1h) == 20
-}
-
-test "the pacer fills from the footfall, which over a hurdle comes after the tap" {
-  var game = Game.at_the_gun()
-  game.hold_beat(20, 260ms)
-  tap_time = game.player().footfall_time + 260
-  _ = game.press("f", after: 260ms)
-  in_the_air = Duration.from_ms(game.player().footfall_time - tap_time)
-  expect in_the_air > 20ms and game.pacer() == 0 and game.pacer(after: in_the_air) == 0
-  expect game.pacer(after: 269ms) == 19 and game.pacer(after: 1ms) == 20
-}
-
-// Types the keys, and returns the advice.
-fn Game.advice(edit self, keys: Str = "") -> Text {
-  last = @press(keys).lines()[19].split_text("  ").list().last() else panic("the row has parts")
-  last.trim()
-}
-
-test "the advice steers toward the call's beat" {
-  var game = Game.at_the_gun()
-  expect game.advice() == "gathering speed..."
-  game.hold_beat(21, 260ms)
-  expect game.advice() == "hold it" and game.advice("a") == "tap faster"
-  expect game.advice("sd") == "tap slower"
-}
-
-test "with no beat, there's no pacer, and the advice goes by the forecast" {
-  var game = Game.at_the_gun()
-  game.hold_beat(21, 270ms)
-  expect game.pacer() is none and game.advice() == "gathering speed..."
-}
-
-test "after a stop, the advice follows the beat for as long as there is one" {
-  var game = Game.at_the_gun()
-  game.hold_beat(3, 700ms)
-  expect game.player().legs.beat > 450 and game.beat() == 290 and game.advice() == "tap faster"
-  expect game.advice("aa") == "tap faster" and game.pacer() is not none
-
-  game.hold_beat(1, 700ms)
-  expect game.call("ss") == "Call 20 LEFT Can't make 20 cleanly"
-  expect game.advice() == "too slow to clear it"
-}
-
 // Returns the plan screen's splits, and then its finish or where it breaks down.
 fn rehearsal_on(screen: Str) -> Text {
   rows = screen.lines()[4..15].filter(line => line.size > 54)
@@ -579,155 +382,6 @@ test "21 to the first hurdle is rehearsed, though no multiple of 5 ms makes it" 
   expect rehearsal_on(game.press("p{right}"))
     == "5.32 9.41 13.47 17.65 21.88 Breaks down at hurdle 6"
   expect words_in(game.press("{down}{right}"), 14) == "Finish 47.65"
-}
-
-test "holding 238 ms clears the first hurdle after 21 strides" {
-  var game = Game.new()
-  expect game.call("p{right} ") == "Call 21 RIGHT 4.2 taps/s (238 ms)"
-  _ = game.press("", after: 2400ms)
-  game.hold_beat(22, 238ms)
-  expect game.screen().contains("Hurdle 1: clean, weaker leg after 21 strides, at 5.32")
-}
-
-test call_in_the_blocks {
-  "aaa"     => "Call 23 RIGHT 4.7 taps/s (212 ms)"
-  "daaaaa"  => "Call 25 RIGHT 4.9 taps/s (203 ms)"
-  "daaaaaa" => "Call 26 LEFT Can't make 26 cleanly"
-  "aaaaaa"  => "Call 26 LEFT Can't make 26 cleanly"
-  "kaaaaaa" => "Call 26 LEFT Can't make 26 cleanly"
-}
-
-fn call_in_the_blocks(keys: Str) -> Text {
-  var game = Game.new()
-  game.call(" {keys}")
-}
-
-test "a count is promised even if no multiple of 5 ms makes it" {
-  var game = Game.new()
-  game.start_race("pd ")
-  game.hold_beat(24, 240ms)
-  expect game.promise() == "Good for 13 strides"
-  expect game.call().starts_with("Call 13") and game.beat() == 393
-}
-
-// Returns the milliseconds of the beat that's shown.
-fn Game.beat(edit self) -> Int? { (try @call().cut('(').1).trim_suffix(" ms)").to_int() }
-
-// Makes a tap after each gap, and returns the beat that's shown after each.
-fn Game.beats_after(edit self, gaps: [Int]) -> List<Int?> {
-  var beats = List<Int?>()
-  for gap in gaps {
-    @hold_beat(1, Duration.from_ms(gap))
-    beats.push(@beat())
-  }
-
-  beats
-}
-
-test "the beat with three strides to go stays until the landing, and so do the pacer and advice" {
-  var game = Game.at_the_gun()
-  game.hold_beat(14, 260ms)
-  expect game.beats_after([260, 260, 260]) == [245, 235, 220]
-  for key in ["j", "f", "j"] {
-    expect game.pacer(after: 219ms) == 19 and game.session.next_timeout() == 1ms
-    expect game.pacer(after: 1ms) == 20
-    _ = game.press(key, after: 40ms)
-    expect game.beat() == 220 and game.advice() == "tap faster"
-  }
-
-  expect game.pacer(after: 219ms) == 19 and game.pacer(after: 1ms) == 20
-  expect game.press("f", after: 40ms).contains("Hurdle 1: clean after 20 strides, at 5.50")
-  expect game.beat() == 270
-}
-
-// Three strides from hurdle 1, with a beat of 265.
-fn Game.committed() -> Game {
-  var game = Game.at_the_gun()
-  game.hold_beat(8, 255ms)
-  game.hold_beat(9, 260ms)
-  expect game.beat() == 265
-  game
-}
-
-test "uneven taps leave a settled beat alone, and the advice steers toward it" {
-  var game = Game.committed()
-  for (gap, advice) in [(275ms, "hold it"), (240ms, "tap slower"), (275ms, "hold it")] {
-    game.hold_beat(1, gap)
-    expect game.beat() == 265 and game.advice() == advice
-  }
-
-  game.hold_beat(1, 260ms)
-  expect game.screen().contains("Hurdle 1: clean after 20 strides, at 5.49")
-}
-
-test "a change of effort works a settled beat out afresh, and the new one stays" {
-  var game = Game.committed()
-  expect game.beats_after([270]) == [265]
-  expect game.call("k").ends_with("(225 ms)")
-  expect game.beats_after([260, 260, 260]) == [225, 225, 245]
-  expect game.screen().contains("Hurdle 1: clean after 20 strides, at 5.47")
-}
-
-test "a change of call works a settled beat out afresh, and the new one stays" {
-  var game = Game.at_the_gun()
-  game.hold_beat(19, 260ms)
-  expect game.call("a") == "Call 21 RIGHT Can't make 21 cleanly"
-  expect game.call("s") == "Call 20 LEFT 3.3 taps/s (300 ms)"
-  expect game.beats_after([260]) == [300]
-}
-
-test "the strides to go are counted from the call, and not from the plan" {
-  var game = Game.at_the_gun()
-  game.hold_beat(21, 260ms)
-  expect game.call("a").starts_with("Call 14")
-  game.hold_beat(9, 235ms)
-  expect game.beats_after([235; 5]) == [245, 255, 255, 255, 255]
-  game.hold_beat(1, 235ms)
-  expect game.screen().contains("Hurdle 2: clean, weaker leg after 14 strides, at 9.13")
-}
-
-test "with no beat in the last strides, the first that's found stays" {
-  var game = Game.at_the_gun()
-  game.hold_beat(18, 260ms)
-  expect game.call("k") == "Call 20 LEFT Can't make 20 cleanly"
-  expect game.beats_after([260, 450]) == [450, 450]
-  game.hold_beat(1, 450ms)
-  expect game.screen().contains("Hurdle 1: clean")
-}
-
-test "a beat that isn't a multiple of 5 ms stays too, even once one of those would make the call" {
-  var game = Game.at_the_gun()
-  _ = game.press("s")
-  game.hold_beat(11, 273ms)
-  game.hold_beat(5, 360ms)
-  expect game.beat() == 263 and game.beats_after([263; 3]) == [263, 263, 263]
-  expect beat_for(game.player(), 19) == 285
-
-  game.hold_beat(1, 263ms)
-  expect game.screen().contains("Hurdle 1: clean, weaker leg after 19 strides")
-}
-
-test "K at hard leaves a settled beat alone" {
-  var game = Game.new()
-  game.start_race("pk ")
-  game.hold_beat(16, 240ms)
-  expect game.beats_after([240; 4]) == [245, 245, 245, 245]
-  expect game.call("k").ends_with("(245 ms)")
-}
-
-// Rule 11 of NOTES.md.
-test "a settled beat that would now miss the call gives way to one that makes it, or to none" {
-  var game = Game.at_the_gun()
-  game.hold_beat(17, 260ms)
-  expect game.beats_after([350, 350]) == [220, 450]
-  if each(false, true) {
-    expect game.beats_after([450]) == [450]
-    game.hold_beat(1, 450ms)
-    expect game.screen().contains("Hurdle 1: clean after 20 strides")
-  } else {
-    game.hold_beat(1, 350ms)
-    expect game.call() == "Call 20 LEFT Can't make 20 cleanly" and game.pacer() is none
-  }
 }
 
 // Edits the starting plan, and races it on the beats that the screen gives.

@@ -5,6 +5,7 @@ import ../lap { Lap }
 import ../runner { Runner }
 import ../view
 import ./running { key_for, tap_after, taps_at_interval }
+import ./screen_checks { words_in }
 
 pub const up = "\x1b[A"
 pub const down = "\x1b[B"
@@ -98,4 +99,35 @@ pub fn Game.finish_at_once(edit self, beat: Size) {
   }
 
   _ = @screen()
+}
+
+pub fn Game.strides(self) -> Int? {
+  if @state.screen is :racing(heat) { heat.race.player.strides } else { none }
+}
+
+// Types the keys, and returns the call's row without its pacer or its keys.
+pub fn Game.call(edit self, keys: Str = "") -> Text {
+  words_in(@press(keys), 3).trim_suffix("A more S fewer").cut('[').0.trim()
+}
+
+// Returns the milliseconds of the beat that's shown.
+pub fn Game.beat(edit self) -> Int? { (try @call().cut('(').1).trim_suffix(" ms)").to_int() }
+
+// Waits, and returns how many of the pacer's 20 cells are filled, or none if there's no pacer.
+pub fn Game.pacer(edit self, after: Duration = 0s) -> Int? {
+  row = words_in(@press("", after), 3)
+  cells = try row.cut('[').1
+  expect cells.count("█") + cells.count("·") == 20
+  cells.count("█")
+}
+
+// Types the keys, and returns the advice.
+pub fn Game.advice(edit self, keys: Str = "") -> Text {
+  last = @press(keys).lines()[19].split_text("  ").list().last() else panic("the row has parts")
+  last.trim()
+}
+
+// Types the keys, and returns what the Legs line says after its bar.
+pub fn Game.promise(edit self, keys: Str = "") -> Text {
+  @press(keys).lines()[22].words().list()[2..].join(" ")
 }
