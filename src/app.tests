@@ -1,6 +1,10 @@
+// The rules of the beat, as the game applies them to each key.
+import ./heat { Call }
 import ./helpers/machine
 import ./helpers/running { step_after, tap_after }
-import ./steady_beat { beat_for }
+import ./legs { Effort }
+import ./runner { Runner }
+import ./steady_beat { Gap, beat_for }
 
 with machine
 
@@ -15,7 +19,7 @@ fn at_the_gun(effort: Effort) -> App {
   run_as_written()
   var game = App.open(1)
   game.plan.set_effort(effort)
-  game.start_race(-wait_for_gun)
+  game.start_race(-2400)
   game
 }
 

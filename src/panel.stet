@@ -1,7 +1,7 @@
 // The readouts above and below the track. `now` is in milliseconds since the gun.
 import extra/tui { Frame, Run }
-import ./app { Call, Heat }
 import ./course { Foot, blocks, hurdle_count, stronger_leg }
+import ./heat { Call, Heat }
 import ./hurdling { Takeoff, ideal_distance, slowest_clearance }
 import ./lap { Split }
 import ./legs { Beat, Legs, full_energy }
@@ -9,7 +9,7 @@ import ./paint {
   amber, badge, bold, centered, clearance_color, effort_choice, foot_color, foot_letter, gray,
   green, margin, meters, ordinal, red, seconds, span, white, write,
 }
-import ./plan { Plan }
+import ./plan { Counts, leading_legs }
 import ./runner { Runner }
 import ./steady_beat { Gap, fewest_clean_strides }
 
@@ -65,8 +65,8 @@ pub fn draw(edit frame: Frame, heat: Heat, now: Int) {
 }
 
 // The stride count and leading leg of each hurdle. The word below says whether it's been run.
-fn draw_counts(edit frame: Frame, calls: Plan, splits: [Split]) {
-  for index, lead in calls.leads(splits) {
+fn draw_counts(edit frame: Frame, calls: Counts, splits: [Split]) {
+  for index, lead in leading_legs(calls, splits) {
     column = 1 + 8 * index
     if splits.get(index) is some(split) {
       write(edit frame, column, 1, [
@@ -77,7 +77,7 @@ fn draw_counts(edit frame: Frame, calls: Plan, splits: [Split]) {
     } else {
       is_next = index == splits.size
       write(edit frame, column, 1, [
-        span("{calls.counts[index]}", if is_next { white } else { gray }),
+        span("{calls[index]}", if is_next { white } else { gray }),
         span(foot_letter(lead), foot_color(lead)),
       ])
       write(edit frame, column, 2, [if is_next { bold("CALL") } else { span("plan", gray) }])

@@ -1,11 +1,11 @@
 import extra/tui { Color }
+import ./heat { solo_heat }
 import ./helpers/running { AnyGap, Rhythm, Spell, hold_beat, step_after }
 import ./helpers/screen_checks { blank_stage, cells_in, in_seconds, verdict_color, words_in }
 import ./hurdling { Clearance }
 import ./lap { Lap }
 import ./legs { Effort }
-import ./plan { Plan, starting_plan }
-import ./race { Race }
+import ./plan { starting_plan, with_count_changed }
 import ./steady_beat { beat_for }
 
 test "a runner who can't stretch any further is told to add a stride" {
@@ -48,10 +48,9 @@ test "at any steady rhythm, doing what the advice says has the effect that it's 
 }
 
 // The panel at the moment that the runner's foot lands.
-fn panel_for(player: Runner, to_beat: Lap? = none, calls: Plan = starting_plan) -> Frame {
+fn panel_for(player: Runner, to_beat: Lap? = none, calls: Counts = starting_plan.counts) -> Frame {
   var frame = blank_stage()
-  heat = Heat { race: Race { player, rivals: [] }, calls, gun: 0, to_beat }
-  draw(edit frame, heat, player.footfall_time)
+  draw(edit frame, solo_heat(player, calls, to_beat), player.footfall_time)
   frame
 }
 
@@ -65,8 +64,7 @@ test "at any rhythm, nothing on the panel runs off the stage" {
 
     // A frame that's wider than the stage keeps what would have been cut off.
     var frame = Frame.new((120, 24))
-    heat = Heat { race: Race { player, rivals: [] }, calls: starting_plan, gun: 0, to_beat: best }
-    draw(edit frame, heat, player.footfall_time)
+    draw(edit frame, solo_heat(player, starting_plan.counts, best), player.footfall_time)
     for line in frame.text().lines() { expect line.char_count() <= 80 }
   }
 }
@@ -260,7 +258,7 @@ test "the promise is true after any mix of efforts and beats" (spells: List<Spel
 }
 
 // Out of the blocks, the advice has to agree with whatever beat is on the screen.
-fn expect_advice_follows_beat(player: Runner, calls: Plan) {
+fn expect_advice_follows_beat(player: Runner, calls: Counts) {
   frame = panel_for(player, calls: calls)
   shown = words_in(frame.text(), 3).cut('(').1 else return
   beat = shown.cut(' ').0.to_int() else panic("a beat is a number")
@@ -279,10 +277,10 @@ test "at any cadence, and for any call, the advice follows the beat that's shown
   for (taps, wait) in [(3, gap), (3, 700), (18, 260), (3, gap), (3, 700)] {
     for _ in 0..taps {
       step_after(edit player, wait)
-      var calls = starting_plan
+      var calls: Counts = starting_plan.counts
       for _ in 0..4 {
         expect_advice_follows_beat(player, calls)
-        calls.change_count(player.splits.size, 1)
+        calls = with_count_changed(calls, player.splits.size, 1)
       }
     }
   }

@@ -11,7 +11,12 @@ fn is_within_limits(hurdle: Int, count: Int) -> Bool {
   if hurdle == 0 { 18 <= count <= 26 } else { 12 <= count <= 20 }
 }
 
-// `effort` is what a race starts at.
+// A count for each hurdle.
+pub type Counts = [Size; hurdle_count]
+  where every hurdle, count in it { is_within_limits(hurdle, count) }
+
+// The limits are stated here too, for the message about a file that breaks them. `effort` is what a
+// race starts at.
 pub data Plan { counts: [Size; hurdle_count], effort: Effort }
   where every hurdle, count in counts { is_within_limits(hurdle, count) },
     "its counts must be 18 to 26 for the first hurdle, and 12 to 20 for the rest"
@@ -24,22 +29,23 @@ pub const starting_plan = Plan { counts: [20, 13, 13, 13, 13, 13, 14, 14, 15, 15
 pub type Step = Int where it == 1 or it == -1
 
 // A count that's at its limit stays there.
-pub fn Plan.change_count(edit self, hurdle: Hurdle, step: Step) {
+pub fn with_count_changed(counts: Counts, hurdle: Hurdle, step: Step) -> Counts {
   claim {
     (fewest, most) = if hurdle == 0 { (18, 26) } else { (12, 20) }
-    @counts[hurdle] == (old @counts[hurdle] + step).clamp(fewest, most)
+    result[hurdle] == (counts[hurdle] + step).clamp(fewest, most)
   }
 
-  claim @effort == old @effort
-  claim every other, count in @counts { other == hurdle or count == old @counts[other] }
+  claim every other, count in result { other == hurdle or count == counts[other] }
 
-  count = @counts[hurdle] + step
-  if is_within_limits(hurdle, count) { @counts[hurdle] = count }
+  var changed = counts
+  count = counts[hurdle] + step
+  if is_within_limits(hurdle, count) { changed[hurdle] = count }
+  changed
 }
 
 // The leading leg at all ten hurdles, for a runner who has `run` the first of them and keeps to
-// the plan from there.
-pub fn Plan.leads(self, run: [Split]) -> List<Foot> {
+// `counts` from there.
+pub fn leading_legs(counts: Counts, run: [Split]) -> List<Foot> {
   require run.size <= hurdle_count
 
   claim result.size == hurdle_count
@@ -47,12 +53,12 @@ pub fn Plan.leads(self, run: [Split]) -> List<Foot> {
 
   // An odd count keeps the leading leg, and an even count swaps it.
   claim every i in run.size..hurdle_count {
-    (result[i] == if i == 0 { :right } else { result[i - 1] }) == (@counts[i] % 2 == 1)
+    (result[i] == if i == 0 { :right } else { result[i - 1] }) == (counts[i] % 2 == 1)
   }
 
   var leads = run.map(split => split.lead), lead = split_before(run, run.size).lead
   for hurdle in run.size..hurdle_count {
-    if @counts[hurdle] % 2 == 0 { lead = lead.other() }
+    if counts[hurdle] % 2 == 0 { lead = lead.other() }
     leads.push(lead)
   }
 

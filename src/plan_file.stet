@@ -2,7 +2,7 @@
 // next.
 import json
 import ./legs { Effort }
-import ./plan { Hurdle, Plan, Step, starting_plan }
+import ./plan { Hurdle, Plan, Step, starting_plan, with_count_changed }
 import ./state_folder { Saving, damaged, read_file, update_file }
 
 pub type KeptPlan {
@@ -31,9 +31,9 @@ pub fn KeptPlan.open() -> KeptPlan {
 }
 
 pub fn KeptPlan.change_count(edit self, hurdle: Hurdle, step: Step) {
-  var edited = copy @current
-  edited.change_count(hurdle, step)
-  @change_to(edited)
+  claim @current.effort == old @current.effort
+
+  @change_to(Plan { ..@current, counts: with_count_changed(@current.counts, hurdle, step) })
 }
 
 pub fn KeptPlan.set_effort(edit self, effort: Effort) { @change_to(Plan { ..@current, effort }) }

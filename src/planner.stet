@@ -4,7 +4,7 @@ import ./course { stronger_leg }
 import ./paint {
   amber, badge, bold, centered, effort_choice, foot_color, gray, green, red, seconds, span, write,
 }
-import ./plan { Hurdle, Plan }
+import ./plan { Hurdle, Plan, leading_legs }
 import ./rehearsal { rehearse }
 
 const left_edge = 15
@@ -15,7 +15,7 @@ pub fn draw(edit frame: Frame, planned: Plan, chosen: Hurdle) {
   centered(edit frame, 1, [bold("Your plan", amber)])
   write(edit frame, left_edge, first_hurdle_row - 1, [span("Hurdle   Strides   Leading leg", gray)])
 
-  leads = planned.leads([])
+  leads = leading_legs(planned.counts, [])
   for hurdle, count in planned.counts {
     lead = leads[hurdle]
     write(edit frame, left_edge, first_hurdle_row + hurdle, [

@@ -1,6 +1,6 @@
 // The keys of a race, and the window and its footer. The other screens are tested in play/.
 import ./app { set_warnings }
-import ./helpers/headless { Game, left, right }
+import ./helpers/headless { Game, down, left, right, up }
 import ./helpers/machine
 
 with machine
@@ -32,7 +32,7 @@ test "Space calls the runners to their marks, and taps before the gun do nothing
 
 test "letters, capitals and arrows all run" {
   var game = Game.at_the_gun()
-  for key in ["f", "j", "F", "J", "\x1b[D", "\x1b[C"] { _ = game.press(key, after: 280ms) }
+  for key in ["f", "j", "F", "J", left, right] { _ = game.press(key, after: 280ms) }
   expect game.strides() == 6
 }
 
@@ -57,8 +57,8 @@ test "effort changes the stride at once" {
 
 test "the up and down arrows change the effort too" {
   var game = Game.at_the_gun()
-  expect game.press("\x1b[A").contains("HARD")
-  expect game.press("\x1b[B").contains("STEADY")
+  expect game.press(up).contains("HARD")
+  expect game.press(down).contains("STEADY")
 }
 
 test "Esc gives up the race" {

@@ -95,7 +95,10 @@ fn expect_plan_rules(first: PlanFile, moves: [PlanMove]) {
     if is_planning and move is :race | :escape { _ = model.save() }
     expect game.state.plan.current == model.planned and model.is_on_disk()
     expect game.state.plan.warning.is_empty() != model.is_warned
-    if game.state.screen is :racing(heat) { expect heat.calls == model.planned }
+    if game.state.screen is :racing(heat) {
+      expect heat.calls == model.planned.counts
+        and heat.race.player.legs.effort == model.planned.effort
+    }
   }
 
   expect saves_all_at_exit(game.state) == model.save() and model.is_on_disk()
