@@ -4,7 +4,7 @@ import ./helpers/machine
 import ./helpers/running { step_after, tap_after }
 import ./legs { Effort }
 import ./runner { Runner }
-import ./steady_beat { Gap, beat_for }
+import ./steady_beat { Beat, beat_for }
 
 with machine
 
@@ -34,7 +34,7 @@ fn App.step(edit self, gap: Size) {
 }
 
 // Holds the beat as far as the next hurdle, and sees how that's recorded.
-fn ends_clean(player: Runner, beat: Gap, count: Size) -> Bool {
+fn ends_clean(player: Runner, beat: Beat, count: Size) -> Bool {
   var ahead = copy player
   while ahead.splits.size == player.splits.size { step_after(edit ahead, beat) }
   split = ahead.splits[player.splits.size]
@@ -45,7 +45,7 @@ fn ends_clean(player: Runner, beat: Gap, count: Size) -> Bool {
 type Reason = untouched | changed | landed | early | looked_for | settled | gave_way
 
 // The rules of NOTES.md, from what was shown before a key and what the key did.
-fn beat_due(before: Heat, shown: Call, after: Heat, count: Size) -> (Gap?, Reason) {
+fn beat_due(before: Heat, shown: Call, after: Heat, count: Size) -> (Beat?, Reason) {
   (was, player) = (before.race.player, after.race.player)
   fresh = beat_for(player, count)
   if player.splits.size > was.splits.size { return (fresh, :landed) }
@@ -57,7 +57,7 @@ fn beat_due(before: Heat, shown: Call, after: Heat, count: Size) -> (Gap?, Reaso
 }
 
 // Mostly taps near the beat, so that there often is one in the last strides.
-fn App.press_some_key(edit self, beat: Gap?, edit rng: random.Rng) {
+fn App.press_some_key(edit self, beat: Beat?, edit rng: random.Rng) {
   footfall = @heat().race.player.footfall
   time = @heat().race.player.footfall_time
   match rng.below(40) {

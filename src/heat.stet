@@ -8,7 +8,7 @@ import ./plan { Counts, Hurdle, Plan, Step, leading_legs, with_count_changed }
 import ./race { Placing, Race }
 import ./runner { Runner }
 import ./steady_beat {
-  Gap, beat_for, beat_given, makes_the_call, recorded_after, settled_after_step,
+  Beat, beat_for, beat_given, makes_the_call, recorded_after, settled_after_step,
 }
 
 const wait_for_gun = 2400
@@ -28,7 +28,7 @@ pub type Heat {
   pub readonly last_stumble: Int? = none,
   // Carried over from the footfall before, in the last strides to a hurdle. `call` says what's
   // shown.
-  pub readonly settled_beat: Gap? = none,
+  pub readonly settled_beat: Beat? = none,
 }
 
 // Calls the runners to their marks.
@@ -39,7 +39,7 @@ pub fn Heat.new(planned: Plan, take to_beat: Lap?, now: Int, edit rng: random.Rn
 }
 
 // The count and leg for the next hurdle. `beat` is none if no steady beat makes it cleanly.
-pub data Call { count: Size, lead: Foot, beat: Gap? }
+pub data Call { count: Size, lead: Foot, beat: Beat? }
 
 // Returns none after the last hurdle. This isn't stored, so it can never lag behind the runner.
 pub fn Heat.call(self) -> Call? {
@@ -135,7 +135,7 @@ pub fn Heat.change_call(edit self, step: Step) {
 }
 
 // The milliseconds until the next tap is due on this beat, which are negative once it's late.
-pub fn Heat.time_to_tap(self, beat: Gap, since_gun: Int) -> Int {
+pub fn Heat.time_to_tap(self, beat: Beat, since_gun: Int) -> Int {
   @race.player.footfall_time + beat - since_gun
 }
 

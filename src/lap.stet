@@ -5,7 +5,7 @@ import ./course {
   shortest_stride, stretch_start, top_speed,
 }
 import ./hurdling { Clearance }
-import ./legs { shortest_beat }
+import ./legs { quickest_cadence }
 
 // Official times are in hundredths of a second since the gun.
 pub type Hundredths = Size
@@ -76,7 +76,7 @@ fn is_possible_stretch(room: Int, strides: Int, time: Int) -> Bool {
   most_ms = 10 * (time + 1)
   room / longest_stride <= strides <= room / shortest_stride
     and most_ms >= room / top_speed
-    and most_ms >= shortest_beat * strides
+    and most_ms >= quickest_cadence * strides
 }
 
 // A tie leaves the earlier lap standing.

@@ -3,15 +3,15 @@ import ./course { Stride }
 import ./hurdling { Speed, Takeoff }
 
 // The milliseconds from one tap to the next, averaged over the last few.
-pub type Beat = Int where shortest_beat <= it <= longest_beat
-pub const shortest_beat = 120
-const longest_beat = 700
+pub type Cadence = Int where quickest_cadence <= it <= slowest_cadence
+pub const quickest_cadence = 120
+const slowest_cadence = 700
 
-// About 3.6 taps a second. Strides and their costs are given for this beat.
-pub const natural_beat = 280
+// About 3.6 taps a second. Strides and their costs are given for this cadence.
+pub const natural_cadence = 280
 
 // Tapping any slower than this doesn't lengthen the stride.
-const full_stretch_beat = 300
+const full_stretch_cadence = 300
 
 // A longer wait between taps is a break in the running, which loses momentum.
 pub const longest_flight = 450
@@ -39,7 +39,7 @@ pub fn Effort.easier(self) -> Effort {
 }
 
 pub data Legs {
-  beat: Beat = natural_beat,
+  cadence: Cadence = natural_cadence,
   effort: Effort = :steady,
   energy: Energy = full_energy,
   momentum: Momentum = standing_momentum,
@@ -49,11 +49,11 @@ type Thousandths = Int where 0 <= it <= 1040
 
 // Slowing down stretches a stride by 4% at most. Past four taps a second it shrinks as fast as the
 // taps quicken, so mashing adds no speed.
-fn share_at_cadence(beat: Beat) -> Thousandths {
-  if beat < 250 {
-    940 * beat / 250
+fn share_at_cadence(cadence: Cadence) -> Thousandths {
+  if cadence < 250 {
+    940 * cadence / 250
   } else {
-    1000 + 2 * (min(beat, full_stretch_beat) - natural_beat)
+    1000 + 2 * (min(cadence, full_stretch_cadence) - natural_cadence)
   }
 }
 
@@ -67,42 +67,42 @@ fn share_with_energy(energy: Energy) -> Thousandths {
 pub fn Legs.stride(self) -> Stride {
   // Empty legs have nothing extra to give.
   effort = if @energy == 0 { Effort.easy } else { @effort }
-  effort.reach * share_with_energy(@energy) * share_at_cadence(@beat) * @momentum / 1_000_000_000
+  effort.reach * share_with_energy(@energy) * share_at_cadence(@cadence) * @momentum / 1_000_000_000
 }
 
-pub fn Legs.speed(self) -> Speed { @stride() * 1000 / @beat }
+pub fn Legs.speed(self) -> Speed { @stride() * 1000 / @cadence }
 
 // The taps are so far apart that each one is a stop.
-pub fn Legs.is_stopping(self) -> Bool { @beat > longest_flight }
+pub fn Legs.is_stopping(self) -> Bool { @cadence > longest_flight }
 
 // The stride is still growing quickly, out of the blocks or after a fault.
 pub fn Legs.is_gathering_speed(self) -> Bool {
-  // Keeping to the present beat really does gain momentum.
-  claim if result { @after_step(@beat).momentum > @momentum }
+  // Keeping to the present cadence really does gain momentum.
+  claim if result { @after_step(@cadence).momentum > @momentum }
 
   @momentum < 940 and not @is_stopping()
 }
 
-pub fn Legs.is_at_full_stretch(self) -> Bool { @beat >= full_stretch_beat }
+pub fn Legs.is_at_full_stretch(self) -> Bool { @cadence >= full_stretch_cadence }
 
-// Follows a footfall that came `gap` milliseconds after the one before it.
-fn Legs.keep_time(edit self, gap: Size) {
-  @beat = (2 * @beat + gap.clamp(shortest_beat, longest_beat)) / 3
-  if gap > longest_flight {
-    @momentum = max(@momentum - (gap - longest_flight) / 2, standing_momentum)
+// Follows a footfall that came `step_time` milliseconds after the one before it.
+fn Legs.keep_time(edit self, step_time: Size) {
+  @cadence = (2 * @cadence + step_time.clamp(quickest_cadence, slowest_cadence)) / 3
+  if step_time > longest_flight {
+    @momentum = max(@momentum - (step_time - longest_flight) / 2, standing_momentum)
   }
 }
 
-// The legs after any step, before a hurdle has had its say. `gap` is the milliseconds since the
-// last footfall, or none out of the blocks.
-pub fn Legs.after_step(self, gap: Size?) -> Legs {
+// The legs after any step, before a hurdle has had its say. `step_time` is the milliseconds since
+// the last footfall, or none out of the blocks.
+pub fn Legs.after_step(self, step_time: Size?) -> Legs {
   claim result.energy < @energy or result.energy == 0
 
   // A quick step costs more than a slow one, though it's shorter.
-  cost = @effort.cost * natural_beat * natural_beat / (@beat * @beat)
+  cost = @effort.cost * natural_cadence * natural_cadence / (@cadence * @cadence)
   regained = max(@momentum + (1000 - @momentum).ceil_div(5), standing_momentum)
   var after = Legs { ..self, energy: max(@energy - cost, 0), momentum: regained }
-  if gap is some(ms) { after.keep_time(ms) }
+  if step_time is some(ms) { after.keep_time(ms) }
   after
 }
 
@@ -113,7 +113,7 @@ pub fn Legs.land_from(edit self, takeoff: Takeoff) {
 
   claim @energy <= old @energy and @momentum <= 1000 - takeoff.loss()
   claim if takeoff.loss() == 0 { self == old self } else { @speed() < (old self).speed() }
-  claim @beat == old @beat and (takeoff.loss() == 0 or @stride() < (old self).stride())
+  claim @cadence == old @cadence and (takeoff.loss() == 0 or @stride() < (old self).stride())
 
   loss = takeoff.loss()
   @energy = max(@energy - loss / 2, 0)
@@ -132,10 +132,10 @@ pub proof fn tiring_never_lengthens_the_stride(legs: Legs, energy: Energy) {
   prove share_with_energy(energy) <= share_with_energy(legs.energy)
 }
 
-pub proof fn quicker_taps_never_lengthen_the_stride(legs: Legs, beat: Beat) {
-  require beat <= legs.beat
+pub proof fn quicker_taps_never_lengthen_the_stride(legs: Legs, cadence: Cadence) {
+  require cadence <= legs.cadence
 
-  claim Legs { ..legs, beat }.stride() <= legs.stride()
+  claim Legs { ..legs, cadence }.stride() <= legs.stride()
 }
 
 pub proof fn more_effort_never_shortens_the_stride(legs: Legs) {
@@ -153,7 +153,7 @@ pub proof fn less_effort_never_lengthens_the_stride(legs: Legs) {
   claim Legs { ..legs, effort: legs.effort.easier() }.stride() <= legs.stride()
 }
 
-// A gap of over 450 ms is a stop, and not a slower beat.
+// A step of over 450 ms is a stop, and not a slower cadence.
 pub proof fn an_earlier_footfall_never_lengthens_the_next_stride(
   legs: Legs,
   short: Size,
@@ -163,5 +163,5 @@ pub proof fn an_earlier_footfall_never_lengthens_the_next_stride(
 
   claim legs.after_step(short).stride() <= legs.after_step(long).stride()
 
-  quicker_taps_never_lengthen_the_stride(legs.after_step(long), legs.after_step(short).beat)
+  quicker_taps_never_lengthen_the_stride(legs.after_step(long), legs.after_step(short).cadence)
 }

@@ -7,14 +7,14 @@ fn stride_for(count: Int) -> Int { 31_500 / count }
 
 test "fresh legs can take thirteen strides, and tired ones can't at any cadence or effort" {
   expect flying.stride() == 2530 and flying.speed() == 9035
-  expect Legs { ..flying, beat: 260 }.stride() >= stride_for(13)
-  expect Legs { ..flying, energy: 1500, beat: longest_beat, effort: :hard }.stride()
+  expect Legs { ..flying, cadence: 260 }.stride() >= stride_for(13)
+  expect Legs { ..flying, energy: 1500, cadence: slowest_cadence, effort: :hard }.stride()
     < stride_for(13)
 }
 
 test "mashing is no faster than four taps a second, and tires the legs sooner" {
-  brisk = Legs { ..flying, beat: 250 }
-  mashing = Legs { ..flying, beat: 125 }
+  brisk = Legs { ..flying, cadence: 250 }
+  mashing = Legs { ..flying, cadence: 125 }
   expect mashing.speed() <= brisk.speed()
   expect mashing.after_step(125).energy < brisk.after_step(250).energy
 }
@@ -23,17 +23,17 @@ test "effort makes no difference to empty legs" {
   expect Legs { ..flying, energy: 0, effort: each(Effort.all) }.stride() == 1824
 }
 
-test "one uneven tap moves the beat a third of the way" {
+test "one uneven tap moves the cadence a third of the way" {
   var legs = flying
   legs.keep_time(250)
-  expect legs == Legs { ..flying, beat: 270 }
+  expect legs == Legs { ..flying, cadence: 270 }
 }
 
 test "a runner who stops has to get going again" {
   var legs = flying
   legs.keep_time(1h.ms())
   expect legs.momentum == standing_momentum
-  for _ in 0..25 { legs = legs.after_step(natural_beat) }
+  for _ in 0..25 { legs = legs.after_step(natural_cadence) }
   expect legs.momentum == 1000
 }
 
@@ -51,6 +51,6 @@ test "a fault costs its share of the speed and some energy, and the speed comes 
   legs.land_from(Takeoff { distance, speed: 9000, lead })
   expect legs == Legs { momentum, energy }
 
-  for _ in 0..9 { legs = legs.after_step(natural_beat) }
+  for _ in 0..9 { legs = legs.after_step(natural_cadence) }
   expect not legs.is_gathering_speed()
 }

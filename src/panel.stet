@@ -4,14 +4,14 @@ import ./course { Foot, blocks, hurdle_count, stronger_leg }
 import ./heat { Call, Heat }
 import ./hurdling { Takeoff, ideal_distance, slowest_clearance }
 import ./lap { Split }
-import ./legs { Beat, Legs, full_energy }
+import ./legs { Cadence, Legs, full_energy }
 import ./paint {
   amber, badge, bold, centered, clearance_color, effort_choice, foot_color, foot_letter, gray,
   green, margin, meters, ordinal, red, seconds, span, white, write,
 }
 import ./plan { Counts, leading_legs }
 import ./runner { Runner }
-import ./steady_beat { Gap, fewest_clean_strides }
+import ./steady_beat { Beat, fewest_clean_strides }
 
 // The last row above the track.
 const call_row = 3
@@ -100,7 +100,7 @@ fn draw_call(edit frame: Frame, call: Call) {
 }
 
 // It's empty until the footfall or the gun, and full from the moment that the tap is due.
-fn pacer(beat: Gap, time_to_tap: Int) -> List<Run> {
+fn pacer(beat: Beat, time_to_tap: Int) -> List<Run> {
   empty = (time_to_tap.clamp(0, beat) * pacer_columns).ceil_div(beat)
   [
     span("[", gray),
@@ -109,7 +109,7 @@ fn pacer(beat: Gap, time_to_tap: Int) -> List<Run> {
   ]
 }
 
-fn taps_a_second(gap: Int) -> Text { "{(1000.0 / F64(gap)).to_fixed(1)} taps/s" }
+fn taps_a_second(ms_a_tap: Int) -> Text { "{(1000.0 / F64(ms_a_tap)).to_fixed(1)} taps/s" }
 
 fn key_for(foot: Foot) -> Run {
   badge(if foot is :left { " F " } else { " J " }, foot_color(foot))
@@ -155,7 +155,7 @@ fn last_hurdle(number: Int, split: Split) -> List<Run> {
 }
 
 // What will happen at the next hurdle if nothing changes.
-fn outlook(player: Runner, beat: Gap?) -> List<Run> {
+fn outlook(player: Runner, beat: Beat?) -> List<Run> {
   if player.lap is not none { return [] }
   forecast = player.forecast() else {
     // The runner is drawn on the way to the next mark, and so reaches the line before the last tap.
@@ -174,8 +174,8 @@ fn outlook(player: Runner, beat: Gap?) -> List<Run> {
       foot_color(takeoff.lead),
     ),
     span("  "),
-    if beat is some(gap) and player.footfall != blocks {
-      pace_advice(player.legs.beat, gap)
+    if beat is some(shown) and player.footfall != blocks {
+      pace_advice(player.legs.cadence, shown)
     } else {
       bold(advice(takeoff, player.legs), clearance_color(takeoff.clearance()))
     },
@@ -184,7 +184,7 @@ fn outlook(player: Runner, beat: Gap?) -> List<Run> {
 
 // Steers toward the call's beat. This doesn't take the forecast's color, since the forecast
 // assumes the present stride, and so may show a hit that holding the beat avoids.
-fn pace_advice(cadence: Beat, beat: Gap) -> Run {
+fn pace_advice(cadence: Cadence, beat: Beat) -> Run {
   if (cadence - beat).abs() <= beat_tolerance { return bold("hold it", green) }
   bold(if cadence > beat { "tap faster" } else { "tap slower" }, amber)
 }
@@ -226,7 +226,7 @@ fn stride_line(body: Legs) -> List<Run> {
   [
     span("Stride     ", gray),
     bold(meters(body.stride())),
-    span("   {taps_a_second(body.beat)}"),
+    span("   {taps_a_second(body.cadence)}"),
     span("{(F64(body.speed()) / 1000.0).to_fixed(1)} m/s".pad_start(11)),
     span("     Effort ", gray),
   ] + effort_choice(body.effort)

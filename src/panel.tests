@@ -10,8 +10,8 @@ import ./steady_beat { beat_for }
 
 test "a runner who can't stretch any further is told to add a stride" {
   far = Takeoff { distance: 2900, speed: 8000, lead: :left }
-  expect advice(far, Legs { beat: 299, momentum: 1000 }) == "too far: tap slower"
-  expect advice(far, Legs { beat: 300, momentum: 1000 }) == "too far: quicken, add a stride"
+  expect advice(far, Legs { cadence: 299, momentum: 1000 }) == "too far: tap slower"
+  expect advice(far, Legs { cadence: 300, momentum: 1000 }) == "too far: quicken, add a stride"
 }
 
 test "there's no advice while the stride is still growing" {
@@ -19,18 +19,18 @@ test "there's no advice while the stride is still growing" {
   expect advice(takeoff, Legs {}) == "gathering speed..."
 }
 
-// The legs after a long run at this gap, with tiring left out.
-fn settled_at(gap: Size) -> Legs {
+// The legs after a long run with every step this long, with tiring left out.
+fn settled_at(step_time: Size) -> Legs {
   var body = Legs {}
-  for _ in 0..60 { body = Legs { ..body.after_step(gap), energy: 5000 } }
+  for _ in 0..60 { body = Legs { ..body.after_step(step_time), energy: 5000 } }
   body
 }
 
 test "at any steady rhythm, doing what the advice says has the effect that it's meant to" {
-  for gap in 140..=900 by 10 {
+  for step_time in 140..=900 by 10 {
     // The stride only starts to shorten below 300 ms.
     (body, quicker, slower) =
-      (settled_at(gap), settled_at(min(gap, 300) - 10), settled_at(gap + 10))
+      (settled_at(step_time), settled_at(min(step_time, 300) - 10), settled_at(step_time + 10))
     for distance in 800..800 + body.stride() by 100 {
       takeoff = Takeoff { distance, speed: body.speed(), lead: :left }
       match advice(takeoff, body) {
@@ -40,8 +40,8 @@ test "at any steady rhythm, doing what the advice says has the effect that it's 
         "too far: quicken, add a stride" =>
           expect slower.stride() <= body.stride() and quicker.stride() < body.stride()
         "too slow to clear it" => expect body.speed() < 4000
-        "losing speed: tap faster" => expect gap > 450 and quicker.speed() > body.speed()
-        else => panic("at {gap} ms, the advice is {advice(takeoff, body)}")
+        "losing speed: tap faster" => expect step_time > 450 and quicker.speed() > body.speed()
+        else => panic("at {step_time} ms, the advice is {advice(takeoff, body)}")
       }
     }
   }
@@ -112,9 +112,9 @@ test "at every step, the forecast is worded with its hurdle, count, leg and advi
 
     leg = if next.takeoff.lead is :left { "LEFT leads" } else { "RIGHT leads (weaker)" }
     beat = beat_for(player, starting_plan.counts[player.splits.size])
-    cadence = player.legs.beat
+    cadence = player.legs.cadence
     (hint, color): (Str, Color) = match beat {
-      some(gap) if player.footfall.at > 0 => match cadence - gap {
+      some(shown) if player.footfall.at > 0 => match cadence - shown {
         -5..=5 => ("hold it", green)
         6..=999 => ("tap faster", amber)
         else => ("tap slower", amber)
@@ -145,7 +145,7 @@ test pace_advice_at {
   276, 270 => "tap faster"
 }
 
-fn pace_advice_at(cadence: Beat, beat: Gap) -> Text { pace_advice(cadence, beat).text }
+fn pace_advice_at(cadence: Cadence, beat: Beat) -> Text { pace_advice(cadence, beat).text }
 
 fn advice_at(distance: Size, speed: Int, lead: Foot) -> Text {
   advice(Takeoff { distance, speed, lead }, Legs { momentum: 1000 })
@@ -203,7 +203,7 @@ test "the top rows have the clock, each hurdle as it was run, and the rest as pl
 }
 
 test "the readouts give the stride, cadence, speed, effort and energy" {
-  body = Legs { beat: 250, effort: :hard, energy: 4000, momentum: 1000 }
+  body = Legs { cadence: 250, effort: :hard, energy: 4000, momentum: 1000 }
   var frame = blank_stage()
   write(edit frame, 0, 0, stride_line(body))
   write(edit frame, 0, 1, energy_line(body))
@@ -222,9 +222,9 @@ test "at every step, the readouts are of the player's own legs" {
 // The counts at which the steady beats of README.md take off cleanly for the next hurdle.
 fn clean_counts(player: Runner) -> List<Size> {
   var counts = List<Size>()
-  for gap in 200..=450 {
+  for beat in 200..=450 {
     var ahead = copy player
-    while ahead.takeoff() is none { step_after(edit ahead, gap) }
+    while ahead.takeoff() is none { step_after(edit ahead, beat) }
     if ahead.takeoff()?.clearance() == :clean { counts.push(ahead.strides) }
   }
 
@@ -252,7 +252,7 @@ test "the promise is true after any mix of efforts and beats" (spells: List<Spel
   for spell in spells {
     player.set_effort(spell.effort)
     expect_true_promise(player)
-    hold_beat(edit player, spell.taps, spell.gap)
+    hold_beat(edit player, spell.taps, spell.beat)
     expect_true_promise(player)
   }
 }
@@ -262,7 +262,7 @@ fn expect_advice_follows_beat(player: Runner, calls: Counts) {
   frame = panel_for(player, calls: calls)
   shown = words_in(frame.text(), 3).cut('(').1 else return
   beat = shown.cut(' ').0.to_int() else panic("a beat is a number")
-  lag = player.legs.beat - beat
+  lag = player.legs.cadence - beat
   due = if lag > 5 { "tap faster" } else if lag < -5 { "tap slower" } else { "hold it" }
   line = words_in(frame.text(), 19)
   expect line.ends_with("leads {due}") or line.ends_with("(weaker) {due}")

@@ -6,9 +6,9 @@ import ./lap { Lap }
 import ./rivals { Performance, Rival }
 import ./runner { Runner }
 
-// Past the finish, everyone eases off to this stride and beat.
+// Past the finish, everyone eases off to this stride and cadence.
 const coasting_stride = 2000
-const coasting_beat = 300
+const coasting_cadence = 300
 
 // Nothing that the player does affects a rival, so their laps are run in advance.
 pub data Race { player: Runner, rivals: List<Performance> }
@@ -27,20 +27,20 @@ pub fn Pose.at(self) -> Int { @from.at + (@to.at - @from.at) * @progress / 1000 
 
 fn coasting(last: Footfall, elapsed: Int) -> Pose {
   var from = last
-  steps = max(elapsed, 0) / coasting_beat
+  steps = max(elapsed, 0) / coasting_cadence
   from.at += steps * coasting_stride
   if steps % 2 == 1 { from.foot = from.foot.other() }
-  progress = max(elapsed, 0) % coasting_beat * 1000 / coasting_beat
+  progress = max(elapsed, 0) % coasting_cadence * 1000 / coasting_cadence
   Pose { from, to: from.next(coasting_stride), progress }
 }
 
-// The player moves toward the first mark at the present beat, and waits there for the next tap.
+// The player moves toward the first mark at the present cadence, and waits there for the next tap.
 pub fn Race.player_pose(self, now: Int) -> Pose {
   from = @player.footfall
   elapsed = now - @player.footfall_time
   if @player.lap is not none { return coasting(from, elapsed) }
 
-  progress = if from == blocks { 0 } else { elapsed * 1000 / @player.legs.beat }
+  progress = if from == blocks { 0 } else { elapsed * 1000 / @player.legs.cadence }
   Pose { from, to: from.next(@player.legs.stride()), progress: progress.clamp(0, 1000) }
 }
 

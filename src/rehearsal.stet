@@ -1,9 +1,9 @@
 // The lap of a runner who keeps the plan's effort, and taps exactly on each beat that's given.
 import ./plan { Hurdle, Plan }
 import ./runner { Runner }
-import ./steady_beat { Gap, after_tap, beat_for, beat_given, settled_after_step }
+import ./steady_beat { Beat, after_tap, beat_for, beat_given, settled_after_step }
 
-const run_in_gap = 250
+const run_in_beat = 250
 
 // Returns the runner at the finish, or else where the next hurdle has no beat.
 pub fn rehearse(planned: Plan) -> Runner {
@@ -19,7 +19,7 @@ pub fn rehearse(planned: Plan) -> Runner {
     result.splits.size < 10 and beat_for(result, planned.counts[result.splits.size]) is none
   }
 
-  var athlete = Runner.new(), settled: Gap? = none
+  var athlete = Runner.new(), settled: Beat? = none
   athlete.set_effort(planned.effort)
   while athlete.lap is none {
     invariant athlete.legs.effort == planned.effort
@@ -27,15 +27,15 @@ pub fn rehearse(planned: Plan) -> Runner {
       split.strides == planned.counts[i] and split.clearance == :clean
     }
 
-    gap = if Hurdle.of(athlete.splits.size) is some(next) {
-      beat = beat_given(athlete, planned.counts[next], settled) else break
-      settled = settled_after_step(athlete, planned.counts[next], beat)
-      beat
+    beat = if Hurdle.of(athlete.splits.size) is some(next) {
+      given = beat_given(athlete, planned.counts[next], settled) else break
+      settled = settled_after_step(athlete, planned.counts[next], given)
+      given
     } else {
-      run_in_gap
+      run_in_beat
     }
 
-    athlete = after_tap(athlete, gap) else panic("a runner who hasn't finished can take a step")
+    athlete = after_tap(athlete, beat) else panic("a runner who hasn't finished can take a step")
   }
 
   athlete

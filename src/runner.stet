@@ -5,10 +5,10 @@ import ./course {
 }
 import ./hurdling { Takeoff }
 import ./lap { Lap, Split, is_possible_split, official_time, split_before }
-import ./legs { Effort, Legs, longest_flight, shortest_beat }
+import ./legs { Effort, Legs, longest_flight, quickest_cadence }
 
 // Without the second limit, a masher's tiny strides would all be taken at top speed.
-fn least_time_for(distance: Int) -> Size { max(distance.ceil_div(top_speed), shortest_beat) }
+fn least_time_for(distance: Int) -> Size { max(distance.ceil_div(top_speed), quickest_cadence) }
 
 // The clock stops at the line, which is partway through the last stride. Any of `duration` that's
 // too long for a stride was spent standing before it, so all of that counts.
@@ -68,7 +68,7 @@ pub type Runner {
   claim every i, split in @splits { is_possible_split(i, split_before(@splits, i), split) }
   claim shortest_stride * @strides <= @stretch_run() <= longest_stride * @strides
   claim @stretch_run() <= top_speed * @stretch_time()
-    and shortest_beat * @strides <= @stretch_time()
+    and quickest_cadence * @strides <= @stretch_time()
 
 // The distance since the last hurdle, or the blocks.
 spec fn Runner.stretch_run(self) -> Int { @footfall.at - stretch_start(@footfall.hurdles) }
@@ -170,13 +170,13 @@ pub fn Runner.takeoff(self) -> Takeoff? {
   Takeoff { distance, speed: @legs.speed(), lead: @footfall.foot.other() }
 }
 
-// The wait for the first step is a reaction to the gun, and not a beat, so that has no gap.
-fn Runner.gap_until(self, landing_time: Size) -> Size? {
+// The wait for the first step is a reaction to the gun, so it has no part in the cadence.
+fn Runner.step_time_until(self, landing_time: Size) -> Size? {
   require landing_time >= @footfall_time
 
   // `tap`'s claims call this too, so they can't tell whether it's right.
   claim (result is none) == (@footfall == blocks)
-  claim if result is some(gap) { @footfall_time + gap == landing_time }
+  claim if result is some(step_time) { @footfall_time + step_time == landing_time }
 
   if @footfall == blocks { none } else { landing_time - @footfall_time }
 }
@@ -211,13 +211,13 @@ pub fn Runner.tap(edit self, foot: Foot, now: Size) -> TapResult {
 
   // However long the runner waited, and however tired, a faulty takeoff or the weaker leg leaves
   // them slower than a faultless step at the same moment would have. Nothing else does. The player
-  // sets the beat, so it's the stride that has to be shorter.
+  // sets the cadence, so it's the stride that has to be shorter.
   claim if result == :stepped {
-    faultless = (old @legs).after_step((old self).gap_until(@footfall_time))
+    faultless = (old @legs).after_step((old self).step_time_until(@footfall_time))
     if (old self).takeoff() is some(jump) and (jump.clearance() != :clean or foot == :right) {
       @legs.speed() < faultless.speed()
         and @legs.stride() < faultless.stride()
-        and @legs.beat == faultless.beat
+        and @legs.cadence == faultless.cadence
     } else {
       @legs == faultless
     }
@@ -254,7 +254,7 @@ pub fn Runner.tap(edit self, foot: Foot, now: Size) -> TapResult {
   takeoff = @takeoff()
   landing = @footfall.next(stride)
   landing_time = max(now, @footfall_time + least_time_for(landing.at - @footfall.at))
-  gap = @gap_until(landing_time)
+  step_time = @step_time_until(landing_time)
 
   if takeoff is some(jump) {
     time = official_time(landing_time)
@@ -274,7 +274,7 @@ pub fn Runner.tap(edit self, foot: Foot, now: Size) -> TapResult {
     @lap = finished
   }
 
-  @legs = @legs.after_step(gap)
+  @legs = @legs.after_step(step_time)
   if takeoff is some(jump) { @legs.land_from(jump) }
   (@footfall, @footfall_time) = (landing, landing_time)
   :stepped

@@ -33,14 +33,14 @@ test "of taps that arrive together, one waits for the foot to land and the rest 
   expect runner.footfall_time > 600
 }
 
-test "a steady beat needs more strides as the legs tire" {
+test "steady tapping needs more strides as the legs tire" {
   finished = lap_at_intervals([270])
   expect finished.splits[1..4].sum(split => split.strides) + 3
     <= finished.splits[7..].sum(split => split.strides)
   expect 4900 < finished.time < 5200
 }
 
-test "mashing the keys is slower than running to a beat" {
+test "mashing the keys is slower than steady tapping" {
   mashed = lap_at_intervals([each(1, 20, 60, 100, 150, 200)], each(Effort.all))
   expect mashed.time > lap_at_intervals([270]).time
 }
@@ -114,12 +114,12 @@ test "a hit costs speed even if empty legs wait before the jump" {
 }
 
 test "a masher's short stride doesn't shorten the time over a hurdle" {
-  var runner = runner_at(43_100, Legs { beat: 120, momentum: 1000 })
+  var runner = runner_at(43_100, Legs { cadence: 120, momentum: 1000 })
   expect runner.legs.stride() == 1141 and runner.step_at(5001) == :stepped
   expect runner.footfall.at == 46_400 and runner.footfall_time == 5300
 }
 
-test "the time over a hurdle never makes a runner with a steady beat lose a tap" {
+test "the time over a hurdle never makes a runner who taps at a steady interval lose a tap" {
   var runner = Runner.new(), now = 0
   runner.set_effort(each(Effort.all))
   interval = each(240..=320)
@@ -131,7 +131,7 @@ test "the time over a hurdle never makes a runner with a steady beat lose a tap"
 
 // Tries each effort and a range of gaps at every step. Of the runners who reach the same 50 cm of
 // the track with much the same legs, it follows just the one who's doing best.
-fn fastest_lap_found(energy_step: Int, beat_step: Int) -> Lap {
+fn fastest_lap_found(energy_band: Int, cadence_band: Int) -> Lap {
   var reached = List.filled(810, Map<(Int, Int), Runner>())
   reached[0][(0, 0)] = Runner.new()
   for spot in 0..800 {
@@ -141,7 +141,7 @@ fn fastest_lap_found(energy_step: Int, beat_step: Int) -> Lap {
           var runner = leader
           runner.set_effort(effort)
           step_after(edit runner, gap)
-          kind = (runner.legs.energy / energy_step, runner.legs.beat / beat_step)
+          kind = (runner.legs.energy / energy_band, runner.legs.cadence / cadence_band)
           edit best = reached[runner.footfall.at / 500].get_or_insert(kind, runner)
           if runner.handicap() < best.handicap() { best = runner }
         }
@@ -155,7 +155,7 @@ fn fastest_lap_found(energy_step: Int, beat_step: Int) -> Lap {
 
 // Roughly how many milliseconds the runner is behind, allowing for what's left in the legs.
 fn Runner.handicap(self) -> Int {
-  @footfall_time - @footfall.at / 8 - @legs.energy - 2 * @legs.beat - @legs.momentum
+  @footfall_time - @footfall.at / 8 - @legs.energy - 2 * @legs.cadence - @legs.momentum
 }
 
 test "a search for the best tapping beats the rivals, but not the flat 400 m record of 43.03 s" {

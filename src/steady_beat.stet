@@ -2,15 +2,15 @@
 import ./course { hurdle_count }
 import ./hurdling { Takeoff, ideal_distance }
 import ./lap { Split, split_before }
-import ./legs { Beat }
+import ./legs { Cadence }
 import ./runner { Forecast, Runner }
 
-// A steady beat's milliseconds from each footfall to the next tap.
-pub type Gap = Int where quickest_gap <= it <= slowest_gap
-const quickest_gap = 200
-const slowest_gap = 450
+// The milliseconds from each footfall to the next tap, for a runner who holds them steady.
+pub type Beat = Int where quickest_beat <= it <= slowest_beat
+const quickest_beat = 200
+const slowest_beat = 450
 const round_step = 5
-const slowest_preferred_gap = 300
+const slowest_preferred_beat = 300
 
 // With this many strides to go, a hurdler is committed, and the beat settles.
 const committed_strides = 3
@@ -21,25 +21,25 @@ pub fn fewest_clean_strides(athlete: Runner) -> Size? {
 
   // Some beat really takes off cleanly after exactly that count. The extra tap crosses the hurdle.
   claim if result is some(count) {
-    any gap in 200..=450 {
-      recorded_after(athlete, gap, count - athlete.strides + 1) is some(split)
+    any beat in 200..=450 {
+      recorded_after(athlete, beat, count - athlete.strides + 1) is some(split)
         and split.clearance == :clean
         and split.strides == count
     }
   }
 
   // No beat does after fewer, or at all if there's no count.
-  claim every gap in 200..=450 {
+  claim every beat in 200..=450 {
     every taps: Size {
-      if recorded_after(athlete, gap, taps) is some(split) and split.clearance == :clean {
+      if recorded_after(athlete, beat, taps) is some(split) and split.clearance == :clean {
         result is some(count) and count <= split.strides
       }
     }
   }
 
   var fewest: Size? = none
-  for gap in quickest_gap..=slowest_gap {
-    Forecast { strides, takeoff } = approach(athlete, gap)
+  for beat in quickest_beat..=slowest_beat {
+    Forecast { strides, takeoff } = approach(athlete, beat)
     if takeoff.clearance() is :clean { fewest = min(fewest else strides, strides) }
   }
 
@@ -47,7 +47,7 @@ pub fn fewest_clean_strides(athlete: Runner) -> Size? {
 }
 
 // The beat that takes off cleanly after exactly `call` strides, or none if no beat does.
-pub fn beat_for(athlete: Runner, call: Size) -> Gap? {
+pub fn beat_for(athlete: Runner, call: Size) -> Beat? {
   require athlete.splits.size < hurdle_count
 
   // Holding it really does that.
@@ -64,43 +64,43 @@ pub fn beat_for(athlete: Runner, call: Size) -> Gap? {
   }
 
   // If there's none, then no beat does, however long it's held.
-  claim every gap in 200..=450 {
+  claim every beat in 200..=450 {
     every taps: Size {
-      if recorded_after(athlete, gap, taps) is some(split) and split.clearance == :clean {
+      if recorded_after(athlete, beat, taps) is some(split) and split.clearance == :clean {
         split.strides != call or result is not none
       }
     }
   }
 
   // It's a multiple of 5 ms wherever one of those makes the call.
-  claim every gap in 200..=450 by 5 {
-    if makes_the_call(athlete, gap, call) { result is some(beat) and beat % 5 == 0 }
+  claim every beat in 200..=450 by 5 {
+    if makes_the_call(athlete, beat, call) { result is some(chosen) and chosen % 5 == 0 }
   }
 
   preferred_beat(athlete, call, is_round: true) else preferred_beat(athlete, call, is_round: false)
 }
 
 // Chooses among the multiples of 5 ms, or else among the rest.
-fn preferred_beat(athlete: Runner, call: Size, is_round: Bool) -> Gap? {
+fn preferred_beat(athlete: Runner, call: Size, is_round: Bool) -> Beat? {
   require athlete.splits.size < hurdle_count
 
   claim if result is some(beat) { (beat % 5 == 0) == is_round }
-  claim every gap in 200..=450 {
+  claim every beat in 200..=450 {
     every taps: Size {
-      if (gap % 5 == 0) == is_round
-          and recorded_after(athlete, gap, taps) is some(split)
+      if (beat % 5 == 0) == is_round
+          and recorded_after(athlete, beat, taps) is some(split)
           and split.clearance == :clean {
         split.strides != call or result is not none
       }
     }
   }
 
-  var best: (Rank, Gap)? = none
-  for gap in quickest_gap..=slowest_gap {
-    if (gap % round_step == 0) != is_round { continue }
-    Forecast { strides, takeoff } = approach(athlete, gap)
+  var best: (Rank, Beat)? = none
+  for beat in quickest_beat..=slowest_beat {
+    if (beat % round_step == 0) != is_round { continue }
+    Forecast { strides, takeoff } = approach(athlete, beat)
     if strides != call or takeoff.clearance() is not :clean { continue }
-    choice = (rank(gap, takeoff, athlete.legs.beat), gap)
+    choice = (rank(beat, takeoff, athlete.legs.cadence), beat)
     if best is not some(other) or choice < other { best = choice }
   }
 
@@ -109,7 +109,7 @@ fn preferred_beat(athlete: Runner, call: Size, is_round: Bool) -> Gap? {
 
 // The beat that the runner is given. `settled` is what `settled_after_step` carried over from the
 // footfall before. It stays, unless the runner has strayed so far that it would miss the call.
-pub fn beat_given(athlete: Runner, call: Size, settled: Gap?) -> Gap? {
+pub fn beat_given(athlete: Runner, call: Size, settled: Beat?) -> Beat? {
   require athlete.splits.size < hurdle_count
 
   // Settled or not, holding it really makes the call, even if the next tap crosses the hurdle.
@@ -130,16 +130,16 @@ pub fn beat_given(athlete: Runner, call: Size, settled: Gap?) -> Gap? {
     result == beat_for(athlete, call)
   }
 
-  if settled is some(gap) {
-    Forecast { strides, takeoff } = approach(athlete, gap)
-    if strides == call and takeoff.clearance() is :clean { return gap }
+  if settled is some(beat) {
+    Forecast { strides, takeoff } = approach(athlete, beat)
+    if strides == call and takeoff.clearance() is :clean { return beat }
   }
 
   beat_for(athlete, call)
 }
 
 // The beat to carry over the runner's next step, or none if it's to be worked out afresh there.
-pub fn settled_after_step(athlete: Runner, call: Size, given: Gap?) -> Gap? {
+pub fn settled_after_step(athlete: Runner, call: Size, given: Beat?) -> Beat? {
   is_committed = call - athlete.strides <= committed_strides
   if is_committed and athlete.takeoff() is none { given } else { none }
 }
@@ -147,105 +147,105 @@ pub fn settled_after_step(athlete: Runner, call: Size, given: Gap?) -> Gap? {
 // Of the beats that make a call, the one with the lowest rank is given, and then the quicker.
 type Rank = (Bool, Int, Int)
 
-fn rank(gap: Gap, takeoff: Takeoff, cadence: Beat) -> Rank {
+fn rank(beat: Beat, takeoff: Takeoff, cadence: Cadence) -> Rank {
   miss = takeoff.distance - ideal_distance(takeoff.speed)
-  (gap > slowest_preferred_gap, miss.abs(), (gap - cadence).abs())
+  (beat > slowest_preferred_beat, miss.abs(), (beat - cadence).abs())
 }
 
 // Taps a copy of the runner over the next hurdle, so that nothing on the way is left out.
-fn approach(athlete: Runner, gap: Gap) -> Forecast {
+fn approach(athlete: Runner, beat: Beat) -> Forecast {
   require athlete.splits.size < hurdle_count
 
-  claim after_taps(athlete, gap, result.strides - athlete.strides)?.takeoff() == result.takeoff
-  claim recorded_after(athlete, gap, result.strides - athlete.strides + 1) is some(split)
+  claim after_taps(athlete, beat, result.strides - athlete.strides)?.takeoff() == result.takeoff
+  claim recorded_after(athlete, beat, result.strides - athlete.strides + 1) is some(split)
     and split.strides == result.strides
     and split.clearance == result.takeoff.clearance()
     and keeps_the_lead(athlete, split) == (split.strides % 2 == 1)
   claim every taps: Size {
-    if recorded_after(athlete, gap, taps) is some(split) {
+    if recorded_after(athlete, beat, taps) is some(split) {
       split.strides == result.strides and split.clearance == result.takeoff.clearance()
     }
   } by {
     to_cross = result.strides - athlete.strides + 1
-    more_taps_keep_the_record(athlete, gap, min(taps, to_cross), max(taps, to_cross))
+    more_taps_keep_the_record(athlete, beat, min(taps, to_cross), max(taps, to_cross))
   }
 
   var ahead = athlete
   loop {
     invariant ahead.splits == athlete.splits and ahead.strides >= athlete.strides
-    invariant after_taps(athlete, gap, ahead.strides - athlete.strides) == ahead
+    invariant after_taps(athlete, beat, ahead.strides - athlete.strides) == ahead
 
     (strides, jump) = (ahead.strides, ahead.takeoff())
-    ahead = after_tap(ahead, gap) else panic("a runner with a hurdle to go can take a step")
+    ahead = after_tap(ahead, beat) else panic("a runner with a hurdle to go can take a step")
     if jump is some(takeoff) { return Forecast { strides, takeoff } }
   }
 }
 
 // Returns none if the lap is over.
-pub fn after_tap(take athlete: Runner, gap: Gap) -> Runner? {
+pub fn after_tap(take athlete: Runner, beat: Beat) -> Runner? {
   // The claims above call this too, so they can't tell whether it keeps the beat and the effort.
   claim (result is none) == (old athlete.lap is not none)
   claim if result is some(next) {
     least_time = (next.footfall.at - old athlete.footfall.at).ceil_div(11)
     next.footfall == (old athlete).marks()[0]
-      and next.footfall_time == old athlete.footfall_time + max(gap, least_time)
+      and next.footfall_time == old athlete.footfall_time + max(beat, least_time)
       and next.legs.effort == old athlete.legs.effort
   }
 
-  outcome = athlete.tap(athlete.footfall.foot.other(), athlete.footfall_time + gap)
+  outcome = athlete.tap(athlete.footfall.foot.other(), athlete.footfall_time + beat)
   if outcome is :stepped { athlete } else { none }
 }
 
-spec fn after_taps(athlete: Runner, gap: Gap, taps: Int) -> Runner? {
-  if taps <= 0 { athlete } else { after_tap(try after_taps(athlete, gap, taps - 1), gap) }
+spec fn after_taps(athlete: Runner, beat: Beat, taps: Int) -> Runner? {
+  if taps <= 0 { athlete } else { after_tap(try after_taps(athlete, beat, taps - 1), beat) }
 }
 
 // How the next hurdle has been recorded after this many more taps, or none if it's still ahead.
-pub spec fn recorded_after(athlete: Runner, gap: Gap, taps: Int) -> Split? {
-  (try after_taps(athlete, gap, taps)).splits.get(athlete.splits.size)
+pub spec fn recorded_after(athlete: Runner, beat: Beat, taps: Int) -> Split? {
+  (try after_taps(athlete, beat, taps)).splits.get(athlete.splits.size)
 }
 
 // Holding this beat takes off cleanly after exactly `call` strides.
-pub spec fn makes_the_call(athlete: Runner, gap: Gap, call: Size) -> Bool {
-  recorded_after(athlete, gap, call - athlete.strides + 1) is some(split)
+pub spec fn makes_the_call(athlete: Runner, beat: Beat, call: Size) -> Bool {
+  recorded_after(athlete, beat, call - athlete.strides + 1) is some(split)
     and split.clearance == :clean
     and split.strides == call
 }
 
 // So a runner who taps on a settled beat never sees it give way.
-pub proof fn a_tap_on_the_beat_still_makes_the_call(athlete: Runner, gap: Gap, call: Size) {
-  require athlete.splits.size < hurdle_count and makes_the_call(athlete, gap, call)
+pub proof fn a_tap_on_the_beat_still_makes_the_call(athlete: Runner, beat: Beat, call: Size) {
+  require athlete.splits.size < hurdle_count and makes_the_call(athlete, beat, call)
 
-  claim if after_tap(athlete, gap) is some(next) and next.splits.size == athlete.splits.size {
-    makes_the_call(next, gap, call)
+  claim if after_tap(athlete, beat) is some(next) and next.splits.size == athlete.splits.size {
+    makes_the_call(next, beat, call)
   }
 
-  if after_tap(athlete, gap) is some(next) and call >= athlete.strides {
-    the_first_tap_counts_as_one(athlete, next, gap, call - athlete.strides)
+  if after_tap(athlete, beat) is some(next) and call >= athlete.strides {
+    the_first_tap_counts_as_one(athlete, next, beat, call - athlete.strides)
   }
 }
 
-proof fn the_first_tap_counts_as_one(athlete: Runner, next: Runner, gap: Gap, taps: Int) {
-  require after_tap(athlete, gap) == next and taps >= 0
+proof fn the_first_tap_counts_as_one(athlete: Runner, next: Runner, beat: Beat, taps: Int) {
+  require after_tap(athlete, beat) == next and taps >= 0
   decreases taps
 
-  claim after_taps(next, gap, taps) == after_taps(athlete, gap, taps + 1)
+  claim after_taps(next, beat, taps) == after_taps(athlete, beat, taps + 1)
 
-  if taps > 0 { the_first_tap_counts_as_one(athlete, next, gap, taps - 1) }
+  if taps > 0 { the_first_tap_counts_as_one(athlete, next, beat, taps - 1) }
 }
 
 spec fn keeps_the_lead(athlete: Runner, next: Split) -> Bool {
   next.lead == split_before(athlete.splits, athlete.splits.size).lead
 }
 
-proof fn more_taps_keep_the_record(athlete: Runner, gap: Gap, fewer: Int, more: Int) {
+proof fn more_taps_keep_the_record(athlete: Runner, beat: Beat, fewer: Int, more: Int) {
   require fewer <= more
   decreases more - fewer
 
-  claim if after_taps(athlete, gap, more) is not none {
-    earlier = recorded_after(athlete, gap, fewer)
-    earlier is none or recorded_after(athlete, gap, more) == earlier
+  claim if after_taps(athlete, beat, more) is not none {
+    earlier = recorded_after(athlete, beat, fewer)
+    earlier is none or recorded_after(athlete, beat, more) == earlier
   }
 
-  if fewer < more { more_taps_keep_the_record(athlete, gap, fewer, more - 1) }
+  if fewer < more { more_taps_keep_the_record(athlete, beat, fewer, more - 1) }
 }

@@ -86,12 +86,12 @@ fn draw_rival(edit frame: Frame, camera: Camera, lane: Size, performance: Perfor
 
   // The label is drawn last, since a figure that's just out of sight still reaches the edge.
   name = performance.rival.title
-  gap = (pose.at() - camera.at).abs() / 1000
+  meters_apart = (pose.at() - camera.at).abs() / 1000
   style = Style { color: vest, background: far_lanes[lane] }
   if column < 0 {
-    frame.put(0, top, "< {name} {gap} m", style)
+    frame.put(0, top, "< {name} {meters_apart} m", style)
   } else if column >= stage_columns {
-    label = "{name} {gap} m >"
+    label = "{name} {meters_apart} m >"
     frame.put(stage_columns - label.size, top, label, style)
   } else {
     frame.put(

@@ -105,12 +105,12 @@ test "each rival is drawn in their own lane, where they are, among their own hur
       at = rival_pose(performance, now).at()
       column = column_of(at, player.footfall.at)
       name = Rival.all[lane].title
-      gap = (at - player.footfall.at).abs() / 1000
+      meters_apart = (at - player.footfall.at).abs() / 1000
 
       // The start and finish lines cross the row that has the name.
       label = words_in(frame.text(), 4 + 2 * lane)
-      if column < 0 { expect label.starts_with("< {name} {gap} m") }
-      if column >= 80 { expect label.ends_with("{name} {gap} m >") }
+      if column < 0 { expect label.starts_with("< {name} {meters_apart} m") }
+      if column >= 80 { expect label.ends_with("{name} {meters_apart} m >") }
       if 0 <= column < 80 {
         cell = cells_in(frame, 4 + 2 * lane)[column]
         expect [cell.style.color, cell.style.background].has(vest_color(Rival.all[lane]))

@@ -61,7 +61,7 @@ pub table key_for(foot: Foot) -> Str {
 }
 
 // Part of a generated lap, at one effort and one beat.
-pub data Spell { effort: Effort, gap: AnyGap, taps: Taps }
+pub data Spell { effort: Effort, beat: AnyGap, taps: Taps }
 pub type AnyGap = Int where 1 <= it <= 700
 pub type Taps = Int where 0 <= it <= 40
 

@@ -25,9 +25,9 @@ fn replace_file(saved: Saved) {
   if lap_in_file(saved) is some(best) { best_file.save(best) }
 }
 
-table Pace | gap: Size | time: Int {
-  quick    | 260       | 5011
-  easy     | 300       | 5123
+table Pace | beat: Size | time: Int {
+  quick    | 260        | 5011
+  easy     | 300        | 5123
 }
 
 // After `run_and_hurry`, the next move comes before the game has had time to save.
@@ -88,7 +88,7 @@ fn expect_best_rules(first: Saved, moves: [BestMove]) {
     match move {
       :start => {}
       :run(pace) | :run_and_hurry(pace) => {
-        game.finish_at_once(pace.gap)
+        game.finish_at_once(pace.beat)
         if model.is_beaten_by(pace.time) {
           (model.best, model.is_waiting, model.is_due) = (pace.time, true, true)
         }

@@ -39,7 +39,7 @@ test "holding 238 ms clears the first hurdle after 21 strides" {
 test "adding a stride swaps the call's leg and those after it, and the beat follows" {
   var game = Game.at_the_gun()
   game.hold_beat(21, 260ms)
-  expect game.screen().contains("Hurdle 1: clean") and game.player().legs.beat == 272
+  expect game.screen().contains("Hurdle 1: clean") and game.player().legs.cadence == 272
   expect game.call() == "Call 13 LEFT 3.7 taps/s (270 ms)"
   expect game.call("a") == "Call 14 RIGHT 4.3 taps/s (235 ms)"
   expect words_in(game.screen(), 1) == "20L 14R 13R 13R 13R 13R 14L 14R 15R 15R"

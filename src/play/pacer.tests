@@ -34,7 +34,7 @@ test "the advice steers toward the call's beat" {
 test "after a stop, the advice follows the beat for as long as there is one" {
   var game = Game.at_the_gun()
   game.hold_beat(3, 700ms)
-  expect game.player().legs.beat > 450 and game.beat() == 290 and game.advice() == "tap faster"
+  expect game.player().legs.cadence > 450 and game.beat() == 290 and game.advice() == "tap faster"
   expect game.advice("aa") == "tap faster" and game.pacer() is not none
 
   game.hold_beat(1, 700ms)

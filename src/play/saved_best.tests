@@ -101,8 +101,8 @@ test "after the best is deleted at the title, there's none to beat, and any lap 
   set_time_limit(120s)
   run_as_written()
   best_file.save(lap_on_beat(260))
-  (gap, time) = each((300, 5123), (260, 5011))
-  type_lap_on_beat(gap)
+  (beat, time) = each((300, 5123), (260, 5011))
+  type_lap_on_beat(beat)
   screen = screen_after_change(58s, () => io.remove(best_path))
   expect screen.contains("in {in_seconds(time)}") and screen.contains("A new personal best!\n")
   expect not screen.contains("Old best") and best_file.load()?.time == time
