@@ -5,7 +5,7 @@ import ./best_file { KeptBest }
 import ./course { Foot }
 import ./heat { Heat }
 import ./lap { Lap }
-import ./plan { Hurdle, Step }
+import ./plan { Direction, Hurdle }
 import ./plan_file { KeptPlan }
 import ./race { Placing }
 
@@ -13,7 +13,7 @@ pub type Screen =
   | title
   | planning(chosen: Hurdle)
   | racing(Heat)
-  | results(field: List<Placing>, to_beat: Lap?)
+  | results(field: List<Placing>, prior_best: Lap?)
 
 pub type App {
   pub readonly screen: Screen = :title,
@@ -48,7 +48,7 @@ pub fn App.start_race(edit self, now: Int) {
   // The race is run against this game's own best, or what's on file now.
   claim last best_file.look returned found and @best.follows(old @best, found)
   claim @plan.is_same_or_repaired(old @plan)
-  claim @screen is :racing(heat) and heat.to_beat == @best.lap and heat.race.player.lap is none
+  claim @screen is :racing(heat) and heat.prior_best == @best.lap and heat.race.player.lap is none
   claim @screen is :racing(heat)
     and heat.race.player.legs.effort == @plan.current.effort
     and heat.calls == @plan.current.counts
@@ -77,14 +77,14 @@ pub fn App.show_plan(edit self) {
 }
 
 // The choice stops at the first hurdle and the last.
-pub fn App.choose_hurdle(edit self, step: Step) {
-  if @screen is :planning(chosen) and Hurdle.of(chosen + step) is some(next) {
+pub fn App.choose_hurdle(edit self, direction: Direction) {
+  if @screen is :planning(chosen) and Hurdle.of(chosen + direction) is some(next) {
     @screen = :planning(next)
   }
 }
 
-pub fn App.change_count(edit self, step: Step) {
-  if @screen is :planning(chosen) { @plan.change_count(chosen, step) }
+pub fn App.change_count(edit self, direction: Direction) {
+  if @screen is :planning(chosen) { @plan.change_count(chosen, direction) }
 }
 
 // Moves on to the results, if it's time to.
@@ -93,10 +93,10 @@ pub fn App.tick(edit self, now: Int) {
   claim @screen == old @screen
     or (old @screen is :racing(before)
       and before.race.results() is some(listed)
-      and @screen == :results(listed, before.to_beat))
+      and @screen == :results(listed, before.prior_best))
 
   :racing(heat) = @screen else return
-  if heat.results_at(now) is some(field) { @screen = :results(field, heat.to_beat) }
+  if heat.results_at(now) is some(field) { @screen = :results(field, heat.prior_best) }
 }
 
 // A tap before the gun is ignored.
@@ -125,15 +125,15 @@ spec fn after_tapping(before: Heat, foot: Foot, now: Int) -> Heat {
   after
 }
 
-pub fn App.change_call(edit self, step: Step) {
-  claim if old @screen is :racing(before) { @screen == :racing(after_calling(before, step)) }
+pub fn App.change_call(edit self, direction: Direction) {
+  claim if old @screen is :racing(before) { @screen == :racing(after_calling(before, direction)) }
 
-  if edit @screen is :racing(heat) { heat.change_call(step) }
+  if edit @screen is :racing(heat) { heat.change_call(direction) }
 }
 
-spec fn after_calling(before: Heat, step: Step) -> Heat {
+spec fn after_calling(before: Heat, direction: Direction) -> Heat {
   var after = before
-  after.change_call(step)
+  after.change_call(direction)
   after
 }
 

@@ -4,7 +4,7 @@ import random
 import ./course { Foot }
 import ./lap { Lap }
 import ./legs { Effort }
-import ./plan { Counts, Hurdle, Plan, Step, leading_legs, with_count_changed }
+import ./plan { Counts, Direction, Hurdle, Plan, leading_legs, with_count_changed }
 import ./race { Placing, Race }
 import ./runner { Runner }
 import ./steady_beat {
@@ -23,7 +23,7 @@ pub type Heat {
   // When the gun goes, on the caller's clock.
   pub readonly gun: Int,
   // The personal best as it stood at the start.
-  pub readonly to_beat: Lap?,
+  pub readonly prior_best: Lap?,
   // The time of the latest tap with the wrong foot.
   pub readonly last_stumble: Int? = none,
   // Carried over from the footfall before, in the last strides to a hurdle. `call` says what's
@@ -32,10 +32,10 @@ pub type Heat {
 }
 
 // Calls the runners to their marks.
-pub fn Heat.new(planned: Plan, take to_beat: Lap?, now: Int, edit rng: random.Rng) -> Heat {
+pub fn Heat.new(planned: Plan, take prior_best: Lap?, now: Int, edit rng: random.Rng) -> Heat {
   var contest = Race.new(edit rng)
   contest.player.set_effort(planned.effort)
-  Heat { race: contest, calls: planned.counts, gun: now + wait_for_gun, to_beat }
+  Heat { race: contest, calls: planned.counts, gun: now + wait_for_gun, prior_best }
 }
 
 // The count and leg for the next hurdle. `beat` is none if no steady beat makes it cleanly.
@@ -121,7 +121,7 @@ pub fn Heat.set_effort(edit self, effort: Effort) {
 }
 
 // Changes the count for the next hurdle, if there is one.
-pub fn Heat.change_call(edit self, step: Step) {
+pub fn Heat.change_call(edit self, direction: Direction) {
   // It moves nobody, and leaves every hurdle but the next as it was.
   claim self == Heat { ..old self, calls: @calls, settled_beat: @settled_beat }
   claim every i in 0..10 { i == @race.player.splits.size or @calls[i] == old @calls[i] }
@@ -130,7 +130,7 @@ pub fn Heat.change_call(edit self, step: Step) {
   claim if @calls == old @calls { self == old self } else { @has_fresh_beat() }
 
   next = Hurdle.of(@race.player.splits.size) else return
-  changed = with_count_changed(@calls, next, step)
+  changed = with_count_changed(@calls, next, direction)
   if changed != @calls { (@calls, @settled_beat) = (changed, none) }
 }
 

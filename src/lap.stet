@@ -89,18 +89,18 @@ pub fn personal_best(earlier: Lap?, latest: Lap) -> Lap {
 }
 
 // The time for each stretch of the lap: up to each hurdle, and then the run-in.
-pub fn Lap.intervals(self) -> List<Hundredths> {
+pub fn Lap.stretch_times(self) -> List<Hundredths> {
   claim result.size == hurdle_count + 1
   claim result.sum() == @time
   claim result[0] == @splits[0].time and result[10] == @time - @splits[9].time
   claim every i in 1..10 { result[i] == @splits[i].time - @splits[i - 1].time }
 
-  var intervals = List<Hundredths>(), last = 0
+  var times = List<Hundredths>(), last = 0
   for split in @splits {
-    intervals.push(split.time - last)
+    times.push(split.time - last)
     last = split.time
   }
 
-  intervals.push(@time - last)
-  intervals
+  times.push(@time - last)
+  times
 }

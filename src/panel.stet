@@ -20,7 +20,7 @@ const call_row = 3
 const top = 18
 
 // In milliseconds.
-const set_call = 1000
+const set_notice = 1000
 const stumble_notice = 700
 const beat_tolerance = 5
 
@@ -40,7 +40,7 @@ pub fn draw(edit frame: Frame, heat: Heat, now: Int) {
     bold(seconds(time).pad_start(10)),
   ])
 
-  if heat.to_beat is some(best) {
+  if heat.prior_best is some(best) {
     write(edit frame, 48, 0, [span("Best {seconds(best.time)}", gray)])
   }
 
@@ -118,7 +118,7 @@ fn key_for(foot: Foot) -> Run {
 fn announcement(heat: Heat, now: Int) -> List<Run> {
   player = heat.race.player
   next_key = key_for(player.footfall.foot.other())
-  if now < -set_call {
+  if now < -set_notice {
     return [bold("On your marks...  "), next_key, span(" goes first")]
   }
 
@@ -134,7 +134,7 @@ fn announcement(heat: Heat, now: Int) -> List<Run> {
   if player.footfall == blocks { return [badge("  GO!  ", green), span("  "), next_key] }
   split = player.splits.last() else return []
   report = last_hurdle(player.splits.size, split)
-  best = heat.to_beat else return report
+  best = heat.prior_best else return report
   report + [span("  "), margin(split.time, best.splits[player.splits.size - 1].time)]
 }
 
@@ -175,22 +175,22 @@ fn outlook(player: Runner, beat: Beat?) -> List<Run> {
     ),
     span("  "),
     if beat is some(shown) and player.footfall != blocks {
-      pace_advice(player.legs.cadence, shown)
+      advice_by_beat(player.legs.cadence, shown)
     } else {
-      bold(advice(takeoff, player.legs), clearance_color(takeoff.clearance()))
+      bold(advice_by_forecast(takeoff, player.legs), clearance_color(takeoff.clearance()))
     },
   ]
 }
 
 // Steers toward the call's beat. This doesn't take the forecast's color, since the forecast
 // assumes the present stride, and so may show a hit that holding the beat avoids.
-fn pace_advice(cadence: Cadence, beat: Beat) -> Run {
+fn advice_by_beat(cadence: Cadence, beat: Beat) -> Run {
   if (cadence - beat).abs() <= beat_tolerance { return bold("hold it", green) }
   bold(if cadence > beat { "tap faster" } else { "tap slower" }, amber)
 }
 
-// Steers by the forecast, when there's no beat to follow.
-fn advice(takeoff: Takeoff, body: Legs) -> Str {
+// Steers by the forecast, in the blocks or when there's no beat to follow.
+fn advice_by_forecast(takeoff: Takeoff, body: Legs) -> Str {
   // The marks assume the present stride, so steering by them now would overcorrect.
   if body.is_gathering_speed() { return "gathering speed..." }
   if takeoff.clearance() is :clean { return "on the mark" }

@@ -8,15 +8,16 @@ import ./legs { Effort }
 import ./plan { starting_plan, with_count_changed }
 import ./steady_beat { beat_for }
 
-test "a runner who can't stretch any further is told to add a stride" {
+test "by the forecast, a runner who can't stretch any further is told to add a stride" {
   far = Takeoff { distance: 2900, speed: 8000, lead: :left }
-  expect advice(far, Legs { cadence: 299, momentum: 1000 }) == "too far: tap slower"
-  expect advice(far, Legs { cadence: 300, momentum: 1000 }) == "too far: quicken, add a stride"
+  expect advice_by_forecast(far, Legs { cadence: 299, momentum: 1000 }) == "too far: tap slower"
+  expect advice_by_forecast(far, Legs { cadence: 300, momentum: 1000 })
+    == "too far: quicken, add a stride"
 }
 
-test "there's no advice while the stride is still growing" {
+test "the forecast doesn't steer a runner whose stride is still growing" {
   takeoff = Takeoff { distance: each(900, 1700, 2900), speed: 5000, lead: :left }
-  expect advice(takeoff, Legs {}) == "gathering speed..."
+  expect advice_by_forecast(takeoff, Legs {}) == "gathering speed..."
 }
 
 // The legs after a long run with every step this long, with tiring left out.
@@ -26,14 +27,14 @@ fn settled_at(step_time: Size) -> Legs {
   body
 }
 
-test "at any steady rhythm, doing what the advice says has the effect that it's meant to" {
+test "at any steady rhythm, following the forecast's advice has the effect that it's meant to" {
   for step_time in 140..=900 by 10 {
     // The stride only starts to shorten below 300 ms.
     (body, quicker, slower) =
       (settled_at(step_time), settled_at(min(step_time, 300) - 10), settled_at(step_time + 10))
     for distance in 800..800 + body.stride() by 100 {
       takeoff = Takeoff { distance, speed: body.speed(), lead: :left }
-      match advice(takeoff, body) {
+      match advice_by_forecast(takeoff, body) {
         "on the mark" => expect takeoff.clearance() == :clean
         "too close: tap faster" => expect quicker.stride() < body.stride()
         "too far: tap slower" => expect slower.stride() > body.stride()
@@ -41,16 +42,20 @@ test "at any steady rhythm, doing what the advice says has the effect that it's 
           expect slower.stride() <= body.stride() and quicker.stride() < body.stride()
         "too slow to clear it" => expect body.speed() < 4000
         "losing speed: tap faster" => expect step_time > 450 and quicker.speed() > body.speed()
-        else => panic("at {step_time} ms, the advice is {advice(takeoff, body)}")
+        else => panic("at {step_time} ms, the advice is {advice_by_forecast(takeoff, body)}")
       }
     }
   }
 }
 
 // The panel at the moment that the runner's foot lands.
-fn panel_for(player: Runner, to_beat: Lap? = none, calls: Counts = starting_plan.counts) -> Frame {
+fn panel_for(
+  player: Runner,
+  prior_best: Lap? = none,
+  calls: Counts = starting_plan.counts,
+) -> Frame {
   var frame = blank_stage()
-  draw(edit frame, solo_heat(player, calls, to_beat), player.footfall_time)
+  draw(edit frame, solo_heat(player, calls, prior_best), player.footfall_time)
   frame
 }
 
@@ -119,7 +124,8 @@ test "at every step, the forecast is worded with its hurdle, count, leg and advi
         6..=999 => ("tap faster", amber)
         else => ("tap slower", amber)
       }
-      else => (advice(next.takeoff, player.legs), verdict_color(next.takeoff.clearance()))
+      else =>
+        (advice_by_forecast(next.takeoff, player.legs), verdict_color(next.takeoff.clearance()))
     }
 
     expect line == "Next {player.splits.size + 1}/10 {next.strides} strides {leg} {hint}"
@@ -127,7 +133,7 @@ test "at every step, the forecast is worded with its hurdle, count, leg and advi
   }
 }
 
-test advice_at {
+test advice_by_forecast_at {
   1649, 9000, :left  => "too close: tap faster"
   1650, 9000, :left  => "on the mark"
   1650, 9000, :right => "too close: tap faster"
@@ -138,18 +144,18 @@ test advice_at {
   1600, 3999, :left  => "too slow to clear it"
 }
 
-test pace_advice_at {
+fn advice_by_forecast_at(distance: Size, speed: Int, lead: Foot) -> Text {
+  advice_by_forecast(Takeoff { distance, speed, lead }, Legs { momentum: 1000 })
+}
+
+test advice_by_beat_at {
   264, 270 => "tap slower"
   265, 270 => "hold it"
   275, 270 => "hold it"
   276, 270 => "tap faster"
 }
 
-fn pace_advice_at(cadence: Cadence, beat: Beat) -> Text { pace_advice(cadence, beat).text }
-
-fn advice_at(distance: Size, speed: Int, lead: Foot) -> Text {
-  advice(Takeoff { distance, speed, lead }, Legs { momentum: 1000 })
-}
+fn advice_by_beat_at(cadence: Cadence, beat: Beat) -> Text { advice_by_beat(cadence, beat).text }
 
 table verdict_words(clearance: Clearance) -> Str {
   :clean     => "clean"

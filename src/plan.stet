@@ -26,19 +26,19 @@ pub Plan is Json { is_saved = true }
 pub const starting_plan = Plan { counts: [20, 13, 13, 13, 13, 13, 14, 14, 15, 15], effort: :steady }
 
 // One more or one fewer.
-pub type Step = Int where it == 1 or it == -1
+pub type Direction = Int where it == 1 or it == -1
 
 // A count that's at its limit stays there.
-pub fn with_count_changed(counts: Counts, hurdle: Hurdle, step: Step) -> Counts {
+pub fn with_count_changed(counts: Counts, hurdle: Hurdle, direction: Direction) -> Counts {
   claim {
     (fewest, most) = if hurdle == 0 { (18, 26) } else { (12, 20) }
-    result[hurdle] == (counts[hurdle] + step).clamp(fewest, most)
+    result[hurdle] == (counts[hurdle] + direction).clamp(fewest, most)
   }
 
   claim every other, count in result { other == hurdle or count == counts[other] }
 
   var changed = counts
-  count = counts[hurdle] + step
+  count = counts[hurdle] + direction
   if is_within_limits(hurdle, count) { changed[hurdle] = count }
   changed
 }

@@ -2,7 +2,7 @@
 // next.
 import json
 import ./legs { Effort }
-import ./plan { Hurdle, Plan, Step, starting_plan, with_count_changed }
+import ./plan { Direction, Hurdle, Plan, starting_plan, with_count_changed }
 import ./state_folder { Saving, damaged, read_file, update_file }
 
 pub type KeptPlan {
@@ -30,10 +30,10 @@ pub fn KeptPlan.open() -> KeptPlan {
   without_edits(saved else starting_plan)
 }
 
-pub fn KeptPlan.change_count(edit self, hurdle: Hurdle, step: Step) {
+pub fn KeptPlan.change_count(edit self, hurdle: Hurdle, direction: Direction) {
   claim @current.effort == old @current.effort
 
-  @change_to(Plan { ..@current, counts: with_count_changed(@current.counts, hurdle, step) })
+  @change_to(Plan { ..@current, counts: with_count_changed(@current.counts, hurdle, direction) })
 }
 
 pub fn KeptPlan.set_effort(edit self, effort: Effort) { @change_to(Plan { ..@current, effort }) }

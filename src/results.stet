@@ -24,15 +24,15 @@ table fault_sign(clearance: Clearance) -> Str {
   :hit       => "X"
 }
 
-pub fn draw(edit frame: Frame, field: [Placing], to_beat: Lap?, planned: Plan) {
+pub fn draw(edit frame: Frame, field: [Placing], prior_best: Lap?, planned: Plan) {
   own = field.first_where(placing => placing.rival is none) else panic("the player ran")
   headline = if own.place == 1 { "You win" } else { "You finish {ordinal(own.place)}" }
   centered(edit frame, 1, [bold("{headline} in {seconds(own.lap.time)}", amber)])
-  is_record = personal_best(to_beat, own.lap) != to_beat
+  is_record = personal_best(prior_best, own.lap) != prior_best
   var verdict: List<Run> = [
     if is_record { bold("A new personal best!", green) } else { span("Against your best:", gray) },
   ]
-  if to_beat is some(best) {
+  if prior_best is some(best) {
     verdict += [span(" "), margin(own.lap.time, best.time)]
     draw_lap(edit frame, field.size, if is_record { "Old best" } else { "Your best" }, gray, best)
   }
@@ -84,7 +84,7 @@ fn draw_lap(edit frame: Frame, position: Int, heading: Str, color: Color, finish
   column = label_columns + position * lap_columns
   write(edit frame, column, heading_row, [badge(" {heading}".pad_end(lap_columns - 1), color)])
 
-  times = finished.intervals().map(time => seconds(time).pad_start(6))
+  times = finished.stretch_times().map(time => seconds(time).pad_start(6))
   for index, split in finished.splits {
     write(edit frame, column, first_split_row + index, [
       span(times[index]),

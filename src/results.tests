@@ -10,9 +10,9 @@ fn field_with(rhythm: Rhythm) -> List<Placing> {
   contest.results() else panic("the player has finished")
 }
 
-fn results_for(field: [Placing], to_beat: Lap?) -> Frame {
+fn results_for(field: [Placing], prior_best: Lap?) -> Frame {
   var frame = blank_stage()
-  draw(edit frame, field, to_beat, starting_plan)
+  draw(edit frame, field, prior_best, starting_plan)
   frame
 }
 

@@ -46,7 +46,7 @@ pub fn show(edit game: App, now: Int) {
   ui.canvas((edit frame) => draw(edit frame, game, now))
 }
 
-// Waiting for the next frame would fill the pacer late by several steps of the beat.
+// Waiting for the next frame could fill the pacer as much as `frame_time` late.
 fn redraw_when_tap_is_due(game: App, now: Int) {
   :racing(heat) = game.screen else return
   beat = heat.call()?.beat else return
@@ -75,7 +75,7 @@ fn draw(edit frame: Frame, game: App, now: Int) {
   match game.screen {
     :title => title.draw(edit stage, game.best.lap)
     :planning(chosen) => planner.draw(edit stage, game.plan.current, chosen)
-    :results(field, to_beat) => results.draw(edit stage, field, to_beat, game.plan.current)
+    :results(field, prior_best) => results.draw(edit stage, field, prior_best, game.plan.current)
     :racing(heat) => {
       track.draw(edit stage, heat.race, now - heat.gun)
       panel.draw(edit stage, heat, now - heat.gun)

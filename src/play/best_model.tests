@@ -82,7 +82,7 @@ fn expect_best_rules(first: Saved, moves: [BestMove]) {
     if move is not :put(_) {
       _ = game.press("\x1b ")
       model.start()
-      expect game.state.screen is :racing(heat) and heat.to_beat?.time == model.best
+      expect game.state.screen is :racing(heat) and heat.prior_best?.time == model.best
     }
 
     match move {
