@@ -54,10 +54,9 @@ pub fn Heat.call(self) -> Call? {
 
   // Holding the beat takes off cleanly after exactly the call, on the call's leg.
   claim if result is some(call) and call.beat is some(beat) {
-    recorded_after(@race.player, beat, call.count - @race.player.strides + 1) is some(split)
-      and split.clearance == :clean
-      and split.strides == call.count
-      and split.lead == call.lead
+    makes_the_call(@race.player, beat, call.count)
+      and recorded_after(@race.player, beat, call.count - @race.player.strides + 1)?.lead
+        == call.lead
   }
 
   player = @race.player
