@@ -1,5 +1,6 @@
-// Which screen is showing, and what the player can do there. The caller gives the time, as `now`,
-// in milliseconds on any steady clock.
+// Which screen is showing, and what the player can do there. The saved files are read and written
+// as the screens change, by the rules in best_file and plan_file. The caller gives the time, as
+// `now`, in milliseconds on any steady clock.
 import random
 import ./best_file { KeptBest }
 import ./course { Foot }

@@ -44,7 +44,7 @@ fn ends_clean(player: Runner, beat: Beat, count: Size) -> Bool {
 // Each way in which the beat can come about.
 type Reason = untouched | changed | landed | early | looked_for | settled | gave_way
 
-// The rules of NOTES.md, from what was shown before a key and what the key did.
+// The rules of README.md and NOTES.md, from what was shown before a key and what the key did.
 fn beat_due(before: Heat, shown: Call, after: Heat, count: Size) -> (Beat?, Reason) {
   (was, player) = (before.race.player, after.race.player)
   fresh = beat_for(player, count)

@@ -1,5 +1,6 @@
 // The race in progress: its runners, the player's call for the next hurdle, and the beat that makes
-// it. Times are in milliseconds. `now` is on the caller's clock, and the rest are since the gun.
+// it. Times are in milliseconds. `now` and `gun` are on the caller's clock, and the rest are since
+// the gun.
 import random
 import ./course { Foot }
 import ./lap { Lap }
@@ -20,7 +21,6 @@ pub type Heat {
   pub readonly race: Race,
   // The plan's counts, with the changes that the player has called in this race.
   pub readonly calls: Counts,
-  // When the gun goes, on the caller's clock.
   pub readonly gun: Int,
   // The personal best as it stood at the start.
   pub readonly prior_best: Lap?,

@@ -225,7 +225,7 @@ test "at every step, the readouts are of the player's own legs" {
   }
 }
 
-// The counts at which the steady beats of README.md take off cleanly for the next hurdle.
+// The counts at which the beats of README.md take off cleanly for the next hurdle.
 fn clean_counts(player: Runner) -> List<Size> {
   var counts = List<Size>()
   for beat in 200..=450 {

@@ -33,7 +33,8 @@ table Pace | beat: Size | time: Int {
 // After `run_and_hurry`, the next move comes before the game has had time to save.
 type BestMove = start | run(Pace) | run_and_hurry(Pace) | put(Saved)
 
-// NOTES.md's rules for the best, as times. `is_due` is whether a save is about to be tried.
+// The best's rules, from README.md and NOTES.md, as times. `is_due` is whether a save is about to
+// be tried.
 type BestModel {
   on_file: Int? = none,
   is_damaged: Bool = false,

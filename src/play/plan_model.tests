@@ -23,7 +23,8 @@ fn PlanFile.put(self) {
 
 type PlanMove = open | add | subtract | race | escape | put(PlanFile)
 
-// NOTES.md's rules for the plan. `saved` is what the game has saved since the player put `file`.
+// The plan's rules, from README.md and NOTES.md. `saved` is what the game has saved since the
+// player put `file`.
 type PlanModel {
   file: PlanFile,
   saved: Plan? = none,
