@@ -4,7 +4,6 @@ import ../helpers/machine {
   plan_path, play, put_file, screen_after, screen_after_change, type_each_second, wait,
 }
 import ../helpers/screen_checks { shows }
-import ../plan
 import ../plan_file
 
 with machine
